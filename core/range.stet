@@ -1,0 +1,71 @@
+// Ranges of keys. A range stands for every key between its bounds, whether or not a store has it.
+
+// One end of a range. An open end has no limit.
+pub type Bound<K> = open | including(K) | excluding(K)
+
+// A range whose start is past its end is empty.
+pub data Range<K: Key + Ordered + Copy + Owned> { start: Bound<K> = :open, end: Bound<K> = :open }
+
+Range<K: Key + Ordered + Copy + Owned + Shown> is Shown {
+  fn text(self) -> Text {
+    start = match @start {
+      :open => "(.."
+      :including(key) => "[{key}"
+      :excluding(key) => "({key}"
+    }
+
+    match @end {
+      :open => "{start}, ..)"
+      :including(key) => "{start}, {key}]"
+      :excluding(key) => "{start}, {key})"
+    }
+  }
+}
+
+// The keys from `low` up to, but not including, `high`.
+pub fn Range.between(take low: K, take high: K) -> Range<K> {
+  claim every key: K { result.has(key) == (old low <= key and key < old high) }
+
+  Range { start: :including(low), end: :excluding(high) }
+}
+
+pub fn Range.has(self, key: K) -> Bool { @starts_by(key) and @extends_to(key) }
+
+// Whether the range's start lets this key in.
+pub fn Range.starts_by(self, key: K) -> Bool {
+  match @start {
+    :open => true
+    :including(low) => low <= key
+    :excluding(low) => low < key
+  }
+}
+
+// Whether the range's end lets this key in.
+pub fn Range.extends_to(self, key: K) -> Bool {
+  match @end {
+    :open => true
+    :including(high) => key <= high
+    :excluding(high) => key < high
+  }
+}
+
+// The texts that start with `prefix`.
+pub fn with_prefix(prefix: Str) -> Range<Text> {
+  // The range ends where the last character that can be raised has been raised by one.
+  var chars = prefix.char_list()
+  while chars.pop() is some(last) {
+    if next_char(last) is some(next) {
+      var end = ""
+      for char in chars { end.push_char(char) }
+      end.push_char(next)
+      return Range<Text>.between(prefix, end)
+    }
+  }
+
+  Range<Text> { start: :including(prefix) }
+}
+
+fn next_char(char: Char) -> Char? {
+  // The surrogates, from D800 to DFFF, aren't characters.
+  Char.of(if Int(char) == 0xD7FF { 0xE000 } else { u32(Int(char) + 1) })
+}

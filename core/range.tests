@@ -1,0 +1,45 @@
+fn members(range: Range<Int>) -> List<Int> { [1, 2, 3, 4, 5].filter(key => range.has(key)) }
+
+test members {
+  Range {}                       => [1, 2, 3, 4, 5]
+  Range.between(2, 4)            => [2, 3]
+  Range.between(3, 3)            => []
+  Range.between(4, 2)            => []
+  Range { start: :excluding(2), end: :including(4) } => [3, 4]
+  Range { start: :including(4) } => [4, 5]
+  Range { end: :excluding(2) }   => [1]
+}
+
+test "a range prints as an interval" {
+  expect "{Range<Int>.between(2, 4)}" == "[2, 4)"
+  expect "{Range<Int> { start: :excluding(2), end: :including(4) }}" == "(2, 4]"
+  expect "{Range<Int> {}}" == "(.., ..)"
+}
+
+// These are the characters beside each place where UTF-8 changes its length or leaves a gap.
+const edges = [
+  "",
+  "\u{0}",
+  "a",
+  "b",
+  "\u{7f}",
+  "\u{80}",
+  "\u{7ff}",
+  "\u{800}",
+  "\u{d7ff}",
+  "\u{e000}",
+  "\u{ffff}",
+  "\u{10000}",
+  "\u{10ffff}",
+]
+
+test "a prefix's range has just the texts that start with it" {
+  pairs = edges.flat_map(first => edges.map(second => "{first}{second}"))
+  for prefix in pairs {
+    range = with_prefix(prefix)
+    for pair in pairs {
+      expect range.has(pair) == pair.starts_with(prefix)
+      expect range.has("{pair}\u{10ffff}") == "{pair}\u{10ffff}".starts_with(prefix)
+    }
+  }
+}
