@@ -3,6 +3,8 @@
 // One end of a range. An open end has no limit.
 pub type Bound<K> = open | including(K) | excluding(K)
 
+pub type Order = ascending | descending
+
 // A range whose start is past its end is empty.
 pub data Range<K: Key + Ordered + Copy + Owned> { start: Bound<K> = :open, end: Bound<K> = :open }
 
@@ -47,6 +49,11 @@ pub fn Range.extends_to(self, key: K) -> Bool {
     :including(high) => key <= high
     :excluding(high) => key < high
   }
+}
+
+// Whether a scan in this order meets `first` before `second`.
+pub spec fn precedes<K: Key + Ordered + Copy + Owned>(first: K, second: K, order: Order) -> Bool {
+  if order is :ascending { first < second } else { second < first }
 }
 
 // The texts that start with `prefix`.

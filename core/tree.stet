@@ -3,6 +3,8 @@
 // It's an AVL tree whose nodes are shared between copies. An edit replaces just the nodes on the
 // path to its key, and copies their keys and items, so a large item belongs in a Frozen.
 
+import ./range { Order, Range, precedes }
+
 pub data Entry<K, T> { key: K, item: T }
 
 pub type Tree<K: Key + Ordered + Copy + Owned, T: Copy + Owned> { root: Frozen<Node<K, T>>? }
@@ -119,6 +121,54 @@ fn Tree.pop_first(edit self) -> Entry<K, T>? {
   first
 }
 
+// Returns the first `limit` entries in the range, or all of them if there are fewer.
+pub fn Tree.scan(
+  self,
+  range: Range<K>,
+  limit: Size = Size.largest(),
+  order: Order = :ascending,
+) -> List<Entry<K, T>> {
+  claim result.size <= limit and is_in_order(result, order)
+  claim every entry in result {
+    range.has(entry.key) and identical(@lookup(entry.key), some(entry.item))
+  }
+
+  // A key is only left out if the list was already full.
+  claim every key: K {
+    if range.has(key) and @holds(key) {
+      (any entry in result { entry.key == key })
+        or (result.size == limit and every entry in result { precedes(entry.key, key, order) })
+    }
+  }
+
+  var found = List<Entry<K, T>>()
+  @collect(range, limit, order, edit found)
+  found
+}
+
+fn Tree.collect(self, range: Range<K>, limit: Size, order: Order, edit found: List<Entry<K, T>>) {
+  spec all = old found + @listing(range, order)
+
+  proved require found.size <= limit
+  claim identical(found, all[..min(limit, all.size)])
+
+  some(node) = @root else return
+  if found.size == limit { return }
+  if not range.starts_by(node.entry.key) {
+    return node.right.collect(range, limit, order, edit found)
+  }
+
+  if not range.extends_to(node.entry.key) {
+    return node.left.collect(range, limit, order, edit found)
+  }
+
+  near = if order is :ascending { node.left } else { node.right }
+  far = if order is :ascending { node.right } else { node.left }
+  near.collect(range, limit, order, edit found)
+  if found.size < limit { found.push(node.entry) }
+  far.collect(range, limit, order, edit found)
+}
+
 fn Tree.height(self) -> Int { @root?.height else 0 }
 
 // Takes the root apart, which copies it only if another tree shares it. This leaves the tree empty.
@@ -189,6 +239,37 @@ pub spec fn Tree.lookup(self, key: K) -> T? {
 }
 
 pub spec fn Tree.holds(self, key: K) -> Bool { @lookup(key) is not none }
+
+pub spec fn is_in_order<K: Key + Ordered + Copy + Owned, T: Copy + Owned>(
+  entries: [Entry<K, T>],
+  order: Order,
+) -> Bool {
+  every i in 0..entries.size {
+    every j in i + 1..entries.size { precedes(entries[i].key, entries[j].key, order) }
+  }
+}
+
+// All the entries in a range.
+spec fn Tree.listing(self, range: Range<K>, order: Order) -> List<Entry<K, T>> {
+  claim every entry in result {
+    range.has(entry.key) and identical(@lookup(entry.key), some(entry.item))
+  }
+
+  claim every key: K {
+    if range.has(key) and @holds(key) {
+      any entry in result { entry.key == key }
+    }
+  }
+
+  claim is_in_order(result, order)
+
+  node = @root else return []
+  left = node.left.listing(range, order)
+  right = node.right.listing(range, order)
+  if not range.starts_by(node.entry.key) { return right }
+  if not range.extends_to(node.entry.key) { return left }
+  if order is :ascending { left + [node.entry] + right } else { right + [node.entry] + left }
+}
 
 spec fn are_in_order<K: Key + Ordered + Copy + Owned, T: Copy + Owned>(
   left: Tree<K, T>,

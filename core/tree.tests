@@ -1,3 +1,5 @@
+import ./range { Bound }
+
 type SmallKey = Int where 0 <= it < 24
 type Edit = put(SmallKey, u8) | remove(SmallKey)
 
@@ -33,4 +35,23 @@ test "a tree stays shallow, whatever order its keys come and go in" {
   for n in 0..1002 { tree.remove(n * stride % 1009) }
   expect tree.height() <= 4
   for n in 0..1009 { expect tree.has(n * stride % 1009) == (n >= 1002) }
+}
+
+test "a scan agrees with filtering a sorted list" {
+  keys: List<Int> = [2, 4, 6, 8, 10, 12]
+  var tree = Tree<Int, Int>.new(), bounds: List<Bound<Int>> = [:open]
+  for key in keys { tree.put(key, -key) }
+  for key in 1..=13 { bounds.extend([:including(key), :excluding(key)]) }
+
+  for start in bounds {
+    for end in bounds {
+      range = Range { start, end }
+      inside = keys.filter(key => range.has(key)).map(key => Entry { key, item: -key })
+      expect tree.scan(range) == inside
+      for limit in 0..=7 {
+        expect tree.scan(range, limit) == inside.first_items(limit)
+        expect tree.scan(range, limit, :descending) == inside.reversed().first_items(limit)
+      }
+    }
+  }
 }
