@@ -1,0 +1,99 @@
+// The keys and values at one moment. A copy takes constant time, and later writes don't change it.
+//
+// Each write stamps its key with a number that no earlier write had. So comparing a key's stamps in
+// two snapshots tells whether it was touched in between, and values never have to be compared.
+
+import ./tree { Tree }
+
+// What happened to a key between two snapshots.
+pub type Change = added | overwritten | removed
+
+data Row<V: Copy + Owned> { stamp: Int, value: Frozen<V> }
+
+pub type Snapshot<K: Key + Ordered + Copy + Owned, V: Copy + Owned> {
+  rows: Tree<K, Row<V>>,
+  last_stamp: Int,
+}
+  claim every key: K {
+    if @stamp_of(key) is some(stamp) { stamp <= @last_stamp }
+  }
+
+pub fn Snapshot.new() -> Snapshot<K, V> {
+  claim every key: K { result.value_of(key) is none }
+
+  Snapshot { rows: Tree.new(), last_stamp: 0 }
+}
+
+pub fn Snapshot.get(self, key: K) -> Frozen<V>? {
+  claim identical(result, @value_of(key))
+
+  (try @rows.get(key)).value
+}
+
+// Sets a key's value, or removes the key if the value is none. Returns false if that touched
+// nothing, because the key to remove wasn't there.
+pub fn Snapshot.write(edit self, key: K, take value: Frozen<V>?) -> Bool {
+  claim identical(@value_of(key), old value)
+  claim result == (old value is not none or (old self).value_of(key) is not none)
+  claim result == @differs_at(old self, key)
+  claim every other: K {
+    other == key
+      or (identical(@value_of(other), (old self).value_of(other))
+        and not @differs_at(old self, other))
+  }
+
+  claim every earlier: Snapshot<K, V> {
+    if (old self).follows(earlier) { @follows(earlier) }
+  }
+
+  if value is some(kept) {
+    @last_stamp += 1
+    @rows.put(key, Row { stamp: @last_stamp, value: kept })
+  } else {
+    if not @rows.has(key) { return false }
+    @rows.remove(key)
+  }
+
+  true
+}
+
+// Returns what has happened to a key since an earlier snapshot, or none if it's untouched.
+pub fn Snapshot.change_since(self, earlier: Snapshot<K, V>, key: K) -> Change? {
+  claim (result is not none) == @differs_at(earlier, key)
+  claim if result is some(change) { @is_explained(earlier, key, change) }
+
+  before = earlier.rows.get(key)?.stamp
+  after = @rows.get(key)?.stamp
+  if before == after { return none }
+  if before is none { :added } else if after is none { :removed } else { :overwritten }
+}
+
+// The claims above are written in terms of these definitions.
+
+pub spec fn Snapshot.value_of(self, key: K) -> Frozen<V>? { @rows.lookup(key)?.value }
+
+pub spec fn Snapshot.stamp_of(self, key: K) -> Int? { @rows.lookup(key)?.stamp }
+
+pub spec fn Snapshot.differs_at(self, other: Snapshot<K, V>, key: K) -> Bool {
+  @stamp_of(key) != other.stamp_of(key)
+}
+
+pub spec fn Snapshot.is_explained(self, earlier: Snapshot<K, V>, key: K, change: Change) -> Bool {
+  was_there = earlier.value_of(key) is not none
+  is_there = @value_of(key) is not none
+  match change {
+    :added => not was_there and is_there
+    :overwritten => was_there and is_there
+    :removed => was_there and not is_there
+  }
+}
+
+// Whether some writes could have led from `earlier` to this. If so, a key that has the same stamp
+// in both has the same value too.
+pub spec fn Snapshot.follows(self, earlier: Snapshot<K, V>) -> Bool {
+  earlier.last_stamp <= @last_stamp and every key: K {
+    if @stamp_of(key) is some(stamp) and stamp <= earlier.last_stamp {
+      identical(@rows.lookup(key), earlier.rows.lookup(key))
+    }
+  }
+}
