@@ -1,11 +1,176 @@
 // Transactions over ordered keys in memory, which take no locks and are checked when they commit.
+//
+// A transaction reads the store as it was at `begin`, and keeps its writes to itself. `commit`
+// makes them all at once, unless a later commit has touched something that the transaction read.
 
 pub module
 
+import ./core/draft { Draft }
 import ./core/range
+import ./core/reads { Reads }
+import ./core/snapshot { Snapshot }
 
 pub type Bound<K> = range.Bound<K>
 pub type Range<K: Key + Ordered + Copy + Owned> = range.Range<K>
+pub type Change = snapshot.Change
+
+// Why a transaction was refused: a later commit made this change to a key that it had read.
+pub data Conflict<K: Key + Ordered + Copy + Owned> { key: K, change: Change }
+
+Conflict<K: Key + Ordered + Copy + Owned + Shown> is Shown {
+  fn text(self) -> Text { "{@key} was read, and then {@change.name} by another commit" }
+}
+
+// The committed keys and values.
+pub type Store<K: Key + Ordered + Copy + Owned, V: Copy + Owned> { committed: Snapshot<K, V> }
+
+// To abandon a transaction, just drop it. Nothing ties it to one store, so hand it back only to the
+// store that began it.
+pub unique type Transaction<K: Key + Ordered + Copy + Owned, V: Copy + Owned> {
+  draft: Draft<K, V>,
+  reads: Reads<K>,
+}
 
 // The range of the texts that start with `prefix`.
 pub fn with_prefix(prefix: Str) -> Range<Text> { range.with_prefix(prefix) }
+
+pub fn Store.new() -> Store<K, V> {
+  claim every key: K { result.value_of(key) is none }
+
+  Store { committed: Snapshot.new() }
+}
+
+// Returns a copy of a key's committed value, outside any transaction.
+pub fn Store.get(self, key: K) -> V? {
+  claim identical(result, @value_of(key))
+
+  (try @committed.get(key)).into_owned()
+}
+
+// Opens a transaction, in constant time.
+pub fn Store.begin(self) -> Transaction<K, V> {
+  claim @began(result)
+  claim every key: K {
+    identical(result.sees(key), @value_of(key))
+      and not result.has_read(key)
+      and not result.has_written(key)
+      and not @has_touched(result, key)
+  }
+
+  Transaction { draft: Draft.new(@committed), reads: Reads {} }
+}
+
+// Makes all of a transaction's writes, or fails and makes none.
+pub fn Store.commit(edit self, take tx: Transaction<K, V>) fails Conflict<K> {
+  claim fails == (old self).is_stale(old tx)
+  claim if fails { identical(self, old self) }
+  claim if succeeds {
+    every key: K {
+      identical(
+        @value_of(key),
+        if (old tx).has_written(key) { (old tx).sees(key) } else { (old self).value_of(key) },
+      )
+    }
+  }
+
+  claim every other: Transaction<K, V> {
+    if (old self).began(other) { @began(other) }
+  }
+
+  claim every other: Transaction<K, V> {
+    every key: K {
+      if @has_touched(other, key) {
+        (old self).has_touched(other, key) or (old tx).has_written(key)
+      }
+    }
+  }
+
+  claim if fails Conflict(conflict) { @is_to_blame(conflict, old tx) }
+
+  @check(tx)
+  tx.draft.apply_to(edit @committed)
+}
+
+// Fails if `commit` would, which lets a long transaction give up early.
+pub fn Store.check(self, tx: Transaction<K, V>) fails Conflict<K> {
+  claim fails == @is_stale(tx)
+  claim if fails Conflict(conflict) { @is_to_blame(conflict, tx) }
+
+  // Whatever passes has read nothing but the values that the store has now.
+  claim if succeeds and @began(tx) {
+    every key: K {
+      if tx.has_read(key) { identical(tx.began_with(key), @value_of(key)) }
+    }
+  }
+
+  for key in tx.reads.keys {
+    if @committed.change_since(tx.draft.base, key) is some(change) { fail Conflict { key, change } }
+  }
+}
+
+// Returns a copy of a key's value, as this transaction sees it. Finding none counts as a read too.
+pub fn Transaction.get(edit self, key: K) -> V? {
+  claim identical(result, @sees(key)) and identical(@draft, old @draft)
+  claim every other: K {
+    @has_read(other) == ((old self).has_read(other) or (other == key and not @has_written(key)))
+  }
+
+  // Reading back its own write doesn't depend on any other transaction.
+  if not @draft.writes.has(key) { _ = @reads.keys.add(key) }
+  (try @draft.view.get(key)).into_owned()
+}
+
+// Sets a key's value, without reading it.
+pub fn Transaction.put(edit self, key: K, take value: V) {
+  claim identical(@sees(key), some(old value)) and @has_only_written(old self, key)
+
+  @draft.write(key, Frozen.of(value))
+}
+
+// Removes a key if it's there, without reading it.
+pub fn Transaction.remove(edit self, key: K) {
+  claim @sees(key) is none and @has_only_written(old self, key)
+
+  @draft.write(key, none)
+}
+
+// The claims above are written in terms of these definitions, which are never compiled.
+
+pub spec fn Store.value_of(self, key: K) -> V? { @committed.value_of(key)?.value }
+
+// Whether the transaction could have come from this store, now or some commits ago.
+pub spec fn Store.began(self, tx: Transaction<K, V>) -> Bool { @committed.follows(tx.draft.base) }
+
+// Whether a commit since the transaction began has added, overwritten or removed this key.
+pub spec fn Store.has_touched(self, tx: Transaction<K, V>, key: K) -> Bool {
+  @committed.differs_at(tx.draft.base, key)
+}
+
+pub spec fn Store.is_stale(self, tx: Transaction<K, V>) -> Bool {
+  any key: K { tx.has_read(key) and @has_touched(tx, key) }
+}
+
+pub spec fn Store.is_to_blame(self, conflict: Conflict<K>, tx: Transaction<K, V>) -> Bool {
+  tx.has_read(conflict.key)
+    and @has_touched(tx, conflict.key)
+    and @committed.is_explained(tx.draft.base, conflict.key, conflict.change)
+}
+
+pub spec fn Transaction.began_with(self, key: K) -> V? { @draft.base.value_of(key)?.value }
+
+pub spec fn Transaction.sees(self, key: K) -> V? { @draft.view.value_of(key)?.value }
+
+pub spec fn Transaction.has_read(self, key: K) -> Bool { @reads.covers(key) }
+
+pub spec fn Transaction.has_written(self, key: K) -> Bool { @draft.writes.holds(key) }
+
+spec fn Transaction.has_only_written(self, before: Transaction<K, V>, key: K) -> Bool {
+  @has_written(key)
+    and identical(@reads, before.reads)
+    and identical(@draft.base, before.draft.base)
+    and every other: K {
+      other == key
+        or (identical(@sees(other), before.sees(other))
+          and @has_written(other) == before.has_written(other))
+    }
+}

@@ -1,0 +1,50 @@
+// A transaction's writes, on top of the snapshot that it began with. A copy takes constant time.
+
+import ./range { Range }
+import ./snapshot { Snapshot }
+import ./tree { Tree }
+
+// A write of none removes its key. The view is the base with the writes made, so that a read
+// doesn't have to merge the two.
+pub type Draft<K: Key + Ordered + Copy + Owned, V: Copy + Owned> {
+  pub readonly base: Snapshot<K, V>,
+  pub readonly view: Snapshot<K, V>,
+  pub readonly writes: Tree<K, Frozen<V>?>,
+}
+  claim every key: K {
+    identical(@view.value_of(key), @writes.lookup(key) else @base.value_of(key))
+  }
+
+pub fn Draft.new(base: Snapshot<K, V>) -> Draft<K, V> {
+  Draft { base, view: base, writes: Tree.new() }
+}
+
+pub fn Draft.write(edit self, key: K, take value: Frozen<V>?) {
+  _ = @view.write(key, value)
+  @writes.put(key, value)
+}
+
+// Makes the same writes in another snapshot.
+pub fn Draft.apply_to(self, edit target: Snapshot<K, V>) {
+  claim every key: K {
+    identical(target.value_of(key), @writes.lookup(key) else (old target).value_of(key))
+  }
+
+  claim every key: K {
+    if target.differs_at(old target, key) { @writes.holds(key) }
+  }
+
+  claim every earlier: Snapshot<K, V> {
+    if (old target).follows(earlier) { target.follows(earlier) }
+  }
+
+  writes = @writes.scan(Range {})
+  for at, write in writes {
+    invariant every done in writes[..at] { identical(target.value_of(done.key), done.item) }
+    invariant every key: K {
+      @writes.holds(key) or identical(target.value_of(key), (old target).value_of(key))
+    }
+
+    _ = target.write(write.key, write.item)
+  }
+}
