@@ -8,17 +8,29 @@ pub module
 import ./core/draft { Draft }
 import ./core/range
 import ./core/reads { Reads }
-import ./core/snapshot { Snapshot }
+import ./core/snapshot { Snapshot, is_reached }
+import ./core/tree
 
 pub type Bound<K> = range.Bound<K>
 pub type Range<K: Key + Ordered + Copy + Owned> = range.Range<K>
+pub type Order = range.Order
+pub type Entry<K, V> = tree.Entry<K, V>
 pub type Change = snapshot.Change
 
 // Why a transaction was refused: a later commit made this change to a key that it had read.
-pub data Conflict<K: Key + Ordered + Copy + Owned> { key: K, change: Change }
+pub data Conflict<K: Key + Ordered + Copy + Owned> {
+  key: K,
+  change: Change,
+  scanned: Range<K>? = none,  // The range that held the key, unless it was read by `get`.
+}
 
 Conflict<K: Key + Ordered + Copy + Owned + Shown> is Shown {
-  fn text(self) -> Text { "{@key} was read, and then {@change.name} by another commit" }
+  fn text(self) -> Text {
+    match @scanned {
+      none => "{@key} was read, and then {@change.name} by another commit"
+      some(keys) => "{keys} was scanned, and then {@key} was {@change.name} by another commit"
+    }
+  }
 }
 
 // The committed keys and values.
@@ -106,6 +118,12 @@ pub fn Store.check(self, tx: Transaction<K, V>) fails Conflict<K> {
   for key in tx.reads.keys {
     if @committed.change_since(tx.draft.base, key) is some(change) { fail Conflict { key, change } }
   }
+
+  for scanned in tx.reads.ranges {
+    if @committed.first_change_since(tx.draft.base, scanned) is some((key, change)) {
+      fail Conflict { key, change, scanned }
+    }
+  }
 }
 
 // Returns a copy of a key's value, as this transaction sees it. Finding none counts as a read too.
@@ -118,6 +136,29 @@ pub fn Transaction.get(edit self, key: K) -> V? {
   // Reading back its own write doesn't depend on any other transaction.
   if not @draft.writes.has(key) { _ = @reads.keys.add(key) }
   (try @draft.view.get(key)).into_owned()
+}
+
+// Returns copies of the entries in a range, as this transaction sees them. That reads the gaps
+// between them too. If it stops at `limit` entries, what lies past the last one isn't read.
+pub fn Transaction.scan(
+  edit self,
+  keys: Range<K>,
+  limit: Size = Size.largest(),
+  order: Order = :ascending,
+) -> List<Entry<K, V>> {
+  claim @draft.view.is_scan(result, keys, limit, order) and identical(@draft, old @draft)
+  claim every key: K {
+    @has_read(key) == ((old self).has_read(key) or is_reached(key, result, keys, limit, order))
+  }
+
+  entries = @draft.view.scan(keys, limit, order)
+  if entries.size < limit {
+    @reads.ranges.push(keys)
+  } else if entries.last() is some(last) {
+    @reads.ranges.push(keys.up_to(last.key, order))
+  }
+
+  entries
 }
 
 // Sets a key's value, without reading it.
@@ -154,6 +195,11 @@ pub spec fn Store.is_to_blame(self, conflict: Conflict<K>, tx: Transaction<K, V>
   tx.has_read(conflict.key)
     and @has_touched(tx, conflict.key)
     and @committed.is_explained(tx.draft.base, conflict.key, conflict.change)
+    and if conflict.scanned is some(keys) {
+      keys.has(conflict.key) and every key: K {
+        if keys.has(key) { tx.has_read(key) }
+      }
+    }
 }
 
 pub spec fn Transaction.began_with(self, key: K) -> V? { @draft.base.value_of(key)?.value }

@@ -82,4 +82,57 @@ test "a key that's absent again, or was never there, doesn't cause a refusal" {
 test "a conflict explains itself" {
   conflict = Conflict<Text> { key: "ann", change: :removed }
   expect "{conflict}" == "ann was read, and then removed by another commit"
+
+  phantom = Conflict<Int> { key: 3, change: :added, scanned: Range<Int>.between(1, 5) }
+  expect "{phantom}" == "[1, 5) was scanned, and then 3 was added by another commit"
+}
+
+fn keys_of(entries: [Entry<Text, Int>]) -> Text { entries.map(entry => entry.key).join(" ") }
+
+test "a scan sees its transaction's own writes, in order" {
+  var store = bank([("b", 1), ("d", 2), ("f", 3)]), tx = store.begin()
+  tx.remove("b")
+  tx.put("c", 7)
+  tx.put("d", 8)
+  expect tx.scan(Range {}).map(entry => entry.value) == [7, 8, 3]
+  expect keys_of(tx.scan(Range<Text>.between("a", "f"))) == "c d"
+  expect keys_of(tx.scan(Range {}, limit: 2, order: :descending)) == "f d"
+}
+
+test "a new key inside a scanned range is a conflict, even if the scan found nothing" {
+  var store = bank([("room1/9", 1)]), first = store.begin(), second = store.begin()
+  if first.scan(with_prefix("room2/")).is_empty() { first.put("room2/ann", 1) }
+  if second.scan(with_prefix("room2/")).is_empty() { second.put("room2/bo", 1) }
+
+  store.commit(first)
+  store.commit(second) catch conflict {
+    expect conflict == Conflict { key: "room2/ann", change: :added, scanned: with_prefix("room2/") }
+  }
+
+  expect store.get("room2/bo") is none
+}
+
+// Scans from b up to h among the keys b, d, f and h. Then another commit writes each of a to i in
+// turn, and this returns the keys that got the scan refused.
+fn keys_that_conflict(limit: Size, order: Order, value: Int?) -> Text {
+  var named = ""
+  for key in "a b c d e f g h i".words() {
+    var store = bank([("b", 1), ("d", 1), ("f", 1), ("h", 1)]), tx = store.begin()
+    _ = tx.scan(Range<Text>.between("b", "h"), limit, order)
+    store.set(key, value)
+    store.commit(tx) catch conflict { named.add(conflict.key) }
+  }
+
+  named
+}
+
+test keys_that_conflict {
+  9, :ascending, 1     => "bcdefg"
+  9, :ascending, none  => "bdf"
+  4, :ascending, 1     => "bcdefg"
+  3, :ascending, 1     => "bcdef"
+  2, :ascending, 1     => "bcd"
+  2, :descending, 1    => "defg"
+  1, :descending, none => "f"
+  0, :ascending, 1     => ""
 }

@@ -40,11 +40,11 @@ pub fn Draft.apply_to(self, edit target: Snapshot<K, V>) {
 
   writes = @writes.scan(Range {})
   for at, write in writes {
-    invariant every done in writes[..at] { identical(target.value_of(done.key), done.item) }
+    invariant every done in writes[..at] { identical(target.value_of(done.key), done.value) }
     invariant every key: K {
       @writes.holds(key) or identical(target.value_of(key), (old target).value_of(key))
     }
 
-    _ = target.write(write.key, write.item)
+    _ = target.write(write.key, write.value)
   }
 }

@@ -51,6 +51,20 @@ pub fn Range.extends_to(self, key: K) -> Bool {
   }
 }
 
+// The part of the range that a scan has gone through when it stops at `last`.
+pub fn Range.up_to(self, take last: K, order: Order) -> Range<K> {
+  claim if @has(old last) {
+    every key: K {
+      result.has(key) == (@has(key) and not precedes(old last, key, order))
+    }
+  }
+
+  match order {
+    :ascending => Range { start: @start, end: :including(last) }
+    :descending => Range { start: :including(last), end: @end }
+  }
+}
+
 // Whether a scan in this order meets `first` before `second`.
 pub spec fn precedes<K: Key + Ordered + Copy + Owned>(first: K, second: K, order: Order) -> Bool {
   if order is :ascending { first < second } else { second < first }

@@ -1,5 +1,12 @@
 // What a transaction has read.
 
-pub data Reads<K: Key + Ordered + Copy + Owned> { keys: Set<K> = Set() }
+import ./range { Range }
 
-pub spec fn Reads.covers(self, key: K) -> Bool { @keys.has(key) }
+pub data Reads<K: Key + Ordered + Copy + Owned> {
+  keys: Set<K> = Set(),
+  ranges: List<Range<K>> = [],
+}
+
+pub spec fn Reads.covers(self, key: K) -> Bool {
+  @keys.has(key) or any range in @ranges { range.has(key) }
+}

@@ -3,7 +3,8 @@
 // Each write stamps its key with a number that no earlier write had. So comparing a key's stamps in
 // two snapshots tells whether it was touched in between, and values never have to be compared.
 
-import ./tree { Tree }
+import ./range { Order, Range, precedes }
+import ./tree { Entry, Tree, is_in_order }
 
 // What happened to a key between two snapshots.
 pub type Change = added | overwritten | removed
@@ -28,6 +29,14 @@ pub fn Snapshot.get(self, key: K) -> Frozen<V>? {
   claim identical(result, @value_of(key))
 
   (try @rows.get(key)).value
+}
+
+// Returns copies of the first `limit` entries in the range, or of all of them if there are fewer.
+pub fn Snapshot.scan(self, range: Range<K>, limit: Size, order: Order) -> List<Entry<K, V>> {
+  claim @is_scan(result, range, limit, order)
+
+  rows = @rows.scan(range, limit, order)
+  rows.map(row => Entry<K, V> { key: row.key, value: row.value.value.value })
 }
 
 // Sets a key's value, or removes the key if the value is none. Returns false if that touched
@@ -68,9 +77,68 @@ pub fn Snapshot.change_since(self, earlier: Snapshot<K, V>, key: K) -> Change? {
   if before is none { :added } else if after is none { :removed } else { :overwritten }
 }
 
+// Returns the least key in the range that has been touched since an earlier snapshot. The time that
+// this takes doesn't depend on how many keys have been added.
+pub fn Snapshot.first_change_since(self, earlier: Snapshot<K, V>, range: Range<K>) -> (K, Change)? {
+  claim if result is some((key, change)) {
+    range.has(key) and @differs_at(earlier, key) and @is_explained(earlier, key, change)
+  } else {
+    every key: K {
+      if range.has(key) { not @differs_at(earlier, key) }
+    }
+  }
+
+  before = earlier.rows.scan(range)
+  after = @rows.scan(range, before.size + 1)
+  for at, was in before {
+    invariant at <= after.size and every i in 0..at {
+      before[i].key == after[i].key and before[i].value.stamp == after[i].value.stamp
+    }
+
+    now = after.get(at) else return (was.key, :removed)
+    if was.key < now.key { return (was.key, :removed) }
+    if now.key < was.key { return (now.key, :added) }
+    if now.value.stamp != was.value.stamp { return (now.key, :overwritten) }
+  }
+
+  ((try after.get(before.size)).key, :added)
+}
+
 // The claims above are written in terms of these definitions.
 
 pub spec fn Snapshot.value_of(self, key: K) -> Frozen<V>? { @rows.lookup(key)?.value }
+
+pub spec fn Snapshot.is_scan(
+  self,
+  entries: [Entry<K, V>],
+  range: Range<K>,
+  limit: Size,
+  order: Order,
+) -> Bool {
+  entries.size <= limit
+    and is_in_order(entries, order)
+    and (every entry in entries {
+      range.has(entry.key) and identical(@value_of(entry.key)?.value, some(entry.value))
+    })
+    and every key: K {
+      if is_reached(key, entries, range, limit, order) and @value_of(key) is not none {
+        any entry in entries { entry.key == key }
+      }
+    }
+}
+
+// Whether a scan that returned these entries got as far as this key.
+pub spec fn is_reached<K: Key + Ordered + Copy + Owned, V: Copy + Owned>(
+  key: K,
+  entries: [Entry<K, V>],
+  range: Range<K>,
+  limit: Size,
+  order: Order,
+) -> Bool {
+  range.has(key)
+    and (entries.size < limit
+      or (entries.last() is some(last) and not precedes(last.key, key, order)))
+}
 
 pub spec fn Snapshot.stamp_of(self, key: K) -> Int? { @rows.lookup(key)?.stamp }
 

@@ -1,11 +1,11 @@
 // An ordered map that's copied in constant time, which is what makes a snapshot cheap.
 //
 // It's an AVL tree whose nodes are shared between copies. An edit replaces just the nodes on the
-// path to its key, and copies their keys and items, so a large item belongs in a Frozen.
+// path to its key, and copies their keys and values, so a large value belongs in a Frozen.
 
 import ./range { Order, Range, precedes }
 
-pub data Entry<K, T> { key: K, item: T }
+pub data Entry<K, T> { key: K, value: T }
 
 pub type Tree<K: Key + Ordered + Copy + Owned, T: Copy + Owned> { root: Frozen<Node<K, T>>? }
 
@@ -29,7 +29,7 @@ pub fn Tree.get(self, key: K) -> read T? {
   claim identical(result, @lookup(key))
 
   some(node) = @root else return none
-  if key == node.entry.key { return node.entry.item }
+  if key == node.entry.key { return node.entry.value }
   if key < node.entry.key { node.left.get(key) } else { node.right.get(key) }
 }
 
@@ -40,11 +40,11 @@ pub fn Tree.has(self, key: K) -> Bool {
 }
 
 // allow(deep-input): a tree is balanced, so even 2^40 keys are under 60 levels deep.
-pub fn Tree.put(edit self, take key: K, take item: T) {
+pub fn Tree.put(edit self, take key: K, take value: T) {
   claim every other: K {
     identical(
       @lookup(other),
-      if other == old key { some(old item) } else { (old self).lookup(other) },
+      if other == old key { some(old value) } else { (old self).lookup(other) },
     )
   }
 
@@ -52,16 +52,16 @@ pub fn Tree.put(edit self, take key: K, take item: T) {
   claim terminates
 
   var (left, entry, right) = @take_parts() else {
-    self = joined(Tree.new(), Entry { key, item }, Tree.new())
+    self = joined(Tree.new(), Entry { key, value }, Tree.new())
     return
   }
 
   if key == entry.key {
-    entry.item = item
+    entry.value = value
   } else if key < entry.key {
-    left.put(key, item)
+    left.put(key, value)
   } else {
-    right.put(key, item)
+    right.put(key, value)
   }
 
   self = balanced(left, entry, right)
@@ -99,7 +99,7 @@ pub fn Tree.remove(edit self, key: K) {
 fn Tree.pop_first(edit self) -> Entry<K, T>? {
   claim (result is none) == (old @root is none)
   claim if result is some(first) {
-    identical((old self).lookup(first.key), some(first.item)) and every key: K {
+    identical((old self).lookup(first.key), some(first.value)) and every key: K {
       if key <= first.key {
         not @holds(key) and (key == first.key or not (old self).holds(key))
       } else {
@@ -130,7 +130,7 @@ pub fn Tree.scan(
 ) -> List<Entry<K, T>> {
   claim result.size <= limit and is_in_order(result, order)
   claim every entry in result {
-    range.has(entry.key) and identical(@lookup(entry.key), some(entry.item))
+    range.has(entry.key) and identical(@lookup(entry.key), some(entry.value))
   }
 
   // A key is only left out if the list was already full.
@@ -234,7 +234,7 @@ fn balanced<K: Key + Ordered + Copy + Owned, T: Copy + Owned>(
 
 pub spec fn Tree.lookup(self, key: K) -> T? {
   node = @root else return none
-  if key == node.entry.key { return node.entry.item }
+  if key == node.entry.key { return node.entry.value }
   if key < node.entry.key { node.left.lookup(key) } else { node.right.lookup(key) }
 }
 
@@ -252,7 +252,7 @@ pub spec fn is_in_order<K: Key + Ordered + Copy + Owned, T: Copy + Owned>(
 // All the entries in a range.
 spec fn Tree.listing(self, range: Range<K>, order: Order) -> List<Entry<K, T>> {
   claim every entry in result {
-    range.has(entry.key) and identical(@lookup(entry.key), some(entry.item))
+    range.has(entry.key) and identical(@lookup(entry.key), some(entry.value))
   }
 
   claim every key: K {
@@ -294,7 +294,7 @@ spec fn is_join<K: Key + Ordered + Copy + Owned, T: Copy + Owned>(
     identical(
       whole.lookup(key),
       if key == entry.key {
-        some(entry.item)
+        some(entry.value)
       } else if key < entry.key {
         left.lookup(key)
       } else {

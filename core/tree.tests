@@ -8,9 +8,9 @@ test "a tree agrees with a Map, and its earlier copies stay as they were" (edits
   var versions = List<(Tree<Int, u8>, Map<Int, u8>)>()
   for change in edits {
     match change {
-      :put(key, item) => {
-        tree.put(key, item)
-        model[key] = item
+      :put(key, value) => {
+        tree.put(key, value)
+        model[key] = value
       }
       :remove(key) => {
         tree.remove(key)
@@ -46,7 +46,7 @@ test "a scan agrees with filtering a sorted list" {
   for start in bounds {
     for end in bounds {
       range = Range { start, end }
-      inside = keys.filter(key => range.has(key)).map(key => Entry { key, item: -key })
+      inside = keys.filter(key => range.has(key)).map(key => Entry { key, value: -key })
       expect tree.scan(range) == inside
       for limit in 0..=7 {
         expect tree.scan(range, limit) == inside.first_items(limit)
