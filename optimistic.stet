@@ -33,6 +33,9 @@ Conflict<K: Key + Ordered + Copy + Owned + Shown> is Shown {
   }
 }
 
+// A branch fails with this to say that it can't go on until something that it read has changed.
+pub data Wait {}
+
 // The committed keys and values.
 pub type Store<K: Key + Ordered + Copy + Owned, V: Copy + Owned> { committed: Snapshot<K, V> }
 
@@ -173,6 +176,33 @@ pub fn Transaction.remove(edit self, key: K) {
   claim @sees(key) is none and @has_only_written(old self, key)
 
   @draft.write(key, none)
+}
+
+// Runs a branch, and undoes its writes if it fails. What it read still counts as read, since that's
+// why it failed.
+pub fn Transaction.attempt<K: Key + Ordered + Copy + Owned, V: Copy + Owned, T: Owned, E>(
+  edit self,
+  branch: fn(edit Transaction<K, V>) -> T fails E,
+) -> T fails E {
+  claim if fails { identical(@draft, old @draft) }
+
+  before = copy @draft
+  branch(edit self) catch problem {
+    @draft = before
+    fail problem
+  }
+}
+
+// Attempts `first`, and if that fails with Wait, attempts `second` in its place. If both wait then
+// so does this, for a change to anything that either of them read.
+pub fn Transaction.or_else<K: Key + Ordered + Copy + Owned, V: Copy + Owned, T: Owned, E>(
+  edit self,
+  first: fn(edit Transaction<K, V>) -> T fails Wait | E,
+  second: fn(edit Transaction<K, V>) -> T fails Wait | E,
+) -> T fails Wait | E {
+  claim if fails { identical(@draft, old @draft) }
+
+  @attempt(first) catch Wait { @attempt(second) }
 }
 
 // The claims above are written in terms of these definitions, which are never compiled.

@@ -136,3 +136,55 @@ test keys_that_conflict {
   1, :descending, none => "f"
   0, :ascending, 1     => ""
 }
+
+data Closed {}
+
+// This writes before it knows whether it can go on, so that there's something to undo.
+fn withdraw(edit tx: Transaction<Text, Int>, name: Str, amount: Int) -> Text {
+  tx.put("tried {name}", amount)
+  balance = tx.get(name) else fail Closed {}
+  if balance < amount { fail Wait {} }
+  tx.put(name, balance - amount)
+  name
+}
+
+fn withdraw_from_either(edit tx: Transaction<Text, Int>, amount: Int) -> Text {
+  tx.or_else(
+    branch => withdraw(edit branch, "ann", amount),
+    branch => withdraw(edit branch, "bo", amount),
+  )
+}
+
+test "the second branch runs only if the first waits, and without the first one's writes" {
+  var store = bank([("ann", 5), ("bo", 20)]), tx = store.begin()
+  expect withdraw_from_either(edit tx, 2) == "ann"
+  expect tx.get("tried bo") is none
+
+  expect withdraw_from_either(edit tx, 10) == "bo"
+  store.commit(tx)
+  expect store.get("ann") == 3 and store.get("bo") == 10
+  expect store.get("tried ann") == 2 and store.get("tried bo") == 10
+}
+
+test "what an abandoned branch read is still checked" {
+  var store = bank([("ann", 5), ("bo", 20)]), tx = store.begin()
+  expect withdraw_from_either(edit tx, 10) == "bo"
+  store.set("ann", 50)
+  expect store.commit(tx) fails Conflict { key: "ann", .. }
+}
+
+test "a branch's own failure is passed on, and undoes its writes" {
+  var store = bank([("bo", 20)]), tx = store.begin()
+  expect withdraw_from_either(edit tx, 10) fails Closed {}
+  expect keys_of(tx.scan(Range {})) == "bo"
+}
+
+test "branches nest, and an outer one takes back what an inner one kept" {
+  var store = bank([("ann", 5), ("bo", 20)]), tx = store.begin()
+  expect tx.attempt(branch => {
+    _ = withdraw_from_either(edit branch, 15)
+    withdraw_from_either(edit branch, 15)
+  }) fails Wait {}
+
+  expect keys_of(tx.scan(Range {})) == "ann bo" and tx.get("bo") == 20
+}
