@@ -1,0 +1,199 @@
+// The transactions that are waiting, with an index from what they read.
+
+import ./range { Range }
+import ./reads { Reads }
+
+// Names one wait. A store never gives out the same one twice.
+pub type Waiter { pub readonly id: Int }
+
+// Names a waiter to run again, and a key that it read and that a commit touched.
+pub data Wakeup<K> { waiter: Waiter, key: K }
+
+pub type Waiters<K: Key + Ordered + Copy + Owned> {
+  reads: Map<Waiter, Reads<K>>,
+  by_key: Map<K, Set<Waiter>>,
+  scanners: Set<Waiter>,  // Those that read a range.
+  next_id: Int,
+}
+  claim every waiter, _ in @reads { waiter.id < @next_id }
+  claim every waiter: Waiter {
+    every key: K {
+      is_listed(@by_key, key, waiter) == (@reads.get(waiter) is some(seen) and seen.keys.has(key))
+    }
+  }
+  claim every waiter: Waiter {
+    @scanners.has(waiter) == (@reads.get(waiter) is some(seen) and seen.ranges.size > 0)
+  }
+
+pub fn Waiters.new() -> Waiters<K> {
+  Waiters { reads: Map(), by_key: Map(), scanners: Set(), next_id: 0 }
+}
+
+pub fn Waiters.has(self, waiter: Waiter) -> Bool { @reads.has(waiter) }
+
+pub fn Waiters.add(edit self, take seen: Reads<K>) -> Waiter {
+  claim not (old self).has(result) and identical(@reads_of(result), some(old seen))
+  claim every other: Waiter {
+    other == result or identical(@reads_of(other), (old self).reads_of(other))
+  }
+
+  waiter = Waiter { id: @next_id }
+  @next_id += 1
+  for key in seen.keys {
+    invariant every other: Waiter {
+      every each: K {
+        is_listed(@by_key, each, other)
+          == (is_listed(old @by_key, each, other)
+            or (other == waiter and seen.keys.has(each) and not _rest.has(each)))
+      }
+    }
+
+    _ = @by_key.get_or_insert(key, Set()).add(waiter)
+  }
+
+  if not seen.ranges.is_empty() { _ = @scanners.add(waiter) }
+  @reads[waiter] = seen
+  waiter
+}
+
+// Returns false if the waiter had already gone.
+pub fn Waiters.remove(edit self, waiter: Waiter) -> Bool {
+  claim result == (old self).has(waiter) and not @has(waiter)
+  claim every other: Waiter {
+    other == waiter or identical(@reads_of(other), (old self).reads_of(other))
+  }
+
+  seen = @reads.swap_remove(waiter) else return false
+  for key in seen.keys {
+    invariant every other: Waiter {
+      every each: K {
+        is_listed(@by_key, each, other)
+          == (is_listed(old @by_key, each, other) and (other != waiter or _rest.has(each)))
+      }
+    }
+
+    edit listed = @by_key.get(key) else panic("each key that a waiter read is in the index")
+    _ = listed.swap_remove(waiter)
+    if listed.is_empty() { _ = @by_key.swap_remove(key) }
+  }
+
+  _ = @scanners.swap_remove(waiter)
+  true
+}
+
+// Removes and returns the waiters that read any of these keys, with the longest wait first.
+pub fn Waiters.wake(edit self, touched: [K]) -> List<Wakeup<K>> {
+  proved require is_ascending(touched)
+  claim every wakeup in result {
+    touched.has(wakeup.key) and (old self).awaits(wakeup.waiter, wakeup.key)
+  }
+
+  claim every waiter: Waiter {
+    every key in touched {
+      if (old self).awaits(waiter, key) { is_named(waiter, result) }
+    }
+  }
+
+  claim every waiter: Waiter {
+    if is_named(waiter, result) {
+      not @has(waiter)
+    } else {
+      identical(@reads_of(waiter), (old self).reads_of(waiter))
+    }
+  }
+
+  var wakeups = @find_affected(touched).map((waiter, key) => Wakeup { waiter, key })
+  wakeups.sort_by(wakeup => wakeup.waiter.id)
+  for wakeup in wakeups { _ = @remove(wakeup.waiter) }
+  wakeups
+}
+
+fn Waiters.find_affected(self, touched: [K]) -> Map<Waiter, K> {
+  proved require is_ascending(touched)
+  claim every waiter, key in result { touched.has(key) and @awaits(waiter, key) }
+  claim every waiter: Waiter {
+    every key in touched {
+      if @awaits(waiter, key) { result.has(waiter) }
+    }
+  }
+
+  var affected = Map<Waiter, K>()
+  if touched.is_empty() { return affected }
+
+  for at, key in touched {
+    invariant every waiter: Waiter {
+      every done in touched[..at] {
+        if is_listed(@by_key, done, waiter) { affected.has(waiter) }
+      }
+    }
+
+    listed = @by_key.get(key) else continue
+    for waiter in listed { affected[waiter] = key }
+  }
+
+  for waiter in @scanners {
+    invariant every other: Waiter {
+      every key in touched {
+        if is_listed(@by_key, key, other) { affected.has(other) }
+      }
+    }
+
+    invariant every other: Waiter {
+      every key in touched {
+        if @awaits(other, key) { affected.has(other) or _rest.has(other) }
+      }
+    }
+
+    if first_inside(@reads[waiter].ranges, touched) is some(key) { affected[waiter] = key }
+  }
+
+  affected
+}
+
+// Returns one of the keys that's in one of the ranges.
+fn first_inside<K: Key + Ordered + Copy + Owned>(ranges: [Range<K>], keys: [K]) -> K? {
+  proved require is_ascending(keys)
+  claim if result is some(key) {
+    keys.has(key) and any range in ranges { range.has(key) }
+  } else {
+    every range in ranges {
+      every key in keys { not range.has(key) }
+    }
+  }
+
+  for range in ranges {
+    key = keys.get(keys.partition_point(each => not range.starts_by(each))) else continue
+    if range.extends_to(key) { return key }
+  }
+
+  none
+}
+
+// The claims above are written in terms of these definitions.
+
+pub spec fn Waiters.reads_of(self, waiter: Waiter) -> Reads<K>? { @reads.get(waiter) }
+
+pub spec fn Waiters.awaits(self, waiter: Waiter, key: K) -> Bool {
+  @reads_of(waiter) is some(seen) and seen.covers(key)
+}
+
+pub spec fn is_named<K: Key + Ordered + Copy + Owned>(
+  waiter: Waiter,
+  wakeups: [Wakeup<K>],
+) -> Bool {
+  any wakeup in wakeups { wakeup.waiter == waiter }
+}
+
+pub spec fn is_ascending<K: Key + Ordered + Copy + Owned>(keys: [K]) -> Bool {
+  every i in 0..keys.size {
+    every j in i + 1..keys.size { keys[i] < keys[j] }
+  }
+}
+
+spec fn is_listed<K: Key + Ordered + Copy + Owned>(
+  by_key: Map<K, Set<Waiter>>,
+  key: K,
+  waiter: Waiter,
+) -> Bool {
+  by_key.get(key) is some(listed) and listed.has(waiter)
+}
