@@ -10,12 +10,15 @@ import ./core/range
 import ./core/reads { Reads }
 import ./core/snapshot { Snapshot, is_reached }
 import ./core/tree
+import ./core/waiters { Waiters, is_named }
 
 pub type Bound<K> = range.Bound<K>
 pub type Range<K: Key + Ordered + Copy + Owned> = range.Range<K>
 pub type Order = range.Order
 pub type Entry<K, V> = tree.Entry<K, V>
 pub type Change = snapshot.Change
+pub type Waiter = waiters.Waiter
+pub type Wakeup<K> = waiters.Wakeup<K>
 
 // Why a transaction was refused: a later commit made this change to a key that it had read.
 pub data Conflict<K: Key + Ordered + Copy + Owned> {
@@ -36,8 +39,11 @@ Conflict<K: Key + Ordered + Copy + Owned + Shown> is Shown {
 // A branch fails with this to say that it can't go on until something that it read has changed.
 pub data Wait {}
 
-// The committed keys and values.
-pub type Store<K: Key + Ordered + Copy + Owned, V: Copy + Owned> { committed: Snapshot<K, V> }
+// The committed keys and values, and the transactions that are waiting for them to change.
+pub type Store<K: Key + Ordered + Copy + Owned, V: Copy + Owned> {
+  committed: Snapshot<K, V>,
+  waiting: Waiters<K>,
+}
 
 // To abandon a transaction, just drop it. Nothing ties it to one store, so hand it back only to the
 // store that began it.
@@ -52,7 +58,7 @@ pub fn with_prefix(prefix: Str) -> Range<Text> { range.with_prefix(prefix) }
 pub fn Store.new() -> Store<K, V> {
   claim every key: K { result.value_of(key) is none }
 
-  Store { committed: Snapshot.new() }
+  Store { committed: Snapshot.new(), waiting: Waiters.new() }
 }
 
 // Returns a copy of a key's committed value, outside any transaction.
@@ -75,8 +81,9 @@ pub fn Store.begin(self) -> Transaction<K, V> {
   Transaction { draft: Draft.new(@committed), reads: Reads {} }
 }
 
-// Makes all of a transaction's writes, or fails and makes none.
-pub fn Store.commit(edit self, take tx: Transaction<K, V>) fails Conflict<K> {
+// Makes all of a transaction's writes, or fails and makes none. Returns the waiters that read a key
+// which this touched, with the longest wait first. Each is named only once, so don't drop them.
+pub fn Store.commit(edit self, take tx: Transaction<K, V>) -> List<Wakeup<K>> fails Conflict<K> {
   claim fails == (old self).is_stale(old tx)
   claim if fails { identical(self, old self) }
   claim if succeeds {
@@ -102,8 +109,65 @@ pub fn Store.commit(edit self, take tx: Transaction<K, V>) fails Conflict<K> {
 
   claim if fails Conflict(conflict) { @is_to_blame(conflict, old tx) }
 
+  // A waiter is named exactly if something that it read was touched. The others go on waiting.
+  claim if succeeds {
+    every wakeup in result {
+      (old self).awaits(wakeup.waiter, wakeup.key) and @differs_at(old self, wakeup.key)
+    }
+  }
+
+  claim if succeeds {
+    every waiter: Waiter {
+      every key: K {
+        if (old self).awaits(waiter, key) and @differs_at(old self, key) {
+          is_named(waiter, result)
+        }
+      }
+    }
+  }
+
+  claim if succeeds {
+    every waiter: Waiter {
+      if is_named(waiter, result) { not @is_waiting(waiter) } else { @keeps_wait(old self, waiter) }
+    }
+  }
+
   @check(tx)
-  tx.draft.apply_to(edit @committed)
+  touched = tx.draft.apply_to(edit @committed)
+  @waiting.wake(touched)
+}
+
+// Ends a transaction that can't go on, and drops its writes. The first commit that touches
+// something it read will name the waiter that this returns. If one already has, this fails, and the
+// transaction should be run again at once.
+pub fn Store.wait(edit self, take tx: Transaction<K, V>) -> Waiter fails Conflict<K> {
+  claim fails == (old self).is_stale(old tx)
+  claim if fails Conflict(conflict) { identical(self, old self) and @is_to_blame(conflict, old tx) }
+  claim identical(@committed, old @committed)
+  claim if succeeds {
+    @is_waiting(result)
+      and not (old self).is_waiting(result)
+      and every key: K { @awaits(result, key) == (old tx).has_read(key) }
+  }
+
+  claim if succeeds {
+    every other: Waiter { other == result or @keeps_wait(old self, other) }
+  }
+
+  @check(tx)
+  @waiting.add(take tx.reads)
+}
+
+// Returns false once a commit has named the waiter, or it has been canceled.
+pub fn Store.is_waiting(self, waiter: Waiter) -> Bool { @waiting.has(waiter) }
+
+// Forgets a waiter. Returns false if it was no longer waiting.
+pub fn Store.cancel(edit self, waiter: Waiter) -> Bool {
+  claim result == (old self).is_waiting(waiter) and not @is_waiting(waiter)
+  claim identical(@committed, old @committed)
+  claim every other: Waiter { other == waiter or @keeps_wait(old self, other) }
+
+  @waiting.remove(waiter)
 }
 
 // Fails if `commit` would, which lets a long transaction give up early.
@@ -215,6 +279,16 @@ pub spec fn Store.began(self, tx: Transaction<K, V>) -> Bool { @committed.follow
 // Whether a commit since the transaction began has added, overwritten or removed this key.
 pub spec fn Store.has_touched(self, tx: Transaction<K, V>, key: K) -> Bool {
   @committed.differs_at(tx.draft.base, key)
+}
+
+pub spec fn Store.differs_at(self, earlier: Store<K, V>, key: K) -> Bool {
+  @committed.differs_at(earlier.committed, key)
+}
+
+pub spec fn Store.awaits(self, waiter: Waiter, key: K) -> Bool { @waiting.awaits(waiter, key) }
+
+pub spec fn Store.keeps_wait(self, earlier: Store<K, V>, waiter: Waiter) -> Bool {
+  identical(@waiting.reads_of(waiter), earlier.waiting.reads_of(waiter))
 }
 
 pub spec fn Store.is_stale(self, tx: Transaction<K, V>) -> Bool {

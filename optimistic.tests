@@ -2,12 +2,12 @@ type Bank = Store<Text, Int>
 
 fn bank(balances: [(Text, Int)]) -> Bank {
   var store = Bank.new()
-  for (name, balance) in balances { store.set(name, balance) }
+  for (name, balance) in balances { _ = store.set(name, balance) }
   store
 }
 
 // Commits one write in a transaction of its own. A value of none removes the key.
-fn Store.set(edit self, key: K, take value: V?) {
+fn Store.set(edit self, key: K, take value: V?) -> List<Wakeup<K>> {
   var tx = @begin()
   if value is some(kept) { tx.put(key, kept) } else { tx.remove(key) }
   @commit(tx) catch _ { panic("a transaction that reads nothing can't be refused") }
@@ -20,7 +20,7 @@ test "writes stay private until they're committed" {
   expect tx.get("cy") == 1 and tx.get("bo") is none
   expect store.get("cy") is none and store.get("bo") == 5
 
-  store.commit(tx)
+  _ = store.commit(tx)
   expect store.get("ann") == 10 and store.get("cy") == 1 and store.get("bo") is none
 }
 
@@ -30,7 +30,7 @@ test "an update isn't lost, and the refused transaction writes nothing" {
   second.put("ann", (second.get("ann") else 0) + 2)
   second.put("receipt", 2)
 
-  store.commit(first)
+  _ = store.commit(first)
   expect store.check(second) fails Conflict { key: "ann", change: :overwritten, .. }
   expect store.commit(second) fails Conflict { key: "ann", change: :overwritten, .. }
   expect store.get("ann") == 11 and store.get("receipt") is none
@@ -41,14 +41,14 @@ test "two doctors can't each go off call because the other is on" {
   if ann.get("bo") is not none { ann.remove("ann") }
   if bo.get("ann") is not none { bo.remove("bo") }
 
-  store.commit(ann)
+  _ = store.commit(ann)
   expect store.commit(bo) fails Conflict { key: "ann", change: :removed, .. }
 }
 
 test "finding no key is a read, even in a transaction that writes nothing" {
   var store = bank([]), tx = store.begin()
   expect tx.get("ann") is none
-  store.set("ann", 1)
+  _ = store.set("ann", 1)
   expect store.commit(tx) fails Conflict { key: "ann", change: :added, .. }
 }
 
@@ -56,8 +56,8 @@ test "writes to the same key don't conflict, and the last commit wins" {
   var store = bank([("ann", 10)]), tx = store.begin()
   tx.put("ann", 1)
   expect tx.get("ann") == 1
-  store.set("ann", 2)
-  store.commit(tx)
+  _ = store.set("ann", 2)
+  _ = store.commit(tx)
   expect store.get("ann") == 1
 }
 
@@ -66,16 +66,16 @@ test "a transaction that's going to be refused still sees one consistent state" 
   expect audit.get("ann") == 10
   transfer.put("ann", 0)
   transfer.put("bo", 10)
-  store.commit(transfer)
+  _ = store.commit(transfer)
   expect audit.get("bo") == 0
 }
 
 test "a key that's absent again, or was never there, doesn't cause a refusal" {
   var store = bank([]), tx = store.begin()
   expect tx.get("ann") is none and tx.get("bo") is none
-  store.set("ann", 1)
-  store.set("ann", none)
-  store.set("bo", none)
+  _ = store.set("ann", 1)
+  _ = store.set("ann", none)
+  _ = store.set("bo", none)
   expect store.commit(tx) succeeds
 }
 
@@ -104,8 +104,8 @@ test "a new key inside a scanned range is a conflict, even if the scan found not
   if first.scan(with_prefix("room2/")).is_empty() { first.put("room2/ann", 1) }
   if second.scan(with_prefix("room2/")).is_empty() { second.put("room2/bo", 1) }
 
-  store.commit(first)
-  store.commit(second) catch conflict {
+  _ = store.commit(first)
+  _ = store.commit(second) catch conflict {
     expect conflict == Conflict { key: "room2/ann", change: :added, scanned: with_prefix("room2/") }
   }
 
@@ -119,8 +119,8 @@ fn keys_that_conflict(limit: Size, order: Order, value: Int?) -> Text {
   for key in "a b c d e f g h i".words() {
     var store = bank([("b", 1), ("d", 1), ("f", 1), ("h", 1)]), tx = store.begin()
     _ = tx.scan(Range<Text>.between("b", "h"), limit, order)
-    store.set(key, value)
-    store.commit(tx) catch conflict { named.add(conflict.key) }
+    _ = store.set(key, value)
+    _ = store.commit(tx) catch conflict { named.add(conflict.key) }
   }
 
   named
@@ -161,7 +161,7 @@ test "the second branch runs only if the first waits, and without the first one'
   expect tx.get("tried bo") is none
 
   expect withdraw_from_either(edit tx, 10) == "bo"
-  store.commit(tx)
+  _ = store.commit(tx)
   expect store.get("ann") == 3 and store.get("bo") == 10
   expect store.get("tried ann") == 2 and store.get("tried bo") == 10
 }
@@ -169,7 +169,7 @@ test "the second branch runs only if the first waits, and without the first one'
 test "what an abandoned branch read is still checked" {
   var store = bank([("ann", 5), ("bo", 20)]), tx = store.begin()
   expect withdraw_from_either(edit tx, 10) == "bo"
-  store.set("ann", 50)
+  _ = store.set("ann", 50)
   expect store.commit(tx) fails Conflict { key: "ann", .. }
 }
 
@@ -187,4 +187,44 @@ test "branches nest, and an outer one takes back what an inner one kept" {
   }) fails Wait {}
 
   expect keys_of(tx.scan(Range {})) == "ann bo" and tx.get("bo") == 20
+}
+
+test "a waiter is named once, by the first commit that touches what either branch read" {
+  var store = bank([("ann", 5), ("bo", 5)]), tx = store.begin()
+  expect withdraw_from_either(edit tx, 10) fails Wait {}
+  tx.put("note", 1)
+  waiter = store.wait(tx)
+  expect store.get("note") is none
+
+  expect store.set("cy", 50).is_empty() and store.set("note", 2).is_empty()
+  expect store.is_waiting(waiter)
+
+  key: Text = each("ann", "bo")
+  expect store.set(key, 50) == [Wakeup { waiter, key }]
+  expect not store.is_waiting(waiter)
+  expect store.set("ann", 60).is_empty() and store.set("bo", 60).is_empty()
+}
+
+test "a change between the read and the wait isn't missed" {
+  var store = bank([("ann", 5)]), tx = store.begin()
+  expect withdraw(edit tx, "ann", 10) fails Wait {}
+  _ = store.set("ann", 50)
+  expect store.wait(tx) fails Conflict { key: "ann", .. }
+}
+
+test "a waiter on an empty range is woken by a key that appears in it" {
+  var store = bank([]), tx = store.begin()
+  expect tx.scan(with_prefix("jobs/"), limit: 1).is_empty()
+  waiter = store.wait(tx)
+
+  expect store.set("jobs0", 1).is_empty() and store.set("jobs/1", none).is_empty()
+  expect store.set("jobs/1", 1) == [Wakeup<Text> { waiter, key: "jobs/1" }]
+}
+
+test "a canceled waiter isn't named" {
+  var store = bank([]), tx = store.begin()
+  expect tx.get("ann") is none
+  waiter = store.wait(tx)
+  expect store.cancel(waiter) and not store.cancel(waiter)
+  expect store.set("ann", 1).is_empty()
 }

@@ -3,6 +3,7 @@
 import ./range { Range }
 import ./snapshot { Snapshot }
 import ./tree { Tree }
+import ./waiters { is_ascending }
 
 // A write of none removes its key. The view is the base with the writes made, so that a read
 // doesn't have to merge the two.
@@ -24,27 +25,35 @@ pub fn Draft.write(edit self, key: K, take value: Frozen<V>?) {
   @writes.put(key, value)
 }
 
-// Makes the same writes in another snapshot.
-pub fn Draft.apply_to(self, edit target: Snapshot<K, V>) {
+// Makes the same writes in another snapshot, and returns the keys that this touched.
+pub fn Draft.apply_to(self, edit target: Snapshot<K, V>) -> List<K> {
   claim every key: K {
     identical(target.value_of(key), @writes.lookup(key) else (old target).value_of(key))
   }
 
-  claim every key: K {
-    if target.differs_at(old target, key) { @writes.holds(key) }
-  }
-
+  claim is_ascending(result) and every key in result { @writes.holds(key) }
+  claim every key: K { result.has(key) == target.differs_at(old target, key) }
   claim every earlier: Snapshot<K, V> {
     if (old target).follows(earlier) { target.follows(earlier) }
   }
 
   writes = @writes.scan(Range {})
+  var touched = List<K>()
   for at, write in writes {
     invariant every done in writes[..at] { identical(target.value_of(done.key), done.value) }
     invariant every key: K {
       @writes.holds(key) or identical(target.value_of(key), (old target).value_of(key))
     }
 
-    _ = target.write(write.key, write.value)
+    invariant is_ascending(touched)
+    invariant every key in touched {
+      @writes.holds(key) and every later in writes[at..] { key < later.key }
+    }
+
+    invariant every key: K { touched.has(key) == target.differs_at(old target, key) }
+
+    if target.write(write.key, write.value) { touched.push(write.key) }
   }
+
+  touched
 }
