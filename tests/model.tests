@@ -1,0 +1,255 @@
+// Runs interleaved transactions on a store and on a plain model of SPEC.md, and compares them.
+
+import optimistic { Bound, Conflict, Order, Range, Store, Transaction, Wait, Waiter }
+import random
+
+const key_count = 8
+const slot_count = 3
+
+type SmallKey = Int where 0 <= it < key_count
+type Slot = Int where 0 <= it < slot_count
+type Limit = Int where 0 <= it <= key_count + 1
+
+data Scan { start: Bound<SmallKey>, end: Bound<SmallKey>, limit: Limit, order: Order }
+
+// `abandon` takes its actions in a branch that then waits.
+type Action =
+  | get(SmallKey)
+  | put(SmallKey, u8)
+  | remove(SmallKey)
+  | scan(Scan)
+  | abandon(List<Action>)
+
+// A slot holds one open transaction, and gets a new one when that ends.
+type Step = act(Slot, Action) | commit(Slot) | wait(Slot) | drop(Slot) | cancel_oldest
+
+// The entries that each read returned.
+type Answers = List<List<(Int, u8)>>
+
+fn perform(edit tx: Transaction<Int, u8>, action: Action, edit answers: Answers) {
+  match action {
+    :get(key) => answers.push(if tx.get(key) is some(value) { [(key, value)] } else { [] })
+    :put(key, value) => tx.put(key, value)
+    :remove(key) => tx.remove(key)
+    :scan(scan) => {
+      range = Range<Int> { start: widened(scan.start), end: widened(scan.end) }
+      answers.push(tx.scan(range, scan.limit, scan.order).map(entry => (entry.key, entry.value)))
+    }
+    :abandon(actions) => tx.or_else(
+      branch => {
+        for each in actions { perform(edit branch, each, edit answers) }
+        fail Wait {}
+      },
+      _ => {},
+    ) catch Wait {
+      panic("the second branch doesn't wait")
+    }
+  }
+}
+
+fn widened(bound: Bound<SmallKey>) -> Bound<Int> {
+  match bound {
+    :open => :open
+    :including(key) => :including(key)
+    :excluding(key) => :excluding(key)
+  }
+}
+
+// A transaction that has a Map all to itself.
+data Solo {
+  values: Map<Int, u8>,
+  written: Set<Int> = Set(),
+  seen: Set<Int> = Set(),
+  answers: Answers = [],
+}
+
+fn Solo.perform(edit self, action: Action) {
+  match action {
+    :get(key) => {
+      if not @written.has(key) { _ = @seen.add(key) }
+      @answers.push(if @values.get(key) is some(value) { [(key, value)] } else { [] })
+    }
+    :put(key, value) => {
+      @values[key] = value
+      _ = @written.add(key)
+    }
+    :remove(key) => {
+      _ = @values.swap_remove(key)
+      _ = @written.add(key)
+    }
+    :scan(scan) => {
+      var found = List<(Int, u8)>()
+      for n in 0..key_count {
+        key = if scan.order is :ascending { n } else { key_count - 1 - n }
+        if found.size == scan.limit or is_outside(scan, key) { continue }
+        _ = @seen.add(key)
+        if @values.get(key) is some(value) { found.push((key, value)) }
+      }
+
+      @answers.push(found)
+    }
+    :abandon(actions) => {
+      before = copy self
+      for each in actions { @perform(each) }
+      @values = before.values
+      @written = before.written
+    }
+  }
+}
+
+fn is_outside(scan: Scan, key: Int) -> Bool {
+  (scan.start is :including(low) and key < low)
+    or (scan.start is :excluding(under) and key <= under)
+    or (scan.end is :including(high) and key > high)
+    or (scan.end is :excluding(over) and key >= over)
+}
+
+type Open {
+  tx: Transaction<Int, u8>,
+  solo: Solo,
+  began_with: Map<Int, u8>,
+  actions: List<Action> = [],
+  answers: Answers = [],
+  written_since: Set<Int> = Set(),  // By the transactions that have committed since this began.
+}
+
+type World {
+  store: Store<Int, u8> = Store.new(),
+  values: Map<Int, u8> = Map(),
+  slots: List<Open> = [],
+  waiting: List<(Waiter, Set<Int>)> = [],
+}
+
+fn World.begin(self) -> Open {
+  Open { tx: @store.begin(), solo: Solo { values: @values }, began_with: @values }
+}
+
+fn World.end(edit self, slot: Slot) -> Open {
+  next = @begin()
+  replace(edit @slots[slot], next)
+}
+
+// The conflicts that a transaction may be refused with. If there are any, it has to be.
+fn World.conflicts(self, open: Open) -> List<(Int, optimistic.Change)> {
+  var found = List<(Int, optimistic.Change)>()
+  for key in open.solo.seen.intersection(open.written_since) {
+    match (open.began_with.has(key), @values.has(key)) {
+      (false, false) => {}
+      (false, true) => found.push((key, :added))
+      (true, false) => found.push((key, :removed))
+      (true, true) => found.push((key, :overwritten))
+    }
+  }
+
+  found
+}
+
+fn World.commit(edit self, take open: Open) {
+  conflicts = @conflicts(open)
+  wakeups = @store.commit(take open.tx) catch conflict {
+    expect conflicts.has((conflict.key, conflict.change))
+    return
+  }
+
+  expect conflicts.is_empty()
+
+  // Running it alone, at this moment, gives the answers that it got.
+  var serial = Solo { values: @values }
+  for action in open.actions { serial.perform(action) }
+  expect serial.answers == open.answers
+
+  touched = Set.of(serial.written.filter(key => @values.has(key) or serial.values.has(key)).keys())
+  @values = serial.values
+  for edit other in @slots { other.written_since.add_all(touched) }
+
+  due = @waiting.filter(((_, seen)) => seen.has_any(touched))
+  expect wakeups.map(wakeup => wakeup.waiter) == due.map(((waiter, _)) => waiter)
+  for at, wakeup in wakeups { expect touched.has(wakeup.key) and due[at].1.has(wakeup.key) }
+  @waiting.retain(((_, seen)) => not seen.has_any(touched))
+}
+
+fn World.wait(edit self, take open: Open) {
+  conflicts = @conflicts(open)
+  waiter = @store.wait(take open.tx) catch conflict {
+    expect conflicts.has((conflict.key, conflict.change))
+    return
+  }
+
+  expect conflicts.is_empty()
+  @waiting.push((waiter, open.solo.seen))
+}
+
+fn check_steps(steps: [Step]) {
+  var world = World {}
+  for _ in 0..slot_count { world.slots.push(world.begin()) }
+
+  for step in steps {
+    match step {
+      :act(slot, action) => {
+        edit open = world.slots[slot]
+        perform(edit open.tx, action, edit open.answers)
+        open.solo.perform(action)
+        open.actions.push(action)
+        expect open.answers == open.solo.answers
+      }
+      :commit(slot) => {
+        world.commit(world.end(slot))
+        _ = world.end(slot)  // The slot's next transaction begins after that commit.
+      }
+      :wait(slot) => world.wait(world.end(slot))
+      :drop(slot) => _ = world.end(slot)
+      :cancel_oldest => if not world.waiting.is_empty() {
+        expect world.store.cancel(world.waiting.remove(0).0)
+      }
+    }
+
+    for key in 0..key_count { expect world.store.get(key) == world.values.get(key) }
+    expect world.waiting.all(((waiter, _)) => world.store.is_waiting(waiter))
+  }
+}
+
+test "a store agrees with running its transactions one at a time" (steps: List<Step>) {
+  check_steps(steps)
+}
+
+// Generated lists are short, and seldom get as far as a conflict in a full store.
+test "a store agrees with the model over a long, busy run" (seed: u32) {
+  var rng = random.new(seed), steps = List<Step>()
+  for _ in 0..200 {
+    slot = rng.below(slot_count)
+    steps.push(match rng.below(24) {
+      0 => :drop(slot)
+      1 => :cancel_oldest
+      2 | 3 => :wait(slot)
+      4..=9 => :commit(slot)
+      else => :act(slot, random_action(edit rng))
+    })
+  }
+
+  check_steps(steps)
+}
+
+fn random_action(edit rng: random.Rng) -> Action {
+  key = rng.below(key_count)
+  match rng.below(10) {
+    0 => :abandon([random_action(edit rng), random_action(edit rng)])
+    1 | 2 => :get(key)
+    3 | 4 => :remove(key)
+    5..=7 => :put(key, u8(rng.below(3)))
+    else => :scan(Scan {
+      start: random_bound(edit rng),
+      end: random_bound(edit rng),
+      limit: rng.below(key_count + 2),
+      order: Order.all[rng.below(2)],
+    })
+  }
+}
+
+fn random_bound(edit rng: random.Rng) -> Bound<SmallKey> {
+  key = rng.below(key_count)
+  match rng.below(3) {
+    0 => :open
+    1 => :including(key)
+    else => :excluding(key)
+  }
+}
