@@ -1,0 +1,116 @@
+import cores
+import sim
+import ./optimistic { Range }
+
+shared port Numbers = SharedStore<Int, Int>
+locked port CoreNumbers = SharedStore<Int, Int>
+
+with Numbers = SharedStore<Int, Int>.new(), CoreNumbers = SharedStore<Int, Int>.new()
+
+// Lets the other tasks run in the middle of a transaction.
+fn pause() { _ = tasks.sleep(1ms) }
+
+// Puts a number after the last one, so two that run at once collide only on a gap.
+fn append(edit tx: Transaction<Int, Int>, value: Int) -> Int {
+  place = (tx.scan(Range {}, limit: 1, order: :descending).first()?.key else -1) + 1
+  pause()
+  tx.put(place, value)
+  place
+}
+
+test "tasks that append at once each get a place of their own" {
+  places =
+    simulate(only: [], () => tasks.map_index(4, n => atomically(Numbers, tx => append(edit tx, n))))
+  expect places.sorted() == [0, 1, 2, 3]
+  for n, place in places { expect Numbers.get(place) == n }
+}
+
+test "an audit never sees money in flight, and no transfer is lost" {
+  atomically(Numbers, tx => for account in 0..3 { tx.put(account, 10) })
+  simulate(only: [], () => tasks.each_index(4, n => atomically(Numbers, tx => {
+    from = n % 3
+    to = (n + 1) % 3
+    tx.put(from, (tx.get(from) else panic("no account")) - n)
+    pause()
+    tx.put(to, (tx.get(to) else panic("no account")) + n)
+    expect tx.scan(Range {}).sum(entry => entry.value) == 30
+  })))
+
+  expect Numbers.get(0) == 9 and Numbers.get(1) == 12 and Numbers.get(2) == 9
+}
+
+// Key 0 is a mailbox that holds one number. Even callers fill it, and odd ones empty it.
+fn use_mailbox(edit tx: Transaction<Int, Int>, caller: Int) -> Int? {
+  held = tx.get(0)
+  pause()
+  if (held is none) != (caller % 2 == 0) { fail Wait {} }
+  if held is none { tx.put(0, caller) } else { tx.remove(0) }
+  held
+}
+
+test "no task sleeps through the change that it's waiting for" {
+  received = simulate(
+    only: [],
+    () => tasks.map_index(6, n => atomically(Numbers, tx => use_mailbox(edit tx, n))),
+  )
+  expect received.filter_map(number => number).sorted() == [0, 2, 4]
+  expect Numbers.waiting_count() == 0
+}
+
+test "no core sleeps through the change that it's waiting for" {
+  simulate(only: [], () => cores.each(4, n => {
+    held = atomically(CoreNumbers, tx => use_mailbox(edit tx, n))
+
+    if held is some(number) { atomically(CoreNumbers, tx => tx.put(10 + number, 1)) }
+  }))
+
+  expect CoreNumbers.get(0) is none and CoreNumbers.get(10) == 1 and CoreNumbers.get(12) == 1
+  expect CoreNumbers.waiting_count() == 0
+}
+
+test "a waiting task isn't run again for other keys" {
+  sim.set_max_delay(0ms)
+  var runs = 0
+  tasks.all(
+    () => atomically(Numbers, tx => {
+      runs += 1
+      if tx.get(9) is none { fail Wait {} }
+    }),
+    () => for key in 0..=9 {
+      pause()
+      expect Numbers.waiting_count() == 1
+      atomically(Numbers, tx => tx.put(key, 1))
+    },
+  )
+
+  expect runs == 2
+}
+
+test "a deadline ends a wait, and leaves no waiter behind" {
+  expect tasks.limit_waits(
+    1s,
+    () => atomically(Numbers, tx => use_mailbox(edit tx, 1)),
+  ) fails Canceled {}
+  expect Numbers.waiting_count() == 0
+  atomically(Numbers, tx => tx.put(0, 1))
+}
+
+test "a body that's cut short by a deadline isn't committed" {
+  expect tasks.limit_waits(1s, () => atomically(Numbers, tx => {
+    tx.put(0, 1)
+    if tasks.sleep(2s) is :woke { tx.put(1, 1) }
+  })) fails Canceled {}
+
+  expect Numbers.get(0) is none
+}
+
+data Declined {}
+
+test "a body's own failure is passed on, and nothing is written" {
+  expect atomically(Numbers, tx => {
+    tx.put(0, 1)
+    if tx.get(1) is none { fail Declined {} }
+  }) fails Declined {}
+
+  expect Numbers.get(0) is none
+}
