@@ -1,0 +1,87 @@
+// Times the package's calls on a large store.
+
+import optimistic { Range, Store, Transaction }
+import random
+
+const key_count = 1_000_000
+
+type Numbers = Store<Int, Int>
+
+fn report(job: Str, count: Int, work: fn()) {
+  start = Clock.monotonic()
+  work()
+  elapsed = Clock.monotonic() - start
+  Console.print(
+    "{job.pad_end(56)} {(elapsed.micros() * 1000 / count).with_commas().pad_start(9)} ns"
+  )
+}
+
+fn commit(edit store: Numbers, take tx: Transaction<Int, Int>) {
+  _ = store.commit(tx) catch conflict { panic("no job has a conflict, but {conflict}") }
+}
+
+fn transfer(edit store: Numbers, edit rng: random.Rng) {
+  var tx = store.begin()
+  for amount in [-1, 1] {
+    key = rng.below(key_count)
+    tx.put(key, (tx.get(key) else panic("every key was loaded")) + amount)
+  }
+
+  commit(edit store, tx)
+}
+
+// Adds waiters that no transfer wakes.
+fn add_waiters(edit store: Numbers, count: Int, look: fn(edit Transaction<Int, Int>, Int)) {
+  for n in 0..count {
+    var tx = store.begin()
+    look(edit tx, key_count + n)
+    _ = store.wait(tx) catch conflict { panic("no job has a conflict, but {conflict}") }
+  }
+}
+
+fn main() {
+  var store = Numbers.new(), rng = random.new(1)
+
+  report("each key, loading a million in one transaction", key_count, () => {
+    var tx = store.begin()
+    for key in 0..key_count { tx.put(key, 100) }
+    commit(edit store, tx)
+  })
+
+  report(
+    "a transaction that reads one key",
+    500_000,
+    () => for _ in 0..500_000 {
+      var tx = store.begin()
+      _ = tx.get(rng.below(key_count))
+      commit(edit store, tx)
+    },
+  )
+
+  report("a transaction that reads and writes two keys", 200_000, () => {
+    for _ in 0..200_000 { transfer(edit store, edit rng) }
+  })
+
+  report("each key, scanning them all and committing", key_count, () => {
+    var tx = store.begin()
+    total = tx.scan(Range {}).sum(entry => entry.value)
+    if total != 100 * key_count { panic("the transfers changed the total to {total}") }
+    commit(edit store, tx)
+  })
+
+  add_waiters(edit store, 100_000, (tx, key) => _ = tx.get(key))
+  report("two keys again, with 100,000 waiting on keys", 100_000, () => {
+    for _ in 0..100_000 { transfer(edit store, edit rng) }
+  })
+
+  add_waiters(edit store, 1000, (tx, key) => _ = tx.scan(Range<Int>.between(key, key + 1)))
+  report("two keys again, with 1,000 more waiting on ranges", 20_000, () => {
+    for _ in 0..20_000 { transfer(edit store, edit rng) }
+  })
+
+  report("each key, taking the first 20,000 one by one", 20_000, () => {
+    var tx = store.begin()
+    for _ in 0..20_000 { tx.remove(tx.scan(Range {}, limit: 1)[0].key) }
+    commit(edit store, tx)
+  })
+}
