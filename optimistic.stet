@@ -24,7 +24,9 @@ pub type Wakeup<K> = waiters.Wakeup<K>
 pub data Conflict<K: Key + Ordered + Copy + Owned> {
   key: K,
   change: Change,
-  scanned: Range<K>? = none,  // The range that held the key, unless it was read by `get`.
+
+  // The range that held the key, unless it was read by `get`. Scans that overlap count as one.
+  scanned: Range<K>? = none,
 }
 
 Conflict<K: Key + Ordered + Copy + Owned + Shown> is Shown {
@@ -186,10 +188,24 @@ pub fn Store.check(self, tx: Transaction<K, V>) fails Conflict<K> {
     if @committed.change_since(tx.draft.base, key) is some(change) { fail Conflict { key, change } }
   }
 
-  for scanned in tx.reads.ranges {
+  // Taking a queue's entries one by one scans ever longer ranges, which are checked just once.
+  ranges = range.merged(tx.reads.ranges)
+  for at, scanned in ranges {
+    invariant every key: K {
+      if range.is_in_any(key, ranges[..at]) { not @has_touched(tx, key) }
+    }
+
     if @committed.first_change_since(tx.draft.base, scanned) is some((key, change)) {
       fail Conflict { key, change, scanned }
     }
+  }
+
+  prove every key: K {
+    if tx.reads.keys.has(key) { not @has_touched(tx, key) }
+  }
+
+  prove every key: K {
+    if range.is_in_any(key, ranges) { not @has_touched(tx, key) }
   }
 }
 

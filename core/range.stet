@@ -65,6 +65,58 @@ pub fn Range.up_to(self, take last: K, order: Order) -> Range<K> {
   }
 }
 
+// Returns ranges that have the same keys as these, with those that overlap joined into one.
+pub fn merged<K: Key + Ordered + Copy + Owned>(ranges: [Range<K>]) -> List<Range<K>> {
+  claim every key: K { is_in_any(key, result) == is_in_any(key, ranges) }
+
+  var by_start = copy ranges
+  by_start.sort_with((a, b) => starts_earlier(a.start, b.start))
+
+  var joined = List<Range<K>>()
+  for at, next in by_start {
+    invariant every key: K { is_in_any(key, joined) == is_in_any(key, by_start[..at]) }
+
+    if edit joined.last() is some(last) and last.reaches(next.start) {
+      if ends_later(next.end, last.end) { last.end = next.end }
+    } else {
+      joined.push(next)
+    }
+  }
+
+  joined
+}
+
+// Whether a range with this start would begin inside this range, or just where it ends.
+fn Range.reaches(self, start: Bound<K>) -> Bool {
+  not starts_earlier(start, @start) and match (start, @end) {
+    (:open, _) | (_, :open) => true
+    (:excluding(low), :excluding(high)) => low < high
+    (:including(low) | :excluding(low), :including(high) | :excluding(high)) => low <= high
+  }
+}
+
+fn starts_earlier<K: Key + Ordered + Copy + Owned>(start: Bound<K>, other: Bound<K>) -> Bool {
+  match (start, other) {
+    (_, :open) => false
+    (:open, _) => true
+    (:including(a), :excluding(b)) => a <= b
+    (:including(a) | :excluding(a), :including(b) | :excluding(b)) => a < b
+  }
+}
+
+fn ends_later<K: Key + Ordered + Copy + Owned>(end: Bound<K>, other: Bound<K>) -> Bool {
+  match (end, other) {
+    (_, :open) => false
+    (:open, _) => true
+    (:including(a), :excluding(b)) => a >= b
+    (:including(a) | :excluding(a), :including(b) | :excluding(b)) => a > b
+  }
+}
+
+pub spec fn is_in_any<K: Key + Ordered + Copy + Owned>(key: K, ranges: [Range<K>]) -> Bool {
+  any range in ranges { range.has(key) }
+}
+
 // Whether a scan in this order meets `first` before `second`.
 pub spec fn precedes<K: Key + Ordered + Copy + Owned>(first: K, second: K, order: Order) -> Bool {
   if order is :ascending { first < second } else { second < first }

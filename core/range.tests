@@ -43,3 +43,16 @@ test "a prefix's range has just the texts that start with it" {
     }
   }
 }
+
+fn merged_text(ranges: List<Range<Int>>) -> Text {
+  merged(ranges).map(range => "{range}").join(" ")
+}
+
+test merged_text {
+  []                                         => ""
+  [Range.between(5, 9), Range.between(1, 3), Range.between(2, 5)] => "[1, 9)"
+  [Range.between(1, 9), Range.between(2, 3)] => "[1, 9)"
+  [Range { end: :including(1) }, Range { end: :including(2) }] => "(.., 2]"
+  [Range { start: :excluding(3) }, Range.between(1, 3)] => "[1, 3) (3, ..)"
+  [Range { start: :excluding(3) }, Range { end: :including(3) }] => "(.., ..)"
+}
