@@ -3,13 +3,19 @@
 
 import ./core/range { precedes }
 import ./core/tree { is_in_order }
-import ./optimistic { Entry, Order, Range, Store, Transaction }
+import ./optimistic { Entry, Order, Range, Store, Transaction, Wait }
 
 pub type Action<K: Key + Ordered + Copy + Owned, V> =
   | get(K)
   | put(K, V)
   | remove(K)
   | scan(Range<K>, Size, Order)
+
+// Some actions, which are either taken directly or in a branch that then waits and is given up.
+pub data Branch<K: Key + Ordered + Copy + Owned, V> {
+  actions: List<Action<K, V>>,
+  is_given_up: Bool,
+}
 
 // Committed transactions give the same results as running them one at a time, in commit order.
 //
@@ -18,7 +24,7 @@ pub type Action<K: Key + Ordered + Copy + Owned, V> =
 // answers, and the store holds just what `alone` would have left.
 fn commits_as_if_alone<K: Key + Ordered + Copy + Owned, V: Equal + Copy + Owned>(
   edit store: Store<K, V>,
-  actions: [Action<K, V>],
+  branches: [Branch<K, V>],
   take others: List<Transaction<K, V>>,
 ) -> ProofOnly<Bool> {
   claim result
@@ -31,31 +37,91 @@ fn commits_as_if_alone<K: Key + Ordered + Copy + Owned, V: Equal + Copy + Owned>
   }
 
   var alone = store.begin(), agreed = true
-  for action in actions {
+  for branch in branches {
     invariant are_twins(store, early, alone)
     invariant agreed or store.is_stale(early)
 
-    if not act_in_both(store, edit early, edit alone, action) { agreed = false }
+    if not branch_in_both(store, edit early, edit alone, branch) { agreed = false }
   }
 
   _ = store.commit(early) catch _ { return proof_only(true) }
   proof_only(agreed and every key: K { identical(store.value_of(key), alone.sees(key)) })
 }
 
-// Returns whether the two got the same answer.
+// This and the next two return whether both transactions got the same answers.
+fn branch_in_both<K: Key + Ordered + Copy + Owned, V: Equal + Copy + Owned>(
+  store: Store<K, V>,
+  edit early: Transaction<K, V>,
+  edit alone: Transaction<K, V>,
+  branch: Branch<K, V>,
+) -> Bool {
+  proved require are_twins(store, early, alone)
+  claim are_twins(store, early, alone)
+  claim if store.is_stale(old early) or not result { store.is_stale(early) }
+
+  // A branch that's given up leaves no writes behind.
+  claim if branch.is_given_up {
+    every key: K {
+      identical(early.sees(key), (old early).sees(key))
+        and early.has_written(key) == (old early).has_written(key)
+    }
+  }
+
+  if not branch.is_given_up {
+    return run_in_both(store, edit early, edit alone, branch.actions)
+  }
+
+  var agreed = true
+  early.or_else(
+    early_branch => {
+      alone.or_else(
+        alone_branch => {
+          agreed = run_in_both(store, edit early_branch, edit alone_branch, branch.actions)
+          fail Wait {}
+        },
+        _ => {},
+      )
+
+      fail Wait {}
+    },
+    _ => {},
+  ) catch Wait {} {}
+
+  agreed
+}
+
+fn run_in_both<K: Key + Ordered + Copy + Owned, V: Equal + Copy + Owned>(
+  store: Store<K, V>,
+  edit early: Transaction<K, V>,
+  edit alone: Transaction<K, V>,
+  actions: [Action<K, V>],
+) -> Bool {
+  spec were_twins = are_twins(store, old early, old alone)
+
+  claim if were_twins { are_twins(store, early, alone) }
+  claim if were_twins and (store.is_stale(old early) or not result) { store.is_stale(early) }
+
+  var agreed = true
+  for action in actions {
+    invariant if were_twins { are_twins(store, early, alone) }
+    invariant if were_twins and (store.is_stale(old early) or not agreed) { store.is_stale(early) }
+
+    if not act_in_both(store, edit early, edit alone, action) { agreed = false }
+  }
+
+  agreed
+}
+
 fn act_in_both<K: Key + Ordered + Copy + Owned, V: Equal + Copy + Owned>(
   store: Store<K, V>,
   edit early: Transaction<K, V>,
   edit alone: Transaction<K, V>,
   action: Action<K, V>,
 ) -> Bool {
-  proved require are_twins(store, early, alone)
-  claim are_twins(store, early, alone)
-  claim every key: K {
-    if (old early).has_read(key) { early.has_read(key) }
-  }
+  spec were_twins = are_twins(store, old early, old alone)
 
-  claim if store.is_stale(old early) or not result { store.is_stale(early) }
+  claim if were_twins { are_twins(store, early, alone) }
+  claim if were_twins and (store.is_stale(old early) or not result) { store.is_stale(early) }
 
   match action {
     :get(key) => return early.get(key) == alone.get(key)
@@ -70,7 +136,7 @@ fn act_in_both<K: Key + Ordered + Copy + Owned, V: Equal + Copy + Owned>(
     :scan(keys, limit, order) => {
       first = early.scan(keys, limit, order)
       second = alone.scan(keys, limit, order)
-      prove if not store.is_stale(early) { first == second } by {
+      prove if were_twins and not store.is_stale(early) { first == second } by {
         prove every key: K {
           if early.has_read(key) { identical(early.sees(key), alone.sees(key)) }
         }
@@ -136,8 +202,8 @@ spec fn keeps_up<K: Key + Ordered + Copy + Owned, V: Equal + Copy + Owned>(
 
 pub fn laws_for_numbers(
   edit store: Store<Int, Int>,
-  actions: [Action<Int, Int>],
+  branches: [Branch<Int, Int>],
   take others: List<Transaction<Int, Int>>,
 ) {
-  _ = commits_as_if_alone(edit store, actions, others)
+  _ = commits_as_if_alone(edit store, branches, others)
 }
