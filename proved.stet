@@ -3,7 +3,7 @@
 
 import ./core/range { precedes }
 import ./core/tree { is_in_order }
-import ./optimistic { Entry, Order, Range, Store, Transaction, Wait }
+import ./optimistic { Entry, Order, Range, Store, Transaction, Wait, Waiter }
 
 pub type Action<K: Key + Ordered + Copy + Owned, V> =
   | get(K)
@@ -198,12 +198,77 @@ spec fn keeps_up<K: Key + Ordered + Copy + Owned, V: Equal + Copy + Owned>(
   }
 }
 
+// What another transaction may do to the store.
+pub type Event<K: Key + Ordered + Copy + Owned, V: Copy + Owned> =
+  | commit(Transaction<K, V>)
+  | wait(Transaction<K, V>)
+  | cancel(Waiter)
+
+// Waiting transactions never miss a relevant change.
+//
+// `tx` may have begun many commits ago, and other transactions do anything after its wait. Unless
+// it has been turned back or named by then, each key that it read still has the value that it began
+// with.
+fn misses_no_change<K: Key + Ordered + Copy + Owned, V: Copy + Owned>(
+  edit store: Store<K, V>,
+  take tx: Transaction<K, V>,
+  take events: List<Event<K, V>>,
+) -> ProofOnly<Bool> {
+  spec sleeper = old tx
+
+  proved require store.began(tx)
+  claim result
+
+  waiter = store.wait(tx) catch _ { return proof_only(true) }
+  for event in take events {
+    invariant store.is_waiting(waiter)
+    invariant every key: K {
+      if sleeper.has_read(key) { store.awaits(waiter, key) }
+    }
+
+    invariant store.began(sleeper) and not store.is_stale(sleeper)
+
+    match take event {
+      :commit(other) => {
+        wakeups = store.commit(other) catch _ { continue }
+        if wakeups.any(wakeup => wakeup.waiter == waiter) { return proof_only(true) }
+      }
+      :wait(other) => _ = store.wait(other) catch _ { continue }
+      :cancel(other) => if other != waiter { _ = store.cancel(other) }
+    }
+  }
+
+  proof_only(
+    store.is_waiting(waiter) and every key: K {
+      if sleeper.has_read(key) { identical(store.value_of(key), sleeper.began_with(key)) }
+    }
+  )
+}
+
 // A generic function is proved for the types that it's called with.
 
 pub fn laws_for_numbers(
-  edit store: Store<Int, Int>,
   branches: [Branch<Int, Int>],
   take others: List<Transaction<Int, Int>>,
+  edit store: Store<Int, Int>,
+  take tx: Transaction<Int, Int>,
+  take events: List<Event<Int, Int>>,
 ) {
+  proved require store.began(tx)
+
+  _ = misses_no_change(edit store, tx, events)
+  _ = commits_as_if_alone(edit store, branches, others)
+}
+
+pub fn laws_for_texts(
+  branches: [Branch<Text, Text>],
+  take others: List<Transaction<Text, Text>>,
+  edit store: Store<Text, Text>,
+  take tx: Transaction<Text, Text>,
+  take events: List<Event<Text, Text>>,
+) {
+  proved require store.began(tx)
+
+  _ = misses_no_change(edit store, tx, events)
   _ = commits_as_if_alone(edit store, branches, others)
 }
