@@ -11,3 +11,13 @@
 4. A waiting transaction never misses a change to something that it read, and no other change wakes it.
 5. A branch that's given up leaves no writes behind, but what it read still counts.
 6. A transaction never sees half of another's commit, even if it's going to be refused.
+
+## Other rules
+- Writing a key doesn't read it, so two transactions that only write it both commit, and the later one wins.
+- A `get` of a key that the transaction has already written isn't a read. A scan reads its whole range, even the keys in it that the transaction has written.
+- A scan that stops at its limit has read only as far as its last entry, and one with a limit of 0 has read nothing.
+- Removing a key that isn't there touches nothing, so it refuses and wakes nobody.
+- A transaction that only reads is checked like any other.
+- If several keys were touched, a conflict or a wakeup names one of them.
+- A transaction that waits without having read anything waits until it's canceled.
+- If a panic or a limit stops a task that's asleep in `atomically`, its waiter stays in the store until a key that it read is touched.
