@@ -97,6 +97,16 @@ pub fn Store.commit(edit self, take tx: Transaction<K, V>) -> List<Wakeup<K>> fa
     }
   }
 
+  // Each write touches its key, unless it removes one that wasn't there.
+  claim if succeeds {
+    every key: K {
+      @differs_at(old self, key)
+        == ((old tx).has_written(key)
+          and ((old self).value_of(key) is not none or @value_of(key) is not none))
+    }
+  }
+
+  // Other open transactions are only affected in the keys that this one wrote.
   claim every other: Transaction<K, V> {
     if (old self).began(other) { @began(other) }
   }

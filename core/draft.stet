@@ -33,6 +33,10 @@ pub fn Draft.apply_to(self, edit target: Snapshot<K, V>) -> List<K> {
 
   claim is_ascending(result) and every key in result { @writes.holds(key) }
   claim every key: K { result.has(key) == target.differs_at(old target, key) }
+  claim every key: K {
+    if @writes.lookup(key) is some(some(_)) { target.differs_at(old target, key) }
+  }
+
   claim every earlier: Snapshot<K, V> {
     if (old target).follows(earlier) { target.follows(earlier) }
   }
@@ -43,6 +47,10 @@ pub fn Draft.apply_to(self, edit target: Snapshot<K, V>) -> List<K> {
     invariant every done in writes[..at] { identical(target.value_of(done.key), done.value) }
     invariant every key: K {
       @writes.holds(key) or identical(target.value_of(key), (old target).value_of(key))
+    }
+
+    invariant every done in writes[..at] {
+      done.value is none or target.differs_at(old target, done.key)
     }
 
     invariant is_ascending(touched)
