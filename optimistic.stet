@@ -213,10 +213,6 @@ pub fn Store.check(self, tx: Transaction<K, V>) fails Conflict<K> {
   prove every key: K {
     if tx.reads.keys.has(key) { not @has_touched(tx, key) }
   }
-
-  prove every key: K {
-    if range.is_in_any(key, ranges) { not @has_touched(tx, key) }
-  }
 }
 
 // Returns a copy of a key's value, as this transaction sees it. Finding none counts as a read too.

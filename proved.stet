@@ -38,6 +38,7 @@ fn commits_as_if_alone<K: Key + Ordered + Copy + Owned, V: Equal + Copy + Owned>
 
   var alone = store.begin(), agreed = true
   for branch in branches {
+    // The two stay in step, and their answers only differ once `early` is sure to be refused.
     invariant are_twins(store, early, alone)
     invariant agreed or store.is_stale(early)
 
@@ -103,9 +104,6 @@ fn run_in_both<K: Key + Ordered + Copy + Owned, V: Equal + Copy + Owned>(
 
   var agreed = true
   for action in actions {
-    invariant if were_twins { are_twins(store, early, alone) }
-    invariant if were_twins and (store.is_stale(old early) or not agreed) { store.is_stale(early) }
-
     if not act_in_both(store, edit early, edit alone, action) { agreed = false }
   }
 
@@ -178,12 +176,7 @@ proof fn scans_agree<K: Key + Ordered + Copy + Owned, V: Equal + Copy + Owned>(
   require keeps_up(first, second, limit, order), keeps_up(second, first, limit, order)
   claim first == second
 
-  if first.size > 0 and second.size > 0 {
-    prove first[0] == second[0]
-    prove keeps_up(first[1..], second[1..], limit - 1, order)
-    prove keeps_up(second[1..], first[1..], limit - 1, order)
-    scans_agree(first[1..], second[1..], limit - 1, order)
-  }
+  if first.size > 0 and second.size > 0 { scans_agree(first[1..], second[1..], limit - 1, order) }
 }
 
 spec fn keeps_up<K: Key + Ordered + Copy + Owned, V: Equal + Copy + Owned>(

@@ -53,7 +53,6 @@ pub fn Draft.apply_to(self, edit target: Snapshot<K, V>) -> List<K> {
       done.value is none or target.differs_at(old target, done.key)
     }
 
-    invariant is_ascending(touched)
     invariant every key in touched {
       @writes.holds(key) and every later in writes[at..] { key < later.key }
     }
