@@ -46,6 +46,14 @@ pub type Store<K: Key + Ordered + Copy + Owned, V: Copy + Owned> {
   committed: Snapshot<K, V>,
   waiting: Waiters<K>,
 }
+  // The store remembers which waiters it has given out, and one that has gone never comes back.
+  claim every pub method {
+    every waiter: Waiter {
+      if (old self).has_given(waiter) {
+        @has_given(waiter) and ((old self).is_waiting(waiter) or not @is_waiting(waiter))
+      }
+    }
+  }
 
 // To abandon a transaction, just drop it. Nothing ties it to one store, so hand it back only to the
 // store that began it.
@@ -162,6 +170,7 @@ pub fn Store.wait(edit self, take tx: Transaction<K, V>) -> Waiter fails Conflic
       and every key: K { @awaits(result, key) == (old tx).has_read(key) }
   }
 
+  claim if succeeds { @has_given(result) and not (old self).has_given(result) }
   claim if succeeds {
     every other: Waiter { other == result or @keeps_wait(old self, other) }
   }
@@ -306,6 +315,8 @@ pub spec fn Store.has_touched(self, tx: Transaction<K, V>, key: K) -> Bool {
 pub spec fn Store.differs_at(self, earlier: Store<K, V>, key: K) -> Bool {
   @committed.differs_at(earlier.committed, key)
 }
+
+pub spec fn Store.has_given(self, waiter: Waiter) -> Bool { @waiting.has_given(waiter) }
 
 pub spec fn Store.awaits(self, waiter: Waiter, key: K) -> Bool { @waiting.awaits(waiter, key) }
 

@@ -228,3 +228,16 @@ test "a canceled waiter isn't named" {
   expect store.cancel(waiter) and not store.cancel(waiter)
   expect store.set("ann", 1).is_empty()
 }
+
+test "a waiter that has gone isn't mistaken for a later one" {
+  var store = bank([]), first = store.begin()
+  expect first.get("ann") is none
+  gone = store.wait(first)
+  if each(true, false) { expect store.cancel(gone) } else { expect store.set("ann", 1).size == 1 }
+
+  var second = store.begin()
+  expect second.get("bo") is none
+  waiter = store.wait(second)
+  expect waiter != gone and not store.is_waiting(gone) and not store.cancel(gone)
+  expect store.set("bo", 1) == [Wakeup<Text> { waiter, key: "bo" }]
+}

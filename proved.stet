@@ -238,6 +238,44 @@ fn misses_no_change<K: Key + Ordered + Copy + Owned, V: Copy + Owned>(
   )
 }
 
+// A store never gives out the same waiter twice, and a waiter that has gone stays gone.
+//
+// A task that has been woken may not run until much later. If its waiter had been given to another
+// by then, it would go back to sleep, or cancel the other's wait.
+fn never_reuses_a_waiter<K: Key + Ordered + Copy + Owned, V: Copy + Owned>(
+  edit store: Store<K, V>,
+  take tx: Transaction<K, V>,
+  take events: List<Event<K, V>>,
+) -> ProofOnly<Bool> {
+  claim result
+
+  waiter = store.wait(tx) catch _ { return proof_only(true) }
+  var has_gone = false
+  for event in take events {
+    invariant store.has_given(waiter) and store.is_waiting(waiter) != has_gone
+
+    match take event {
+      :commit(other) => {
+        wakeups = store.commit(other) catch _ { continue }
+        if wakeups.any(wakeup => wakeup.waiter == waiter) {
+          if has_gone { return proof_only(false) }
+          has_gone = true
+        }
+      }
+      :wait(other) => {
+        next = store.wait(other) catch _ { continue }
+        if next == waiter { return proof_only(false) }
+      }
+      :cancel(other) => {
+        _ = store.cancel(other)
+        if other == waiter { has_gone = true }
+      }
+    }
+  }
+
+  proof_only(store.is_waiting(waiter) != has_gone)
+}
+
 // A generic function is proved for the types that it's called with.
 
 pub fn laws_for_numbers(
@@ -246,10 +284,12 @@ pub fn laws_for_numbers(
   edit store: Store<Int, Int>,
   take tx: Transaction<Int, Int>,
   take events: List<Event<Int, Int>>,
+  take later_events: List<Event<Int, Int>>,
 ) {
   proved require store.began(tx)
 
   _ = misses_no_change(edit store, tx, events)
+  _ = never_reuses_a_waiter(edit store, store.begin(), later_events)
   _ = commits_as_if_alone(edit store, branches, others)
 }
 
@@ -259,9 +299,11 @@ pub fn laws_for_texts(
   edit store: Store<Text, Text>,
   take tx: Transaction<Text, Text>,
   take events: List<Event<Text, Text>>,
+  take later_events: List<Event<Text, Text>>,
 ) {
   proved require store.began(tx)
 
   _ = misses_no_change(edit store, tx, events)
+  _ = never_reuses_a_waiter(edit store, store.begin(), later_events)
   _ = commits_as_if_alone(edit store, branches, others)
 }

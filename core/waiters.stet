@@ -24,6 +24,11 @@ pub type Waiters<K: Key + Ordered + Copy + Owned> {
   claim every waiter: Waiter {
     @scanners.has(waiter) == (@reads.get(waiter) is some(seen) and seen.ranges.size > 0)
   }
+  claim every method {
+    every waiter: Waiter {
+      if (old self).has_given(waiter) { @has_given(waiter) }
+    }
+  }
 
 pub fn Waiters.new() -> Waiters<K> {
   Waiters { reads: Map(), by_key: Map(), scanners: Set(), next_id: 0 }
@@ -33,6 +38,7 @@ pub fn Waiters.has(self, waiter: Waiter) -> Bool { @reads.has(waiter) }
 
 pub fn Waiters.add(edit self, take seen: Reads<K>) -> Waiter {
   claim not (old self).has(result) and identical(@reads_of(result), some(old seen))
+  claim @has_given(result) and not (old self).has_given(result)
   claim every other: Waiter {
     other == result or identical(@reads_of(other), (old self).reads_of(other))
   }
@@ -170,6 +176,9 @@ fn first_inside<K: Key + Ordered + Copy + Owned>(ranges: [Range<K>], keys: [K]) 
 }
 
 // The claims above are written in terms of these definitions.
+
+// Whether `add` has ever returned this waiter, even if it has since gone.
+pub spec fn Waiters.has_given(self, waiter: Waiter) -> Bool { waiter.id < @next_id }
 
 pub spec fn Waiters.reads_of(self, waiter: Waiter) -> Reads<K>? { @reads.get(waiter) }
 

@@ -20,8 +20,9 @@ type Action =
   | scan(Scan)
   | abandon(List<Action>)
 
-// A slot holds one open transaction, and gets a new one when that ends.
-type Step = act(Slot, Action) | commit(Slot) | wait(Slot) | drop(Slot) | cancel_oldest
+// A slot holds one open transaction, and gets a new one when that ends. `cancel` picks among all
+// the waiters that there have been, counting back from the latest.
+type Step = act(Slot, Action) | commit(Slot) | wait(Slot) | drop(Slot) | cancel_oldest | cancel(u8)
 
 // The entries that each read returned.
 type Answers = List<List<(Int, u8)>>
@@ -118,6 +119,7 @@ type World {
   values: Map<Int, u8> = Map(),
   slots: List<Open> = [],
   waiting: List<(Waiter, Set<Int>)> = [],
+  given: List<Waiter> = [],  // Every waiter so far, including those that have gone.
 }
 
 fn World.begin(self) -> Open {
@@ -176,7 +178,17 @@ fn World.wait(edit self, take open: Open) {
   }
 
   expect conflicts.is_empty()
+  expect not @given.has(waiter)
+  @given.push(waiter)
   @waiting.push((waiter, open.solo.seen))
+}
+
+fn World.is_waiting(self, waiter: Waiter) -> Bool { @waiting.any(((each, _)) => each == waiter) }
+
+fn World.cancel(edit self, waiter: Waiter) {
+  was_waiting = @is_waiting(waiter)
+  expect @store.cancel(waiter) == was_waiting
+  @waiting.retain(((each, _)) => each != waiter)
 }
 
 fn check_steps(steps: [Step]) {
@@ -198,13 +210,16 @@ fn check_steps(steps: [Step]) {
       }
       :wait(slot) => world.wait(world.end(slot))
       :drop(slot) => _ = world.end(slot)
-      :cancel_oldest => if not world.waiting.is_empty() {
-        expect world.store.cancel(world.waiting.remove(0).0)
+      :cancel_oldest => if world.waiting.first() is some((waiter, _)) { world.cancel(waiter) }
+      :cancel(back) => if not world.given.is_empty() {
+        world.cancel(world.given[world.given.size - 1 - Int(back) % world.given.size])
       }
     }
 
     for key in 0..key_count { expect world.store.get(key) == world.values.get(key) }
-    expect world.waiting.all(((waiter, _)) => world.store.is_waiting(waiter))
+    for waiter in world.given {
+      expect world.store.is_waiting(waiter) == world.is_waiting(waiter)
+    }
   }
 }
 
@@ -217,11 +232,12 @@ test "a store agrees with the model over a long, busy run" (seed: u32) {
   var rng = random.new(seed), steps = List<Step>()
   for _ in 0..200 {
     slot = rng.below(slot_count)
-    steps.push(match rng.below(24) {
+    steps.push(match rng.below(25) {
       0 => :drop(slot)
       1 => :cancel_oldest
       2 | 3 => :wait(slot)
       4..=9 => :commit(slot)
+      10 => :cancel(u8(rng.below(4)))
       else => :act(slot, random_action(edit rng))
     })
   }
