@@ -1,7 +1,7 @@
 # optimistic
 Transactions over ordered keys in memory, so that several tasks can change shared state as though each ran alone. A transaction reads the store as it was when it began, takes no locks, and keeps its writes to itself. At commit, its reads are checked against what has been committed since, including new keys inside a range that it scanned. If one was touched, the transaction is refused and that key is named.
 
-Add it with `stet add DIR local/optimistic`, and grant it `may use tasks`.
+Add it with `stet add DIR local/optimistic`, and grant it `may use Random, tasks`.
 
 ## Sharing a store between tasks
 `atomically` runs a transaction until it commits. If the body fails with `Wait`, its task sleeps until something that it read changes. The body may run many times, so it should only act through `tx`.
@@ -58,7 +58,7 @@ fn main() {
 
 | Call | What it does |
 |-|-|
-| `store.begin()` | Opens a transaction. Drop it to abandon it, and only hand it back to the store that began it. |
+| `store.begin()` | Opens a transaction. Drop it to abandon it. |
 | `tx.get(key)` | Returns a copy of the value, or none. |
 | `tx.scan(range, limit, order)` | Returns the entries in a range. The last two are optional. |
 | `tx.put(key, value)`, `tx.remove(key)` | Buffer a write, which the transaction's later reads see. |
@@ -71,6 +71,8 @@ fn main() {
 | `store.get(key)` | Reads one committed value, outside any transaction. |
 
 A range is `Range {}` for all keys, `Range<Int>.between(low, high)` which leaves out `high`, `with_prefix("jobs/")` for Text keys, or any bounds, as in `Range { start: :excluding(3), end: :including(9) }`. A key is any type that's ordered and can be a Map's key, such as a tuple, and a value is any type that can be copied. A `SharedStore` has `begin`, `commit` and `get` too, for a task that wants to see its conflicts.
+
+A transaction belongs with the store that began it, but another store can't be fooled by it. There, a key counts as touched unless both stores got it from the same write, as a copy did up to when it was made, or neither has it. Likewise, a waiter means nothing to a store that doesn't have it. That's what `Random` is for: each commit and each waiter gets a random 63-bit tag.
 
 demo/main.stet is a longer example.
 

@@ -55,8 +55,8 @@ pub type Store<K: Key + Ordered + Copy + Owned, V: Copy + Owned> {
     }
   }
 
-// To abandon a transaction, just drop it. Nothing ties it to one store, so hand it back only to the
-// store that began it.
+// To abandon a transaction, just drop it. If it's handed to a store that didn't begin it, then each
+// key counts as touched unless both stores got it from the same write, or neither has it.
 pub unique type Transaction<K: Key + Ordered + Copy + Owned, V: Copy + Owned> {
   draft: Draft<K, V>,
   reads: Reads<K>,
@@ -93,7 +93,8 @@ pub fn Store.begin(self) -> Transaction<K, V> {
 
 // Makes all of a transaction's writes, or fails and makes none. Returns the waiters that read a key
 // which this touched, with the longest wait first. Each is named only once, so don't drop them.
-pub fn Store.commit(edit self, take tx: Transaction<K, V>) -> List<Wakeup<K>> fails Conflict<K> {
+pub fn Store.commit(edit self, take tx: Transaction<K, V>) -> List<Wakeup<K>> fails Conflict<K>
+    uses Random {
   claim fails == (old self).is_stale(old tx)
   claim if fails { identical(self, old self) }
   claim if succeeds {
@@ -111,6 +112,15 @@ pub fn Store.commit(edit self, take tx: Transaction<K, V>) -> List<Wakeup<K>> fa
       @differs_at(old self, key)
         == ((old tx).has_written(key)
           and ((old self).value_of(key) is not none or @value_of(key) is not none))
+    }
+  }
+
+  // The writes carry a number that's drawn for them, so no other store's can pass for them.
+  claim if succeeds {
+    any Random.below(limit) returned tag {
+      limit >= 1 << 62 and every key: K {
+        if (old tx).has_written(key) { @committed.is_tagged(key, tag) }
+      }
     }
   }
 
@@ -153,14 +163,14 @@ pub fn Store.commit(edit self, take tx: Transaction<K, V>) -> List<Wakeup<K>> fa
   }
 
   @check(tx)
-  touched = tx.draft.apply_to(edit @committed)
+  touched = tx.draft.apply_to(edit @committed, new_tag())
   @waiting.wake(touched)
 }
 
 // Ends a transaction that can't go on, and drops its writes. The first commit that touches
 // something it read will name the waiter that this returns. If one already has, this fails, and the
 // transaction should be run again at once.
-pub fn Store.wait(edit self, take tx: Transaction<K, V>) -> Waiter fails Conflict<K> {
+pub fn Store.wait(edit self, take tx: Transaction<K, V>) -> Waiter fails Conflict<K> uses Random {
   claim fails == (old self).is_stale(old tx)
   claim if fails Conflict(conflict) { identical(self, old self) and @is_to_blame(conflict, old tx) }
   claim identical(@committed, old @committed)
@@ -176,8 +186,11 @@ pub fn Store.wait(edit self, take tx: Transaction<K, V>) -> Waiter fails Conflic
   }
 
   @check(tx)
-  @waiting.add(take tx.reads)
+  @waiting.add(take tx.reads, new_tag())
 }
+
+// Marks a commit's writes, or a waiter, as different from any that another store has.
+fn new_tag() -> Int { Random.below(Int.max_value()) }
 
 // Returns false once a commit has named the waiter, or it has been canceled.
 pub fn Store.is_waiting(self, waiter: Waiter) -> Bool { @waiting.has(waiter) }

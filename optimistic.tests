@@ -241,3 +241,44 @@ test "a waiter that has gone isn't mistaken for a later one" {
   expect waiter != gone and not store.is_waiting(gone) and not store.cancel(gone)
   expect store.set("bo", 1) == [Wakeup<Text> { waiter, key: "bo" }]
 }
+
+test "another store's writes don't pass for those that a transaction read" {
+  var first = bank([])
+  var second = if each(true, false) { copy first } else { bank([]) }
+  _ = first.set("ann", 10)
+  _ = second.set("ann", 500)
+
+  var tx = first.begin()
+  if each(true, false) { _ = tx.get("ann") } else { _ = tx.scan(Range {}) }
+  tx.put("ann", 11)
+  if each(true, false) {
+    expect second.commit(tx) fails Conflict { key: "ann", change: :overwritten, .. }
+  } else {
+    expect second.wait(tx) fails Conflict { key: "ann", change: :overwritten, .. }
+  }
+
+  expect second.get("ann") == 500
+}
+
+test "a store that's put back to an earlier copy refuses what read the lost writes" {
+  var store = bank([("bo", 1)])
+  saved = copy store
+  _ = store.set("ann", 10)
+  var reads_lost = store.begin(), reads_kept = store.begin()
+  expect reads_lost.get("ann") == 10 and reads_kept.get("bo") == 1
+
+  store = saved
+  _ = store.set("ann", 500)
+  expect store.commit(reads_lost) fails Conflict { key: "ann", .. }
+  expect store.commit(reads_kept) succeeds
+}
+
+test "another store's waiter cancels nothing" {
+  var store = bank([]), other = copy store, tx = store.begin()
+  expect tx.get("ann") is none
+  waiter = store.wait(tx)
+  stranger = other.wait(other.begin())
+
+  expect not store.is_waiting(stranger) and not store.cancel(stranger)
+  expect store.set("ann", 1) == [Wakeup<Text> { waiter, key: "ann" }]
+}

@@ -31,7 +31,7 @@ Canceled is Shown {
 pub fn atomically<K: Key + Ordered + Copy + Owned, V: Copy + Owned, T: Owned, E>(
   store: port SharedStore<K, V>,
   body: fn(edit Transaction<K, V>) -> T fails Wait | E,
-) -> T fails Canceled | E uses tasks {
+) -> T fails Canceled | E uses tasks, Random {
   while tasks.yield_now() {
     var tx = store.begin()
     outcome = body(edit tx) catch Wait {
@@ -67,7 +67,8 @@ pub fn SharedStore.get(self, key: K) -> V? { @store.get(key) }
 pub fn SharedStore.begin(self) -> Transaction<K, V> { @store.begin() }
 
 // Commits a transaction as `Store.commit` does, and wakes the tasks that were waiting for it.
-pub fn SharedStore.commit(edit self, take tx: Transaction<K, V>) fails Conflict<K> uses tasks {
+pub fn SharedStore.commit(edit self, take tx: Transaction<K, V>) fails Conflict<K>
+    uses tasks, Random {
   for wakeup in @store.commit(tx) {
     alarm = @alarms.swap_remove(wakeup.waiter) else panic("each waiter has an alarm")
     alarm.wake_all()
@@ -78,7 +79,7 @@ pub fn SharedStore.commit(edit self, take tx: Transaction<K, V>) fails Conflict<
 pub fn SharedStore.waiting_count(self) -> Int { @alarms.size }
 
 internal fn SharedStore.wait(edit self, take tx: Transaction<K, V>, alarm: tasks.Notify) -> Waiter
-    fails Conflict<K> {
+    fails Conflict<K> uses Random {
   waiter = @store.wait(tx)
   @alarms[waiter] = alarm
   waiter

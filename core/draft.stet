@@ -21,14 +21,18 @@ pub fn Draft.new(base: Snapshot<K, V>) -> Draft<K, V> {
 }
 
 pub fn Draft.write(edit self, key: K, take value: Frozen<V>?) {
-  _ = @view.write(key, value)
+  _ = @view.write(key, value, tag: 0)  // Nothing compares the view's stamps.
   @writes.put(key, value)
 }
 
 // Makes the same writes in another snapshot, and returns the keys that this touched.
-pub fn Draft.apply_to(self, edit target: Snapshot<K, V>) -> List<K> {
+pub fn Draft.apply_to(self, edit target: Snapshot<K, V>, tag: Int) -> List<K> {
   claim every key: K {
     identical(target.value_of(key), @writes.lookup(key) else (old target).value_of(key))
+  }
+
+  claim every key: K {
+    if @writes.holds(key) { target.is_tagged(key, tag) }
   }
 
   claim is_ascending(result) and every key in result { @writes.holds(key) }
@@ -45,6 +49,7 @@ pub fn Draft.apply_to(self, edit target: Snapshot<K, V>) -> List<K> {
   var touched = List<K>()
   for at, write in writes {
     invariant every done in writes[..at] { identical(target.value_of(done.key), done.value) }
+    invariant every done in writes[..at] { target.is_tagged(done.key, tag) }
     invariant every key: K {
       @writes.holds(key) or identical(target.value_of(key), (old target).value_of(key))
     }
@@ -59,7 +64,7 @@ pub fn Draft.apply_to(self, edit target: Snapshot<K, V>) -> List<K> {
 
     invariant every key: K { touched.has(key) == target.differs_at(old target, key) }
 
-    if target.write(write.key, write.value) { touched.push(write.key) }
+    if target.write(write.key, write.value, tag) { touched.push(write.key) }
   }
 
   touched

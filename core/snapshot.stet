@@ -9,20 +9,24 @@ import ./tree { Entry, Tree, is_in_order }
 // What happened to a key between two snapshots.
 pub type Change = added | overwritten | removed
 
-data Row<V: Copy + Owned> { stamp: Int, value: Frozen<V> }
+// The count tells apart the writes of one store. Another store counts the same numbers, and so does
+// a copy of this one, so each commit also draws a random tag for its writes.
+pub data Stamp { count: Int, tag: Int }
+
+data Row<V: Copy + Owned> { stamp: Stamp, value: Frozen<V> }
 
 pub type Snapshot<K: Key + Ordered + Copy + Owned, V: Copy + Owned> {
   rows: Tree<K, Row<V>>,
-  last_stamp: Int,
+  write_count: Int,
 }
   claim every key: K {
-    if @stamp_of(key) is some(stamp) { stamp <= @last_stamp }
+    if @stamp_of(key) is some(stamp) { stamp.count <= @write_count }
   }
 
 pub fn Snapshot.new() -> Snapshot<K, V> {
   claim every key: K { result.value_of(key) is none }
 
-  Snapshot { rows: Tree.new(), last_stamp: 0 }
+  Snapshot { rows: Tree.new(), write_count: 0 }
 }
 
 pub fn Snapshot.get(self, key: K) -> Frozen<V>? {
@@ -41,8 +45,8 @@ pub fn Snapshot.scan(self, range: Range<K>, limit: Size, order: Order) -> List<E
 
 // Sets a key's value, or removes the key if the value is none. Returns false if that touched
 // nothing, because the key to remove wasn't there.
-pub fn Snapshot.write(edit self, key: K, take value: Frozen<V>?) -> Bool {
-  claim identical(@value_of(key), old value)
+pub fn Snapshot.write(edit self, key: K, take value: Frozen<V>?, tag: Int) -> Bool {
+  claim identical(@value_of(key), old value) and @is_tagged(key, tag)
   claim result == (old value is not none or (old self).value_of(key) is not none)
   claim result == @differs_at(old self, key)
   claim every other: K {
@@ -56,8 +60,8 @@ pub fn Snapshot.write(edit self, key: K, take value: Frozen<V>?) -> Bool {
   }
 
   if value is some(kept) {
-    @last_stamp += 1
-    @rows.put(key, Row { stamp: @last_stamp, value: kept })
+    @write_count += 1
+    @rows.put(key, Row { stamp: Stamp { count: @write_count, tag }, value: kept })
   } else {
     if not @rows.has(key) { return false }
     @rows.remove(key)
@@ -140,7 +144,11 @@ pub spec fn is_reached<K: Key + Ordered + Copy + Owned, V: Copy + Owned>(
       or (entries.last() is some(last) and not precedes(last.key, key, order)))
 }
 
-pub spec fn Snapshot.stamp_of(self, key: K) -> Int? { @rows.lookup(key)?.stamp }
+pub spec fn Snapshot.stamp_of(self, key: K) -> Stamp? { @rows.lookup(key)?.stamp }
+
+pub spec fn Snapshot.is_tagged(self, key: K, tag: Int) -> Bool {
+  if @stamp_of(key) is some(stamp) { stamp.tag == tag }
+}
 
 pub spec fn Snapshot.differs_at(self, other: Snapshot<K, V>, key: K) -> Bool {
   @stamp_of(key) != other.stamp_of(key)
@@ -159,8 +167,8 @@ pub spec fn Snapshot.is_explained(self, earlier: Snapshot<K, V>, key: K, change:
 // Whether some writes could have led from `earlier` to this. If so, a key that has the same stamp
 // in both has the same value too.
 pub spec fn Snapshot.follows(self, earlier: Snapshot<K, V>) -> Bool {
-  earlier.last_stamp <= @last_stamp and every key: K {
-    if @stamp_of(key) is some(stamp) and stamp <= earlier.last_stamp {
+  earlier.write_count <= @write_count and every key: K {
+    if @stamp_of(key) is some(stamp) and stamp.count <= earlier.write_count {
       identical(@rows.lookup(key), earlier.rows.lookup(key))
     }
   }

@@ -1,12 +1,12 @@
 test "each kind of change is told apart, even if the value is the same" {
   var now = Snapshot<Text, Int>.new()
-  for key in ["kept", "rewritten", "dropped"] { expect now.write(key, Frozen.of(1)) }
+  for key in ["kept", "rewritten", "dropped"] { expect now.write(key, Frozen.of(1), tag: 0) }
   earlier = copy now
 
-  expect now.write("rewritten", Frozen.of(1))
-  expect now.write("dropped", none)
-  expect now.write("new", Frozen.of(1))
-  expect not now.write("absent", none)
+  expect now.write("rewritten", Frozen.of(1), tag: 0)
+  expect now.write("dropped", none, tag: 0)
+  expect now.write("new", Frozen.of(1), tag: 0)
+  expect not now.write("absent", none, tag: 0)
 
   expect now.change_since(earlier, "kept") is none
   expect now.change_since(earlier, "absent") is none
@@ -18,9 +18,9 @@ test "each kind of change is told apart, even if the value is the same" {
 
 test "a key that's removed and put back has been overwritten" {
   var now = Snapshot<Text, Int>.new()
-  _ = now.write("a", Frozen.of(1))
+  _ = now.write("a", Frozen.of(1), tag: 0)
   earlier = copy now
-  _ = now.write("a", none)
-  _ = now.write("a", Frozen.of(1))
+  _ = now.write("a", none, tag: 0)
+  _ = now.write("a", Frozen.of(1), tag: 0)
   expect now.change_since(earlier, "a") == :overwritten
 }

@@ -3,8 +3,9 @@
 import ./range { Range }
 import ./reads { Reads }
 
-// Names one wait. A store never gives out the same one twice.
-pub type Waiter { pub readonly id: Int }
+// Names one wait. A store never gives out the same id twice, and the random tag keeps another store
+// from taking this for one of its own.
+pub type Waiter { pub readonly id: Int, tag: Int }
 
 // Names a waiter to run again, and a key that it read and that a commit touched.
 pub data Wakeup<K> { waiter: Waiter, key: K }
@@ -12,7 +13,7 @@ pub data Wakeup<K> { waiter: Waiter, key: K }
 pub type Waiters<K: Key + Ordered + Copy + Owned> {
   reads: Map<Waiter, Reads<K>>,
   by_key: Map<K, Set<Waiter>>,
-  scanners: Set<Waiter>,  // Those that read a range.
+  scanners: Map<Waiter, List<Range<K>>>,  // Those that read a range, with their ranges to hand.
   next_id: Int,
 }
   claim every waiter, _ in @reads { waiter.id < @next_id }
@@ -22,7 +23,11 @@ pub type Waiters<K: Key + Ordered + Copy + Owned> {
     }
   }
   claim every waiter: Waiter {
-    @scanners.has(waiter) == (@reads.get(waiter) is some(seen) and seen.ranges.size > 0)
+    if @reads.get(waiter) is some(seen) and seen.ranges.size > 0 {
+      identical(@scanners.get(waiter), some(seen.ranges))
+    } else {
+      not @scanners.has(waiter)
+    }
   }
   claim every method {
     every waiter: Waiter {
@@ -31,19 +36,19 @@ pub type Waiters<K: Key + Ordered + Copy + Owned> {
   }
 
 pub fn Waiters.new() -> Waiters<K> {
-  Waiters { reads: Map(), by_key: Map(), scanners: Set(), next_id: 0 }
+  Waiters { reads: Map(), by_key: Map(), scanners: Map(), next_id: 0 }
 }
 
 pub fn Waiters.has(self, waiter: Waiter) -> Bool { @reads.has(waiter) }
 
-pub fn Waiters.add(edit self, take seen: Reads<K>) -> Waiter {
+pub fn Waiters.add(edit self, take seen: Reads<K>, tag: Int) -> Waiter {
   claim not (old self).has(result) and identical(@reads_of(result), some(old seen))
   claim @has_given(result) and not (old self).has_given(result)
   claim every other: Waiter {
     other == result or identical(@reads_of(other), (old self).reads_of(other))
   }
 
-  waiter = Waiter { id: @next_id }
+  waiter = Waiter { id: @next_id, tag }
   @next_id += 1
   for key in seen.keys {
     invariant every other: Waiter {
@@ -57,7 +62,7 @@ pub fn Waiters.add(edit self, take seen: Reads<K>) -> Waiter {
     _ = @by_key.get_or_insert(key, Set()).add(waiter)
   }
 
-  if not seen.ranges.is_empty() { _ = @scanners.add(waiter) }
+  if not seen.ranges.is_empty() { @scanners[waiter] = seen.ranges }
   @reads[waiter] = seen
   waiter
 }
@@ -137,7 +142,7 @@ fn Waiters.find_affected(self, touched: [K]) -> Map<Waiter, K> {
     for waiter in listed { affected[waiter] = key }
   }
 
-  for waiter in @scanners {
+  for waiter, ranges in @scanners {
     invariant every other: Waiter {
       every key in touched {
         if is_listed(@by_key, key, other) { affected.has(other) }
@@ -150,7 +155,7 @@ fn Waiters.find_affected(self, touched: [K]) -> Map<Waiter, K> {
       }
     }
 
-    if first_inside(@reads[waiter].ranges, touched) is some(key) { affected[waiter] = key }
+    if first_inside(ranges, touched) is some(key) { affected[waiter] = key }
   }
 
   affected
@@ -177,7 +182,7 @@ fn first_inside<K: Key + Ordered + Copy + Owned>(ranges: [Range<K>], keys: [K]) 
 
 // The claims above are written in terms of these definitions.
 
-// Whether `add` has ever returned this waiter, even if it has since gone.
+// Whether `add` has ever returned a waiter with this id, even if it has since gone.
 pub spec fn Waiters.has_given(self, waiter: Waiter) -> Bool { waiter.id < @next_id }
 
 pub spec fn Waiters.reads_of(self, waiter: Waiter) -> Reads<K>? { @reads.get(waiter) }

@@ -1,9 +1,10 @@
 test "waiters are woken once each, oldest first, and leave nothing behind" {
   var waiters = Waiters<Int>.new()
-  scanner = waiters.add(Reads { ranges: [Range<Int>.between(0, 1), Range<Int>.between(4, 8)] })
-  canceled = waiters.add(Reads { keys: Set.of([1]), ranges: [Range {}] })
-  elsewhere = waiters.add(Reads { keys: Set.of([2]), ranges: [Range<Int>.between(6, 9)] })
-  reader = waiters.add(Reads { keys: Set.of([1, 2, 5]) })
+  scanner =
+    waiters.add(Reads { ranges: [Range<Int>.between(0, 1), Range<Int>.between(4, 8)] }, tag: 0)
+  canceled = waiters.add(Reads { keys: Set.of([1]), ranges: [Range {}] }, tag: 0)
+  elsewhere = waiters.add(Reads { keys: Set.of([2]), ranges: [Range<Int>.between(6, 9)] }, tag: 0)
+  reader = waiters.add(Reads { keys: Set.of([1, 2, 5]) }, tag: 0)
   expect waiters.remove(canceled) and not waiters.remove(canceled)
 
   expect waiters.wake([1, 5, 9])

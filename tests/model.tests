@@ -1,5 +1,6 @@
 // Runs interleaved transactions on a store and on a plain model of SPEC.md, and compares them.
 
+import clock { FakeRandom }
 import optimistic { Bound, Conflict, Order, Range, Store, Transaction, Wait, Waiter }
 import random
 
@@ -267,5 +268,37 @@ fn random_bound(edit rng: random.Rng) -> Bound<SmallKey> {
     0 => :open
     1 => :including(key)
     else => :excluding(key)
+  }
+}
+
+// Two stores are copied over each other, and transactions that began in one commit in either.
+// A generated Random would keep repeating small numbers, which the real one doesn't.
+test "a store only accepts what could have run there alone" (seed: u32)
+    with Random = FakeRandom.new() {
+  var rng = random.new(seed)
+  var stores = List.filled(2, Store<Int, u8>.new()), values = List.filled(2, Map<Int, u8>())
+  for _ in 0..100 {
+    from = rng.below(2)
+    actions = List.filled_by(3, _ => random_action(edit rng))
+    var tx = stores[from].begin(), answers: Answers = []
+    for action in actions { perform(edit tx, action, edit answers) }
+
+    if rng.below(4) == 0 {
+      stores[1 - from] = stores[from]
+      values[1 - from] = values[from]
+      expect stores[1 - from].check(tx) succeeds
+    }
+
+    to = rng.below(2)
+    _ = stores[to].commit(tx) catch _ {
+      expect to != from
+      continue
+    }
+
+    var serial = Solo { values: values[to] }
+    for action in actions { serial.perform(action) }
+    expect serial.answers == answers
+    values[to] = serial.values
+    for key in 0..key_count { expect stores[to].get(key) == values[to].get(key) }
   }
 }
