@@ -354,6 +354,10 @@ pub spec fn Store.is_to_blame(self, conflict: Conflict<K>, tx: Transaction<K, V>
 
 pub spec fn Transaction.began_with(self, key: K) -> V? { @draft.base.value_of(key)?.value }
 
+pub spec fn Transaction.has_same_start(self, other: Transaction<K, V>) -> Bool {
+  identical(@draft.base, other.draft.base)
+}
+
 pub spec fn Transaction.sees(self, key: K) -> V? { @draft.view.value_of(key)?.value }
 
 pub spec fn Transaction.has_read(self, key: K) -> Bool { @reads.covers(key) }

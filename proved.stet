@@ -2,164 +2,252 @@
 // be proved.
 
 import ./core/range { precedes }
+import ./core/snapshot { is_reached }
 import ./core/tree { is_in_order }
 import ./optimistic { Entry, Order, Range, Store, Transaction, Wait, Waiter }
 
-pub type Action<K: Key + Ordered + Copy + Owned, V> =
-  | get(K)
-  | put(K, V)
-  | remove(K)
-  | scan(Range<K>, Size, Order)
+// How a transaction's body, or one of its branches, ends.
+pub type Ending = returned(Int) | waited | declined
 
-// Some actions, which are either taken directly or in a branch that then waits and is given up.
-pub data Branch<K: Key + Ordered + Copy + Owned, V> {
-  actions: List<Action<K, V>>,
-  is_given_up: Bool,
+// The calls that a body makes, each with the answer that it got and then the rest of the body. Any
+// run of any body is one of these, however it chooses its calls and nests its branches.
+pub type History<K: Key + Ordered + Copy + Owned, V> =
+  | end(Ending)
+  | get(K, V?, History<K, V>)
+  | scan(Scan<K, V>, History<K, V>)
+  | put(K, V, History<K, V>)
+  | remove(K, History<K, V>)
+  | attempt(History<K, V>, Ending, History<K, V>)
+  | or_else(History<K, V>, History<K, V>, Ending, History<K, V>)
+
+pub data Scan<K: Key + Ordered + Copy + Owned, V> {
+  keys: Range<K>,
+  limit: Size,
+  order: Order,
+  found: List<Entry<K, V>>,
 }
+
+data Declined {}      // Stands for any failure other than Wait.
+data OtherHistory {}  // A call got a different answer, so this run has some other history.
 
 // Committed transactions give the same results as running them one at a time, in commit order.
 //
-// `early` begins before any number of other commits. `alone` takes the same actions, but begins
-// after them, at the moment when `early` commits. If that's accepted, then the two got the same
-// answers, and the store holds just what `alone` would have left.
+// `tx` begins before any number of other commits. If its own is accepted, then its history is just
+// what would have happened had it run alone at that moment, and the store holds what that leaves.
 fn commits_as_if_alone<K: Key + Ordered + Copy + Owned, V: Equal + Copy + Owned>(
   edit store: Store<K, V>,
-  branches: [Branch<K, V>],
+  history: History<K, V>,
   take others: List<Transaction<K, V>>,
 ) -> ProofOnly<Bool> {
   claim result
 
-  var early = store.begin()
+  var tx = store.begin()
   for other in take others {
-    invariant store.began(early)
+    invariant store.began(tx)
 
     _ = store.commit(other) catch _ { continue }
   }
 
-  var alone = store.begin(), agreed = true
-  for branch in branches {
-    // The two stay in step, and their answers only differ once `early` is sure to be refused.
-    invariant are_twins(store, early, alone)
-    invariant agreed or store.is_stale(early)
-
-    if not branch_in_both(store, edit early, edit alone, branch) { agreed = false }
+  spec before = store
+  value = perform(store, edit tx, proof_only(SpecMap<K, V?>()), history) catch _ {
+    return proof_only(true)
   }
 
-  _ = store.commit(early) catch _ { return proof_only(true) }
-  proof_only(agreed and every key: K { identical(store.value_of(key), alone.sees(key)) })
+  _ = store.commit(tx) catch _ { return proof_only(true) }
+  proof_only(
+    run_alone(before, SpecMap<K, V?>(), history) is some(run)
+      and run.ending == :returned(value)
+      and every key: K {
+        identical(store.value_of(key), value_after(before, run.writes, key))
+      }
+  )
 }
 
-// This and the next two return whether both transactions got the same answers.
-fn branch_in_both<K: Key + Ordered + Copy + Owned, V: Equal + Copy + Owned>(
+// Makes a history's calls on a real transaction. `writes` is what a run alone has written so far.
+// The two stay in step, unless the transaction is sure to be refused.
+// allow(may-not-terminate): each call is on a smaller part of the history.
+fn perform<K: Key + Ordered + Copy + Owned, V: Equal + Copy + Owned>(
   store: Store<K, V>,
-  edit early: Transaction<K, V>,
-  edit alone: Transaction<K, V>,
-  branch: Branch<K, V>,
-) -> Bool {
-  proved require are_twins(store, early, alone)
-  claim are_twins(store, early, alone)
-  claim if store.is_stale(old early) or not result { store.is_stale(early) }
+  edit tx: Transaction<K, V>,
+  writes: ProofOnly<SpecMap<K, V?>>,
+  history: History<K, V>,
+) -> Int fails Wait | Declined | OtherHistory {
+  spec was_in_step = has_made(old tx, writes)
 
-  // A branch that's given up leaves no writes behind.
-  claim if branch.is_given_up {
-    every key: K {
-      identical(early.sees(key), (old early).sees(key))
-        and early.has_written(key) == (old early).has_written(key)
+  claim every key: K {
+    if (old tx).has_read(key) { tx.has_read(key) }
+  }
+
+  claim tx.has_same_start(old tx)
+  claim if store.began(tx)
+      and was_in_step
+      and not store.is_stale(tx)
+      and not fails OtherHistory(_) {
+    run_alone(store, writes, history) is some(run) and match run.ending {
+      :returned(value) => succeeds and result == value and has_made(tx, run.writes)
+      :waited => fails Wait
+      :declined => fails Declined
     }
   }
 
-  if not branch.is_given_up {
-    return run_in_both(store, edit early, edit alone, branch.actions)
-  }
-
-  var agreed = true
-  early.or_else(
-    early_branch => {
-      alone.or_else(
-        alone_branch => {
-          agreed = run_in_both(store, edit early_branch, edit alone_branch, branch.actions)
-          fail Wait {}
-        },
-        _ => {},
+  match history {
+    :end(:returned(value)) => value
+    :end(:waited) => fail Wait {}
+    :end(:declined) => fail Declined {}
+    :get(key, answer, rest) => {
+      if tx.get(key) != answer { fail OtherHistory {} }
+      perform(store, edit tx, writes, rest)
+    }
+    :scan(scan, rest) => {
+      if tx.scan(scan.keys, scan.limit, scan.order) != scan.found { fail OtherHistory {} }
+      perform(store, edit tx, writes, rest)
+    }
+    :put(key, value, rest) => {
+      tx.put(key, value)
+      perform(store, edit tx, proof_only(writes.with_entry(key, some(value))), rest)
+    }
+    :remove(key, rest) => {
+      tx.remove(key)
+      perform(store, edit tx, proof_only(writes.with_entry(key, none)), rest)
+    }
+    :attempt(branch, ending, rest) => {
+      expect_ending(ending, () => tx.attempt(inner => perform(store, edit inner, writes, branch)))
+      perform(store, edit tx, proof_only(kept(writes, run_alone(store, writes, branch))), rest)
+    }
+    :or_else(first, second, ending, rest) => {
+      expect_ending(
+        ending,
+        () => tx.or_else(
+          inner => perform(store, edit inner, writes, first),
+          inner => perform(store, edit inner, writes, second),
+        ),
       )
 
-      fail Wait {}
-    },
-    _ => {},
-  ) catch Wait {} {}
-
-  agreed
+      spec run = chosen(run_alone(store, writes, first), run_alone(store, writes, second))
+      perform(store, edit tx, proof_only(kept(writes, run)), rest)
+    }
+  }
 }
 
-fn run_in_both<K: Key + Ordered + Copy + Owned, V: Equal + Copy + Owned>(
-  store: Store<K, V>,
-  edit early: Transaction<K, V>,
-  edit alone: Transaction<K, V>,
-  actions: [Action<K, V>],
-) -> Bool {
-  spec were_twins = are_twins(store, old early, old alone)
-
-  claim if were_twins { are_twins(store, early, alone) }
-  claim if were_twins and (store.is_stale(old early) or not result) { store.is_stale(early) }
-
-  var agreed = true
-  for action in actions {
-    if not act_in_both(store, edit early, edit alone, action) { agreed = false }
+fn expect_ending(expected: Ending, call: fn() -> Int fails Wait | Declined | OtherHistory)
+    fails OtherHistory {
+  ending: Ending = Ending.returned(call()) catch problem {
+    match problem {
+      Wait(_) => :waited
+      Declined(_) => :declined
+      OtherHistory(_) => fail OtherHistory {}
+    }
   }
 
-  agreed
+  if ending != expected { fail OtherHistory {} }
 }
 
-fn act_in_both<K: Key + Ordered + Copy + Owned, V: Equal + Copy + Owned>(
-  store: Store<K, V>,
-  edit early: Transaction<K, V>,
-  edit alone: Transaction<K, V>,
-  action: Action<K, V>,
+spec fn has_made<K: Key + Ordered + Copy + Owned, V: Equal + Copy + Owned>(
+  tx: Transaction<K, V>,
+  writes: SpecMap<K, V?>,
 ) -> Bool {
-  spec were_twins = are_twins(store, old early, old alone)
+  every key: K {
+    tx.has_written(key) == writes.has(key)
+      and if writes.get(key) is some(value) { identical(tx.sees(key), value) }
+  }
+}
 
-  claim if were_twins { are_twins(store, early, alone) }
-  claim if were_twins and (store.is_stale(old early) or not result) { store.is_stale(early) }
+// What it means to run alone. None of this uses a Transaction.
 
-  match action {
-    :get(key) => return early.get(key) == alone.get(key)
-    :put(key, value) => {
-      early.put(key, value)
-      alone.put(key, value)
+// A write of none removes its key.
+spec data Run<K: Key + Ordered + Copy + Owned, V: Equal + Copy + Owned> {
+  writes: SpecMap<K, V?>,
+  ending: Ending,
+}
+
+// Runs a body on the store's values as they are now, with these writes on top. Returns none unless
+// each call gets the answer that the history has.
+spec fn run_alone<K: Key + Ordered + Copy + Owned, V: Equal + Copy + Owned>(
+  store: Store<K, V>,
+  writes: SpecMap<K, V?>,
+  history: History<K, V>,
+) -> Run<K, V>? {
+  match history {
+    :end(ending) => Run { writes, ending }
+    :get(key, answer, rest) => {
+      if value_after(store, writes, key) != answer { return none }
+      run_alone(store, writes, rest)
     }
-    :remove(key) => {
-      early.remove(key)
-      alone.remove(key)
+    :scan(scan, rest) => {
+      if not is_right(store, writes, scan) { return none }
+      run_alone(store, writes, rest)
     }
-    :scan(keys, limit, order) => {
-      first = early.scan(keys, limit, order)
-      second = alone.scan(keys, limit, order)
-      prove if were_twins and not store.is_stale(early) { first == second } by {
-        prove every key: K {
-          if early.has_read(key) { identical(early.sees(key), alone.sees(key)) }
-        }
+    :put(key, value, rest) => run_alone(store, writes.with_entry(key, some(value)), rest)
+    :remove(key, rest) => run_alone(store, writes.with_entry(key, none), rest)
+    :attempt(branch, ending, rest) => {
+      run = run_alone(store, writes, branch)
+      if run?.ending != ending { return none }
+      run_alone(store, kept(writes, run), rest)
+    }
+    :or_else(first, second, ending, rest) => {
+      run = chosen(run_alone(store, writes, first), run_alone(store, writes, second))
+      if run?.ending != ending { return none }
+      run_alone(store, kept(writes, run), rest)
+    }
+  }
+}
 
-        scans_agree(first, second, limit, order)
+// The second branch counts only if the first waits.
+spec fn chosen<K: Key + Ordered + Copy + Owned, V: Equal + Copy + Owned>(
+  first: Run<K, V>?,
+  second: Run<K, V>?,
+) -> Run<K, V>? {
+  if first is some(run) and run.ending is :waited { second } else { first }
+}
+
+// A branch keeps its writes only if it returns.
+spec fn kept<K: Key + Ordered + Copy + Owned, V: Equal + Copy + Owned>(
+  before: SpecMap<K, V?>,
+  branch: Run<K, V>?,
+) -> SpecMap<K, V?> {
+  if branch is some(run) and run.ending is :returned(_) { run.writes } else { before }
+}
+
+spec fn value_after<K: Key + Ordered + Copy + Owned, V: Equal + Copy + Owned>(
+  store: Store<K, V>,
+  writes: SpecMap<K, V?>,
+  key: K,
+) -> V? {
+  writes.get(key) else store.value_of(key)
+}
+
+// A scan finds real entries, in order, and only leaves out those that lie past its limit.
+spec fn is_right<K: Key + Ordered + Copy + Owned, V: Equal + Copy + Owned>(
+  store: Store<K, V>,
+  writes: SpecMap<K, V?>,
+  scan: Scan<K, V>,
+) -> Bool {
+  scan.found.size <= scan.limit
+    and is_in_order(scan.found, scan.order)
+    and (every entry in scan.found {
+      scan.keys.has(entry.key) and value_after(store, writes, entry.key) == some(entry.value)
+    })
+    and every key: K {
+      if is_reached(key, scan.found, scan.keys, scan.limit, scan.order)
+          and value_after(store, writes, key) is not none {
+        any entry in scan.found { entry.key == key }
       }
-
-      return first == second
     }
-  }
-
-  true
 }
 
-// Both have made the same writes, and `alone` began with the store as it is now.
-spec fn are_twins<K: Key + Ordered + Copy + Owned, V: Copy + Owned>(
+// That leaves no room: a scan has only one right answer.
+proof fn scan_has_one_answer<K: Key + Ordered + Copy + Owned, V: Equal + Copy + Owned>(
   store: Store<K, V>,
-  early: Transaction<K, V>,
-  alone: Transaction<K, V>,
-) -> Bool {
-  store.began(early) and every key: K {
-    identical(alone.began_with(key), store.value_of(key))
-      and early.has_written(key) == alone.has_written(key)
-      and if early.has_written(key) { identical(early.sees(key), alone.sees(key)) }
-  }
+  writes: SpecMap<K, V?>,
+  scan: Scan<K, V>,
+  other: Scan<K, V>,
+) {
+  spec are_right = is_right(store, writes, scan) and is_right(store, writes, other)
+  spec ask_alike = (scan.keys, scan.limit, scan.order) == (other.keys, other.limit, other.order)
+
+  claim if ask_alike and are_right { scan.found == other.found }
+
+  if ask_alike and are_right { scans_agree(scan.found, other.found, scan.limit, scan.order) }
 }
 
 // Two scans are equal if each has all of the other's entries, up to where it stopped.
@@ -279,7 +367,9 @@ fn never_reuses_a_waiter<K: Key + Ordered + Copy + Owned, V: Copy + Owned>(
 // A generic function is proved for the types that it's called with.
 
 pub fn laws_for_numbers(
-  branches: [Branch<Int, Int>],
+  history: History<Int, Int>,
+  scans: [Scan<Int, Int>; 2],
+  writes: ProofOnly<SpecMap<Int, Int?>>,
   take others: List<Transaction<Int, Int>>,
   edit store: Store<Int, Int>,
   take tx: Transaction<Int, Int>,
@@ -290,11 +380,14 @@ pub fn laws_for_numbers(
 
   _ = misses_no_change(edit store, tx, events)
   _ = never_reuses_a_waiter(edit store, store.begin(), later_events)
-  _ = commits_as_if_alone(edit store, branches, others)
+  _ = commits_as_if_alone(edit store, history, others)
+  proof scan_has_one_answer(store, writes, scans[0], scans[1])
 }
 
 pub fn laws_for_texts(
-  branches: [Branch<Text, Text>],
+  history: History<Text, Text>,
+  scans: [Scan<Text, Text>; 2],
+  writes: ProofOnly<SpecMap<Text, Text?>>,
   take others: List<Transaction<Text, Text>>,
   edit store: Store<Text, Text>,
   take tx: Transaction<Text, Text>,
@@ -305,5 +398,6 @@ pub fn laws_for_texts(
 
   _ = misses_no_change(edit store, tx, events)
   _ = never_reuses_a_waiter(edit store, store.begin(), later_events)
-  _ = commits_as_if_alone(edit store, branches, others)
+  _ = commits_as_if_alone(edit store, history, others)
+  proof scan_has_one_answer(store, writes, scans[0], scans[1])
 }

@@ -13,40 +13,71 @@ type Limit = Int where 0 <= it <= key_count + 1
 
 data Scan { start: Bound<SmallKey>, end: Bound<SmallKey>, limit: Limit, order: Order }
 
-// `abandon` takes its actions in a branch that then waits.
+type Ending = returned | waited | declined
+data Declined {}
+data Branch { actions: List<Action>, ending: Ending }
+
+// The caller carries on however a branch ends.
 type Action =
   | get(SmallKey)
   | put(SmallKey, u8)
   | remove(SmallKey)
   | scan(Scan)
-  | abandon(List<Action>)
+  | attempt(Branch)
+  | or_else(Branch, Branch)
 
 // A slot holds one open transaction, and gets a new one when that ends. `cancel` picks among all
 // the waiters that there have been, counting back from the latest.
 type Step = act(Slot, Action) | commit(Slot) | wait(Slot) | drop(Slot) | cancel_oldest | cancel(u8)
 
-// The entries that each read returned.
-type Answers = List<List<(Int, u8)>>
+// The entries that each read returned, and how each `attempt` or `or_else` ended.
+type Answer = found(List<(Int, u8)>) | ended(Ending)
+type Answers = List<Answer>
+
+// Two closures can't both edit a variable, so the answers are gathered through a port.
+shared type Transcript { answers: Answers = [] }
+
+fn Transcript.note(edit self, take answer: Answer) { @answers.push(answer) }
+fn Transcript.take_all(edit self) -> Answers { replace(edit @answers, []) }
+
+shared port Heard = Transcript { note, take_all }
 
 fn perform(edit tx: Transaction<Int, u8>, action: Action, edit answers: Answers) {
+  with Heard = Transcript {} {
+    act(edit tx, action)
+    answers.append(Heard.take_all())
+  }
+}
+
+fn act(edit tx: Transaction<Int, u8>, action: Action) {
   match action {
-    :get(key) => answers.push(if tx.get(key) is some(value) { [(key, value)] } else { [] })
+    :get(key) => Heard.note(:found(if tx.get(key) is some(value) { [(key, value)] } else { [] }))
     :put(key, value) => tx.put(key, value)
     :remove(key) => tx.remove(key)
     :scan(scan) => {
       range = Range<Int> { start: widened(scan.start), end: widened(scan.end) }
-      answers.push(tx.scan(range, scan.limit, scan.order).map(entry => (entry.key, entry.value)))
+      entries = tx.scan(range, scan.limit, scan.order)
+      Heard.note(:found(entries.map(entry => (entry.key, entry.value))))
     }
-    :abandon(actions) => tx.or_else(
-      branch => {
-        for each in actions { perform(edit branch, each, edit answers) }
-        fail Wait {}
-      },
-      _ => {},
-    ) catch Wait {
-      panic("the second branch doesn't wait")
-    }
+    :attempt(branch) => note_ending(() => tx.attempt(inner => follow(edit inner, branch)))
+    :or_else(first, second) => note_ending(
+      () => tx.or_else(inner => follow(edit inner, first), inner => follow(edit inner, second))
+    )
   }
+}
+
+fn follow(edit tx: Transaction<Int, u8>, branch: Branch) fails Wait | Declined {
+  for action in branch.actions { act(edit tx, action) }
+  if branch.ending is :waited { fail Wait {} }
+  if branch.ending is :declined { fail Declined {} }
+}
+
+fn note_ending(call: fn() fails Wait | Declined) {
+  call() catch problem {
+    return Heard.note(:ended(if problem is Wait(_) { :waited } else { :declined }))
+  }
+
+  Heard.note(:ended(:returned))
 }
 
 fn widened(bound: Bound<SmallKey>) -> Bound<Int> {
@@ -69,7 +100,7 @@ fn Solo.perform(edit self, action: Action) {
   match action {
     :get(key) => {
       if not @written.has(key) { _ = @seen.add(key) }
-      @answers.push(if @values.get(key) is some(value) { [(key, value)] } else { [] })
+      @answers.push(:found(if @values.get(key) is some(value) { [(key, value)] } else { [] }))
     }
     :put(key, value) => {
       @values[key] = value
@@ -88,14 +119,26 @@ fn Solo.perform(edit self, action: Action) {
         if @values.get(key) is some(value) { found.push((key, value)) }
       }
 
-      @answers.push(found)
+      @answers.push(:found(found))
     }
-    :abandon(actions) => {
-      before = copy self
-      for each in actions { @perform(each) }
-      @values = before.values
-      @written = before.written
+    :attempt(branch) => {
+      @follow(branch)
+      @answers.push(:ended(branch.ending))
     }
+    :or_else(first, second) => {
+      @follow(first)
+      if first.ending is :waited { @follow(second) }
+      @answers.push(:ended(if first.ending is :waited { second.ending } else { first.ending }))
+    }
+  }
+}
+
+fn Solo.follow(edit self, branch: Branch) {
+  before = copy self
+  for action in branch.actions { @perform(action) }
+  if branch.ending is not :returned {
+    @values = before.values
+    @written = before.written
   }
 }
 
@@ -248,8 +291,9 @@ test "a store agrees with the model over a long, busy run" (seed: u32) {
 
 fn random_action(edit rng: random.Rng) -> Action {
   key = rng.below(key_count)
-  match rng.below(10) {
-    0 => :abandon([random_action(edit rng), random_action(edit rng)])
+  match rng.below(11) {
+    0 => :or_else(random_branch(edit rng), random_branch(edit rng))
+    10 => :attempt(random_branch(edit rng))
     1 | 2 => :get(key)
     3 | 4 => :remove(key)
     5..=7 => :put(key, u8(rng.below(3)))
@@ -260,6 +304,11 @@ fn random_action(edit rng: random.Rng) -> Action {
       order: Order.all[rng.below(2)],
     })
   }
+}
+
+fn random_branch(edit rng: random.Rng) -> Branch {
+  actions = [random_action(edit rng), random_action(edit rng)]
+  Branch { actions, ending: Ending.all[rng.below(3)] }
 }
 
 fn random_bound(edit rng: random.Rng) -> Bound<SmallKey> {
