@@ -69,12 +69,28 @@ pub fn Range.up_to(self, take last: K, order: Order) -> Range<K> {
 pub fn merged<K: Key + Ordered + Copy + Owned>(ranges: [Range<K>]) -> List<Range<K>> {
   claim every key: K { is_in_any(key, result) == is_in_any(key, ranges) }
 
+  // No key is in two of them, so none is checked twice.
+  claim every key: K {
+    every j in 0..result.size {
+      every i in 0..j { not (result[i].has(key) and result[j].has(key)) }
+    }
+  }
+
   var by_start = copy ranges
   by_start.sort_with((a, b) => starts_earlier(a.start, b.start))
 
   var joined = List<Range<K>>()
   for at, next in by_start {
     invariant every key: K { is_in_any(key, joined) == is_in_any(key, by_start[..at]) }
+    invariant if joined.last() is some(last) {
+      every later in by_start[at..] { not starts_earlier(later.start, last.start) }
+    }
+
+    invariant every key: K {
+      every j in 0..joined.size {
+        every i in 0..j { not (joined[i].has(key) and joined[j].starts_by(key)) }
+      }
+    }
 
     if edit joined.last() is some(last) and last.reaches(next.start) {
       if ends_later(next.end, last.end) { last.end = next.end }

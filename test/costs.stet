@@ -1,0 +1,203 @@
+// Checks what README.md says about costs.
+//
+// Each check compares two timings, so the machine's speed doesn't matter. They should be about
+// equal, and the sizes are such that a step which took linear time would set them 100 times apart.
+
+import optimistic { Order, Range, Store, Transaction, Wait, Waiter }
+import tasks
+
+const few = 500
+const many = 200_000
+const rounds = 2000
+const max_ratio = 10
+
+type Numbers = Store<Int, Int>
+type Tx = Transaction<Int, Int>
+
+fn time(work: fn()) -> Duration {
+  start = Clock.monotonic()
+  work()
+  Clock.monotonic() - start
+}
+
+// `measure` returns a baseline and a cost. A busy machine can spoil one try, but seldom five.
+fn expect_alike(job: Str, measure: fn() -> (Duration, Duration)) {
+  var baseline = forever, cost = forever
+  for _ in 0..5 {
+    (next_baseline, next_cost) = measure()
+    baseline = min(baseline, next_baseline)
+    cost = min(cost, next_cost)
+  }
+
+  Console.print("{job}: {cost}, against {baseline}")
+  if cost > baseline * max_ratio { panic("{job} took {cost}, against {baseline}") }
+}
+
+fn commit(edit store: Numbers, take tx: Tx) {
+  _ = store.commit(tx) catch conflict { panic("no job has a conflict, but {conflict}") }
+}
+
+fn fill(edit store: Numbers, count: Int) {
+  var tx = store.begin()
+  for key in 0..count { tx.put(key, 0) }
+  commit(edit store, tx)
+}
+
+fn store_of(count: Int) -> Numbers {
+  var store = Numbers.new()
+  fill(edit store, count)
+  store
+}
+
+fn wait_on(edit store: Numbers, look: fn(edit Tx)) -> Waiter {
+  var tx = store.begin()
+  look(edit tx)
+  store.wait(tx) catch conflict { panic("no job has a conflict, but {conflict}") }
+}
+
+fn time_transactions(take store: Numbers, body: fn(edit Tx, Int)) -> Duration {
+  time(
+    () => for round in 0..rounds {
+      var tx = store.begin()
+      body(edit tx, round % few)
+      commit(edit store, tx)
+    }
+  )
+}
+
+fn increment(edit tx: Tx, key: Int) { tx.put(key, (tx.get(key) else 0) + 1) }
+
+fn check_store_size(small: Numbers, large: Numbers, job: Str, body: fn(edit Tx, Int)) {
+  expect_alike(
+    "{job}, in a large store",
+    () => (time_transactions(small, body), time_transactions(large, body)),
+  )
+}
+
+fn check_small_transactions(small: Numbers, large: Numbers) {
+  check_store_size(small, large, "reading and writing a key", increment)
+  check_store_size(small, large, "removing and putting back a key", (tx, key) => {
+    tx.remove(key)
+    tx.put(key, 0)
+  })
+
+  check_store_size(small, large, "scanning a short range", (tx, key) => {
+    _ = tx.scan(Range<Int>.between(key, key + 3))
+    _ = tx.scan(Range { start: :including(many - 3) })
+  })
+
+  for order in Order.all {
+    check_store_size(small, large, "one {order.name} entry", (tx, _) => {
+      _ = tx.scan(Range {}, limit: 1, order: order)
+    })
+  }
+}
+
+// Times branches that are given up, in a transaction that has already read and written a lot.
+fn time_branches(store: Numbers, earlier_calls: Int) -> Duration {
+  var tx = store.begin()
+  for key in 0..earlier_calls { increment(edit tx, key) }
+  time(
+    () => for _ in 0..rounds {
+      tx.attempt(branch => {
+        increment(edit branch, 0)
+        fail Wait {}
+      }) catch Wait {}
+    }
+  )
+}
+
+fn check_commit(store: Numbers, job: Str, call: fn(edit Tx, Int)) {
+  expect_alike("committing after {job}", () => {
+    var target = copy store, tx = target.begin()
+    calls = time(() => for n in 0..10_000 { call(edit tx, n) })
+    start = Clock.monotonic()
+    commit(edit target, tx)
+    (calls, Clock.monotonic() - start)
+  })
+}
+
+fn check_long_transactions(small: Numbers, large: Numbers) {
+  expect_alike(
+    "a branch of a long transaction",
+    () => (time_branches(small, few), time_branches(large, 50_000)),
+  )
+
+  check_commit(large, "reads and writes", increment)
+  check_commit(large, "separate scans", (tx, n) => {
+    low = n * 7919 % 10_000 * 10  // They come in no order.
+    _ = tx.scan(Range<Int>.between(low, low + 5))
+  })
+
+  // Each of these scans covers all that the ones before it did.
+  for order in Order.all {
+    check_commit(large, "draining a queue in {order.name} order", (tx, _) => {
+      tx.remove(tx.scan(Range {}, limit: 1, order: order)[0].key)
+    })
+  }
+}
+
+// Times refusing a scan of an empty store, once this many keys have been added.
+fn time_refusals(added: Int) -> Duration {
+  var store = Numbers.new(), tx = store.begin()
+  _ = tx.scan(Range {})
+  fill(edit store, added)
+  time(
+    () => for _ in 0..rounds {
+      store.check(tx) catch _ { continue }
+      panic("the added keys weren't noticed")
+    }
+  )
+}
+
+fn check_waiters(small: Numbers) {
+  var crowded = copy small
+  for n in 0..50_000 { _ = wait_on(edit crowded, tx => _ = tx.get(-1 - n)) }
+  for _ in 0..50_000 {
+    waiter = wait_on(edit crowded, tx => _ = tx.scan(Range { end: :excluding(0) }))
+    _ = crowded.cancel(waiter)
+  }
+
+  expect_alike(
+    "writing beside waiters on other keys, and ones that have gone",
+    () => (time_transactions(small, increment), time_transactions(crowded, increment)),
+  )
+
+  var watched = copy small
+  for n in 0..10_000 {
+    _ = wait_on(edit watched, tx => _ = tx.scan(Range<Int>.between(many + n, many + n + 1)))
+  }
+
+  expect_alike("a large commit beside waiters on ranges", () => {
+    var alone = copy small, beside = copy watched
+    (time(() => fill(edit alone, 20_000)), time(() => fill(edit beside, 20_000)))
+  })
+}
+
+// Keys, transactions and waiters come and go, while the store never holds more than one of each.
+fn churn() {
+  var store = Numbers.new()
+  for key in 0..many {
+    _ = wait_on(edit store, tx => _ = tx.get(key))
+    _ = store.cancel(wait_on(edit store, tx => _ = tx.get(-1 - key)))
+    _ = wait_on(edit store, tx => _ = tx.scan(Range {}))
+
+    var tx = store.begin()
+    tx.remove(key - 1)
+    tx.put(key, 0)
+    commit(edit store, tx)
+  }
+}
+
+fn main() {
+  small = store_of(few)
+  large = store_of(many)
+  check_small_transactions(small, large)
+  check_long_transactions(small, large)
+  expect_alike(
+    "refusing a scan after many keys came",
+    () => (time_refusals(few), time_refusals(many)),
+  )
+  check_waiters(small)
+  tasks.isolated(limits: tasks.Limits { memory: 1 << 20 }, churn)
+}
