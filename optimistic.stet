@@ -10,7 +10,7 @@ import ./core/range
 import ./core/reads { Reads }
 import ./core/snapshot { Snapshot, is_reached }
 import ./core/tree
-import ./core/waiters { Waiters, is_named }
+import ./core/waiters { Waiters, is_named, is_oldest_first }
 
 pub type Bound<K> = range.Bound<K>
 pub type Range<K: Key + Ordered + Copy + Owned> = range.Range<K>
@@ -67,6 +67,7 @@ pub fn with_prefix(prefix: Str) -> Range<Text> { range.with_prefix(prefix) }
 
 pub fn Store.new() -> Store<K, V> {
   claim every key: K { result.value_of(key) is none }
+  claim every waiter: Waiter { not result.is_waiting(waiter) }
 
   Store { committed: Snapshot.new(), waiting: Waiters.new() }
 }
@@ -139,6 +140,8 @@ pub fn Store.commit(edit self, take tx: Transaction<K, V>) -> List<Wakeup<K>> fa
 
   claim if fails Conflict(conflict) { @is_to_blame(conflict, old tx) }
 
+  claim if succeeds { is_oldest_first(result) }
+
   // A waiter is named exactly if something that it read was touched. The others go on waiting.
   claim if succeeds {
     every wakeup in result {
@@ -181,6 +184,12 @@ pub fn Store.wait(edit self, take tx: Transaction<K, V>) -> Waiter fails Conflic
   }
 
   claim if succeeds { @has_given(result) and not (old self).has_given(result) }
+  claim if succeeds {
+    every other: Waiter {
+      if (old self).has_given(other) { other.id < result.id }
+    }
+  }
+
   claim if succeeds {
     every other: Waiter { other == result or @keeps_wait(old self, other) }
   }

@@ -9,12 +9,15 @@
 pub module
 
 import tasks
+import ./core/waiters { is_named }
 import ./optimistic { Conflict, Store, Transaction, Wait, Waiter }
 
 pub port type SharedStore<K: Key + Ordered + Copy + Owned, V: Copy + Owned> {
   store: Store<K, V>,
   alarms: Map<Waiter, tasks.Notify>,  // What each waiter's task is sleeping on.
 }
+  // Every waiter can be woken, and no alarm outlives its waiter.
+  claim every waiter: Waiter { @alarms.has(waiter) == @store.is_waiting(waiter) }
 
 // The task was canceled, or passed its deadline. Its transaction wasn't committed.
 pub data Canceled {}
@@ -69,7 +72,12 @@ pub fn SharedStore.begin(self) -> Transaction<K, V> { @store.begin() }
 // Commits a transaction as `Store.commit` does, and wakes the tasks that were waiting for it.
 pub fn SharedStore.commit(edit self, take tx: Transaction<K, V>) fails Conflict<K>
     uses tasks, Random {
-  for wakeup in @store.commit(tx) {
+  wakeups = @store.commit(tx)
+  for at, wakeup in wakeups {
+    invariant every waiter: Waiter {
+      @alarms.has(waiter) == (@store.is_waiting(waiter) or is_named(waiter, wakeups[at..]))
+    }
+
     alarm = @alarms.swap_remove(wakeup.waiter) else panic("each waiter has an alarm")
     alarm.wake_all()
   }

@@ -114,3 +114,28 @@ test "a body's own failure is passed on, and nothing is written" {
 
   expect Numbers.get(0) is none
 }
+
+test "a deadline that falls as the wakeup comes loses nothing, and cancels nobody else" {
+  limit = each(2ms, 3ms, 4ms, 5ms)
+  simulate(
+    only: [],
+    () => tasks.all(
+      () => {
+        _ = tasks.sleep(2ms)
+        atomically(Numbers, tx => for key in 0..2 { tx.put(key, 7) })
+      },
+      () => {
+        received = tasks.limit_waits(limit, () => {
+          atomically(Numbers, tx => use_mailbox(edit tx, 1)) catch Canceled { none }
+        })
+
+        atomically(Numbers, tx => tx.put(2, received else 0))
+      },
+      () => atomically(Numbers, tx => if tx.get(1) is none { fail Wait {} }),
+    ),
+  )
+
+  // The number was either received or left in the mailbox.
+  expect (Numbers.get(2) == 7) != (Numbers.get(0) == 7)
+  expect Numbers.waiting_count() == 0
+}

@@ -17,6 +17,9 @@ pub type Waiters<K: Key + Ordered + Copy + Owned> {
   next_id: Int,
 }
   claim every waiter, _ in @reads { waiter.id < @next_id }
+  claim every waiter, _ in @reads {
+    every other, _ in @reads { waiter == other or waiter.id != other.id }
+  }
   claim every waiter: Waiter {
     every key: K {
       is_listed(@by_key, key, waiter) == (@reads.get(waiter) is some(seen) and seen.keys.has(key))
@@ -95,6 +98,7 @@ pub fn Waiters.remove(edit self, waiter: Waiter) -> Bool {
 // Removes and returns the waiters that read any of these keys, with the longest wait first.
 pub fn Waiters.wake(edit self, touched: [K]) -> List<Wakeup<K>> {
   proved require is_ascending(touched)
+  claim is_oldest_first(result)
   claim every wakeup in result {
     touched.has(wakeup.key) and (old self).awaits(wakeup.waiter, wakeup.key)
   }
@@ -196,6 +200,13 @@ pub spec fn is_named<K: Key + Ordered + Copy + Owned>(
   wakeups: [Wakeup<K>],
 ) -> Bool {
   any wakeup in wakeups { wakeup.waiter == waiter }
+}
+
+// Ids rise with each wait, so this also says that no waiter is named twice.
+pub spec fn is_oldest_first<K: Key + Ordered + Copy + Owned>(wakeups: [Wakeup<K>]) -> Bool {
+  every j in 0..wakeups.size {
+    every i in 0..j { wakeups[i].waiter.id < wakeups[j].waiter.id }
+  }
 }
 
 pub spec fn is_ascending<K: Key + Ordered + Copy + Owned>(keys: [K]) -> Bool {
