@@ -21,5 +21,6 @@
 - Removing a key that isn't there touches nothing, so it refuses and wakes nobody.
 - A transaction that only reads is checked like any other.
 - If several keys were touched, a conflict or a wakeup names one of them.
+- Waiters are named in the order that they began to wait. A copy of a store has the same waiters, and names them too.
 - A transaction that waits without having read anything waits until it's canceled.
 - If a panic or a limit stops a task that's asleep in `atomically`, its waiter stays in the store until a key that it read is touched.

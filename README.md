@@ -77,21 +77,28 @@ A transaction belongs with the store that began it, but another store can't be f
 demo/main.stet is a longer example.
 
 ## What it costs
-`begin` and a branch take constant time. A read or a write takes logarithmic time, and a commit about as long again as the transaction's own calls. An open transaction keeps the values that it began with in memory. A commit that writes also looks at each waiter that scanned a range, but not at those that only read other keys. A long transaction whose keys keep changing can be refused every time.
+`begin` and a branch take constant time. A read or a write takes logarithmic time, and a commit about as long again as the transaction's own calls. An open transaction keeps the values that it began with in memory. A commit that writes also looks at each range that a waiter scanned, but not at waiters that only read other keys. A long transaction whose keys keep changing can be refused every time.
 
-With a million Int keys, bench/main.stet measured 0.7 µs for a transaction that reads one key, and 7 µs for one that reads and writes two. Each waiter on a range added 10 ns to that.
+With a million Int keys, bench/main.stet measured about 1.2 µs for a transaction that reads one key, and 10 µs for one that reads and writes two. Each waiter on a range added under 10 ns to that.
 
 ## What's proved
-These are proved of a `Store` with Int keys and values, and of one with Text keys and values, for transactions that it began.
-- A transaction that commits got the same answers, and leaves the same values, as if it had run alone at that moment. That includes its scans, and branches that it gave up (proved.stet).
+These are proved of a `Store` with Int keys and values, and of one with Text keys and values, for transactions that it began. They're about calls that return, so they don't rule out a panic.
+- A transaction that commits got the same answers, and leaves the same values, as if it had run alone at that moment (proved.stet). That includes its scans, and branches inside branches to any depth, whether they return, wait or fail in another way. A branch keeps its writes only if it returns, and `or_else` goes by its second branch only if the first waits. The proof is of a body that only calls its transaction's methods, and doesn't assign another transaction to it.
 - A commit makes the transaction's writes and no others. A refused one changes nothing.
 - A transaction is refused exactly when a key that it read has been touched since it began. The conflict names such a key, and says rightly whether it was added, overwritten or removed. A key is touched by a commit that writes it, unless it was absent before and is absent now.
-- A commit names exactly the waiters that read a key which it touched. Until a waiter is named or canceled, each key that it read still has the value that it began with (proved.stet).
+- A commit names exactly the waiters that read a key which it touched, once each and oldest first. Until a waiter is named or canceled, each key that it read still has the value that it began with (proved.stet).
+- A store never gives out the same waiter twice, and one that has been named or canceled stays gone (proved.stet).
 - A transaction's `get` and `scan` return what the store held at `begin`, with the transaction's own writes on top.
 
+In a `SharedStore` of those types, each waiter has an alarm for its task to sleep on, and no alarm outlives its waiter. Ringing the alarm is only tested.
+
+The proofs take `Range.has` as the meaning of a range, and the tests check that against a separate definition.
+
 ## What's only tested
-- All of `sharing`: retrying, sleeping and canceling, under simulated orders of tasks and on real cores.
-- That `or_else` runs its second branch only if the first waits, that a branch which succeeds keeps its writes, and branches inside branches.
-- That waiters are named once each and oldest first, `with_prefix`, and the words of a conflict.
+- That a store which didn't begin a transaction accepts it only if it could have run there alone, and ignores another store's waiter. It's proved that each commit marks its writes with a fresh random number, but two commits could draw the same one, with odds of 1 in 2^63. In a test with generated inputs, `Random` repeats far more often, so give it a `FakeRandom` if the test mixes stores.
+- The rest of `sharing`: retrying, sleeping, waking and canceling, under simulated orders of tasks and on real cores.
+- That `attempt` and `or_else` read nothing but what their branches read, and that `or_else` doesn't even call its second branch unless the first waits.
+- The costs. test/costs.stet fails if a call is ten times as slow in a store, a transaction or a crowd of waiters that's at least a hundred times as large, if a commit takes ten times as long as its transaction's calls, or if keys and waiters that have gone keep their memory. It doesn't notice a smaller slowdown, and nothing checks the benchmark's figures.
+- `with_prefix`, and the words of a conflict.
 
 tests/model.tests also compares interleaved transactions with a plain model that runs them one at a time.
