@@ -5,6 +5,7 @@
 
 import optimistic { Order, Range, Store, Transaction, Wait, Waiter }
 import tasks
+import unix
 
 const few = 500
 const many = 200_000
@@ -14,10 +15,13 @@ const max_ratio = 10
 type Numbers = Store<Int, Int>
 type Tx = Transaction<Int, Int>
 
+// This leaves out the time that other programs take, such as the scripts that run beside this one.
+fn cpu_time() -> Duration { 1us * (unix.Process.read_clock(:thread) / 1000) }
+
 fn time(work: fn()) -> Duration {
-  start = Clock.monotonic()
+  start = cpu_time()
   work()
-  Clock.monotonic() - start
+  cpu_time() - start
 }
 
 // `measure` returns a baseline and a cost. A busy machine can spoil one try, but seldom five.
@@ -111,9 +115,9 @@ fn check_commit(store: Numbers, job: Str, call: fn(edit Tx, Int)) {
   expect_alike("committing after {job}", () => {
     var target = copy store, tx = target.begin()
     calls = time(() => for n in 0..10_000 { call(edit tx, n) })
-    start = Clock.monotonic()
+    start = cpu_time()
     commit(edit target, tx)
-    (calls, Clock.monotonic() - start)
+    (calls, cpu_time() - start)
   })
 }
 
