@@ -1,0 +1,21 @@
+#!/bin/sh
+# Uses the package from a project of its own, as README.md says to.
+#
+# Code in this folder can't stand in for that. It's part of the package, so it may do things that
+# an importer may not, such as comparing records that have private fields.
+
+set -eu
+
+package=$PWD
+project=$(mktemp -d)
+trap 'rm -rf "$project"' EXIT
+cd "$project"
+
+head -n 1 "$package/package.stet" > package.stet
+stet add "$package" local/optimistic > /dev/null
+echo '  may use Random, tasks' >> package.stet
+
+mkdir tests
+sed 's|^import optimistic|import local/optimistic|' "$package/tests/scheduler.tests" \
+  > tests/scheduler.tests
+stet test
