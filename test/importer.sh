@@ -1,5 +1,5 @@
 #!/bin/sh
-# Uses the package from a project of its own, as README.md says to.
+# Adds the package to a project of its own, as README.md says to, and runs all of tests/ there.
 #
 # Code in this folder can't stand in for that. It's part of the package, so it may do things that
 # an importer may not, such as comparing records that have private fields.
@@ -16,6 +16,8 @@ stet add "$package" local/optimistic > /dev/null
 echo '  may use Random, tasks' >> package.stet
 
 mkdir tests
-sed 's|^import optimistic|import local/optimistic|' "$package/tests/scheduler.tests" \
-  > tests/scheduler.tests
+for file in "$package"/tests/*.tests; do
+  sed 's|^import optimistic|import local/optimistic|' "$file" > "tests/${file##*/}"
+done
+
 stet test

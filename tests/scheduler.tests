@@ -1,7 +1,8 @@
-// What a program with its own scheduler does with waiters. test/importer.sh runs these again from
-// another package, which has fewer rights than this file has here.
+// What a program with its own scheduler does with waiters.
 
+import clock { FakeRandom }
 import optimistic { Range, Store, Waiter, Wakeup }
+import random
 
 type Numbers = Store<Int, Int>
 
@@ -73,4 +74,49 @@ test "a copy of a store has the waiters from before it was made, and none from a
   expect wakeups == [Wakeup<Int> { waiter, key: 1 }]
 
   expect wait_on(edit original, 2) != wait_on(edit duplicate, 2)
+}
+
+// The model knows a wait by its number among all the waits so far, and never compares waiters.
+data Job { number: Int, key: Int }
+
+// Three stores wait, commit, cancel and are copied over each other, with one map for all their
+// jobs. A generated Random would keep repeating small numbers, which the real one doesn't.
+test "a waiter stands for just one wait, whichever store is asked" (seed: u32)
+    with Random = FakeRandom.new() {
+  var rng = random.new(seed)
+  var stores = List.filled(3, Numbers.new()), waiting = List.filled(3, List<Job>())
+  var waiters = List<Waiter>(), numbers = Map<Waiter, Int>()
+  for _ in 0..60 {
+    at = rng.below(3)
+    key = rng.below(3)
+    match rng.below(8) {
+      0 => {
+        from = rng.below(3)
+        stores[at] = stores[from]
+        waiting[at] = waiting[from]
+      }
+      1 | 2 => {
+        woken = write(edit stores[at], [key]).map(wakeup => numbers[wakeup.waiter])
+        expect woken == waiting[at].filter(job => job.key == key).map(job => job.number)
+        waiting[at].retain(job => job.key != key)
+      }
+      3 => if not waiters.is_empty() {
+        number = rng.below(waiters.size)
+        expect stores[at].cancel(waiters[number]) == waiting[at].any(job => job.number == number)
+        waiting[at].retain(job => job.number != number)
+      }
+      else => {
+        waiter = wait_on(edit stores[at], key)
+        expect waiters.all(earlier => earlier != waiter)
+        waiting[at].push(Job { number: waiters.size, key })
+        numbers[waiter] = waiters.size
+        waiters.push(waiter)
+      }
+    }
+
+    for number, waiter in waiters {
+      expect numbers[waiter] == number
+      expect stores[at].is_waiting(waiter) == waiting[at].any(job => job.number == number)
+    }
+  }
 }
