@@ -7,6 +7,9 @@ import ./reads { Reads }
 // from taking this for one of its own.
 pub type Waiter { pub readonly id: Int, tag: Int }
 
+// Lets other packages compare waiters and use them as keys, though they can't make one.
+Waiter is Equal
+
 // Names a waiter to run again, and a key that it read and that a commit touched.
 pub data Wakeup<K> { waiter: Waiter, key: K }
 
