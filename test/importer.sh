@@ -21,3 +21,18 @@ for file in "$package"/tests/*.tests; do
 done
 
 stet test
+
+# An importer can't make up a waiter, or turn one into another.
+for forgery in 'waiter = Waiter { id: 0, tag: 0 }' 'waiter.id = 0' 'waiter.tag = 0'; do
+  cat > forge.stet << END
+import local/optimistic { Waiter }
+
+pub fn forge(edit waiter: Waiter) { $forgery }
+END
+
+  if stet check forge.stet > said 2>&1 || ! grep -q 'error: private-field:' said; then
+    cat said
+    echo "This should have been refused for using a private field: $forgery"
+    exit 1
+  fi
+done
