@@ -190,6 +190,11 @@ pub fn Store.wait(edit self, take tx: Transaction<K, V>) -> Waiter fails Conflic
     }
   }
 
+  // The waiter carries a number that's drawn for it, so no other store's can pass for it.
+  claim if succeeds {
+    any Random.below(limit) returned tag { limit >= 1 << 62 and result.is_tagged(tag) }
+  }
+
   claim if succeeds {
     every other: Waiter { other == result or @keeps_wait(old self, other) }
   }

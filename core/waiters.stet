@@ -50,6 +50,7 @@ pub fn Waiters.has(self, waiter: Waiter) -> Bool { @reads.has(waiter) }
 pub fn Waiters.add(edit self, take seen: Reads<K>, tag: Int) -> Waiter {
   claim not (old self).has(result) and identical(@reads_of(result), some(old seen))
   claim @has_given(result) and not (old self).has_given(result)
+  claim result.is_tagged(tag)
   claim every other: Waiter {
     other == result or identical(@reads_of(other), (old self).reads_of(other))
   }
@@ -188,6 +189,8 @@ fn first_inside<K: Key + Ordered + Copy + Owned>(ranges: [Range<K>], keys: [K]) 
 }
 
 // The claims above are written in terms of these definitions.
+
+pub spec fn Waiter.is_tagged(self, tag: Int) -> Bool { @tag == tag }
 
 // Whether `add` has ever returned a waiter with this id, even if it has since gone.
 pub spec fn Waiters.has_given(self, waiter: Waiter) -> Bool { waiter.id < @next_id }
