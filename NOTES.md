@@ -1,9 +1,7 @@
 # Notes
 
 ## Open questions
-- **Does a key that came and went count as touched?** If a key was absent when a transaction began, and later commits add it and remove it again, what the transaction read is true once more. It commits, since the result is still that of running in commit order. A key that's written counts as touched even if it gets an equal value.
-- **"A later commit" is taken to mean later than the transaction's `begin`,** and not later than the read, since every read sees the store as it was at `begin`.
-- **Should a store refuse every transaction that it didn't begin?** It doesn't. It checks that one's reads against its own keys, so rule 1 holds there too, and the conflict may name a key that only the other store wrote. Refusing them all would take a store that can't be copied. Either way the package needs `Random`, which importers now have to grant.
+None.
 
 ## Rules that must always hold
 1. Committed transactions give the same results as running them one at a time, in commit order, whichever store began them.
@@ -15,6 +13,9 @@
 7. A store never gives out the same waiter twice, and one that has gone stays gone.
 
 ## Other rules
+- A later commit is one that came after the transaction's `begin`, even if it came before the read.
+- A key that was absent when a transaction began, and has been added and removed again, causes no refusal. Any other key that's written counts as touched, even if it gets an equal value.
+- A store accepts another store's transaction if its reads hold there, as README.md defines. If they don't, the conflict may name a key that only the other store wrote. Importers have to grant `Random` for this.
 - Writing a key doesn't read it, so two transactions that only write it both commit, and the later one wins.
 - A `get` of a key that the transaction has already written isn't a read. A scan reads its whole range, even the keys in it that the transaction has written.
 - A scan that stops at its limit has read only as far as its last entry, and one with a limit of 0 has read nothing.

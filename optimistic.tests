@@ -79,6 +79,13 @@ test "a key that's absent again, or was never there, doesn't cause a refusal" {
   expect store.commit(tx) succeeds
 }
 
+test "a commit is later if it follows the begin, even if it comes before the read" {
+  var store = bank([("ann", 10)]), tx = store.begin()
+  _ = store.set("ann", 20)
+  expect tx.get("ann") == 10
+  expect store.commit(tx) fails Conflict { key: "ann", change: :overwritten, .. }
+}
+
 test "a conflict explains itself" {
   conflict = Conflict<Text> { key: "ann", change: :removed }
   expect "{conflict}" == "ann was read, and then removed by another commit"
@@ -240,6 +247,14 @@ test "a waiter that has gone isn't mistaken for a later one" {
   waiter = store.wait(second)
   expect waiter != gone and not store.is_waiting(gone) and not store.cancel(gone)
   expect store.set("bo", 1) == [Wakeup<Text> { waiter, key: "bo" }]
+}
+
+test "another store's transaction is accepted if its reads hold here" {
+  var store = bank([("bo", 5)]), tx = bank([("cy", 1)]).begin()
+  expect tx.get("ann") is none
+  tx.put("ann", 10)
+  _ = store.commit(tx)
+  expect store.get("ann") == 10 and store.get("bo") == 5 and store.get("cy") is none
 }
 
 test "another store's writes don't pass for those that a transaction read" {
