@@ -11,10 +11,12 @@ None.
 5. A branch that's given up leaves no writes behind, but what it read still counts.
 6. A transaction never sees half of another's commit, even if it's going to be refused.
 7. A store never gives out the same waiter twice, and one that has gone stays gone.
+8. A program that imports the package can match each wakeup to the one wait that it ends. Two waiters are equal just when they stand for the same wait, and a program can't make one up.
+9. Another store's waiter is never taken for one of this store's own.
 
 ## Other rules
 - A later commit is one that came after the transaction's `begin`, even if it came before the read.
-- A key that was absent when a transaction began, and has been added and removed again, causes no refusal. Any other key that's written counts as touched, even if it gets an equal value.
+- A key that was absent when a transaction began, and has been added and removed again, causes no refusal. A key that's overwritten counts as touched, even if it gets an equal value.
 - A store accepts another store's transaction if its reads hold there, as README.md defines. If they don't, the conflict may name a key that only the other store wrote. Importers have to grant `Random` for this.
 - Writing a key doesn't read it, so two transactions that only write it both commit, and the later one wins.
 - A `get` of a key that the transaction has already written isn't a read. A scan reads its whole range, even the keys in it that the transaction has written.
@@ -22,6 +24,6 @@ None.
 - Removing a key that isn't there touches nothing, so it refuses and wakes nobody.
 - A transaction that only reads is checked like any other.
 - If several keys were touched, a conflict or a wakeup names one of them.
-- Waiters are named in the order that they began to wait. A copy of a store has the same waiters, and names them too.
+- Waiters are named in the order that they began to wait.
 - A transaction that waits without having read anything waits until it's canceled.
 - If a panic or a limit stops a task that's asleep in `atomically`, its waiter stays in the store until a key that it read is touched.

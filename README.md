@@ -55,6 +55,27 @@ fn main() {
   }
 }
 ```
+To get from a wakeup back to its job, keep the job in a map under the waiter that `wait` returned.
+```stet
+import local/optimistic { Store, Waiter }
+
+fn main() {
+  var accounts = Store<Text, Int>.new(), jobs = Map<Waiter, Text>()
+  var rent = accounts.begin()
+  if (rent.get("checking") else 0) < 500 {
+    waiter = accounts.wait(rent)  // If this fails with a Conflict, run the job again at once.
+    jobs[waiter] = "pay the rent"
+  }
+
+  var payday = accounts.begin()
+  payday.put("checking", 800)
+  for wakeup in accounts.commit(payday) {
+    job = jobs.swap_remove(wakeup.waiter) else panic("each waiter has a job")
+    Console.print("{wakeup.key} changed, so {job}")  // checking changed, so pay the rent
+  }
+}
+```
+Waiters and wakeups can be compared, kept in a Set or used as a Map's keys. Two waiters are equal just when they stand for the same wait, so one map can serve several stores. Don't use `waiter.id` for that, since each store counts from 0. Only `wait` makes a waiter. A copy of a store has the waiters that the original had when it was copied, and each of the two names them, so such a waiter can come back once from each.
 
 | Call | What it does |
 |-|-|
@@ -95,7 +116,8 @@ In a `SharedStore` of those types, each waiter has an alarm for its task to slee
 The proofs take `Range.has` as the meaning of a range, and the tests check that against a separate definition.
 
 ## What's only tested
-- That a store which didn't begin a transaction accepts it only if it could have run there alone, and ignores another store's waiter. It's proved that each commit marks its writes with a fresh random number, but two commits could draw the same one, with odds of 1 in 2^63. In a test with generated inputs, `Random` repeats far more often, so give it a `FakeRandom` if the test mixes stores.
+- That a store which didn't begin a transaction accepts it only if it could have run there alone, and that waiters from different stores differ, so that a store ignores another's. It's proved that each commit marks its writes with a fresh random number, and each wait its waiter, but two of them could draw the same one, with odds of 1 in 2^63. In a test with generated inputs, `Random` repeats far more often, so give it a `FakeRandom` if the test mixes stores.
+- That an importer can compare waiters, wakeups and the package's other values, and can't make up a waiter. test/importer.sh checks that from a project of its own, where it runs all of tests/ again.
 - The rest of `sharing`: retrying, sleeping, waking and canceling, under simulated orders of tasks and on real cores.
 - That `attempt` and `or_else` read nothing but what their branches read, and that `or_else` doesn't even call its second branch unless the first waits.
 - The costs. test/costs.stet fails if a call is ten times as slow in a store, a transaction or a crowd of waiters that's at least a hundred times as large, if a commit takes ten times as long as its transaction's calls, or if keys and waiters that have gone keep their memory. It doesn't notice a smaller slowdown, and nothing checks the benchmark's figures.
