@@ -139,3 +139,24 @@ test "a deadline that falls as the wakeup comes loses nothing, and cancels nobod
   expect (Numbers.get(2) == 7) != (Numbers.get(0) == 7)
   expect Numbers.waiting_count() == 0
 }
+
+fn sleep_until_written(key: Int) {
+  atomically(Numbers, tx => if tx.get(key) is none { fail Wait {} })
+}
+
+test "a panic that stops a sleeping task leaves no waiter behind" {
+  sim.allow_panics(1)
+  expect tasks.isolated(
+    () => tasks.all(
+      () => sleep_until_written(0),
+      () => {
+        while Numbers.waiting_count() == 0 { pause() }
+        panic("another part of the request has a bug")
+      },
+    )
+  ) fails tasks.StopReport(_)
+
+  expect Numbers.waiting_count() == 0
+  atomically(Numbers, tx => tx.put(1, 1))
+  expect Numbers.alarms.is_empty()
+}
