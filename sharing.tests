@@ -160,3 +160,75 @@ test "a panic that stops a sleeping task leaves no waiter behind" {
   atomically(Numbers, tx => tx.put(1, 1))
   expect Numbers.alarms.is_empty()
 }
+
+// How a task's sleep ends. One that stays is still asleep when the others have all gone.
+type Fate = written | deadline | sibling_ends | sibling_panics | memory_limit | stays
+type Delay = Int where 1 <= it <= 4
+data Visitor { fate: Fate, arrives_ms: Delay, sleeps_ms: Delay }
+type Visitors = List<Visitor> where it.size <= 12
+
+fn visit(visitor: Visitor, key: Int) {
+  _ = tasks.sleep(1ms * visitor.arrives_ms)
+  if visitor.fate is :stays {
+    var runs = 0
+    atomically(Numbers, tx => {
+      runs += 1
+      if tx.get(key) is none { fail Wait {} }
+    })
+
+    expect runs == 2
+    return
+  }
+
+  limit = if visitor.fate is :deadline { 1ms * visitor.sleeps_ms } else { forever }
+  tasks.cancel_when(
+    () => tasks.limit_waits(limit, () => sleep_until_written(key)) catch Canceled {},
+    () => {
+      _ = tasks.sleep(1ms * visitor.sleeps_ms)
+      match visitor.fate {
+        :sibling_ends => return
+        :sibling_panics => panic("another part of the request has a bug")
+        :memory_limit => expect List.filled(64 << 20, u8(1)).has(1)
+        :written => atomically(Numbers, tx => tx.put(key, 1)) catch Canceled {}
+        :deadline | :stays => {}
+      }
+
+      _ = tasks.sleep(forever)
+    },
+  )
+}
+
+test "a store keeps a waiter for each task that's asleep, and for no other" (
+  visitors: Visitors,
+  is_written_meanwhile: Bool,
+) {
+  sim.set_max_delay(0ms)
+  sim.allow_panics(visitors.size)
+  staying = visitors.count(visitor => visitor.fate is :stays)
+  tasks.all(
+    () => {
+      _ = tasks.sleep(1s)
+      expect Numbers.waiting_count() == staying
+
+      // Whichever way the store is used, and though it's for other keys, it lets go of the rest.
+      for _ in visitors {
+        if is_written_meanwhile {
+          atomically(Numbers, tx => tx.put(-1, 1))
+        } else {
+          expect tasks.limit_waits(1ms, () => sleep_until_written(-1)) fails Canceled {}
+        }
+      }
+
+      expect Numbers.alarms.size == staying
+      atomically(Numbers, tx => for key in 0..visitors.size { tx.put(key, 1) })
+    },
+    () => tasks.each_index(visitors.size, key => {
+      limits = tasks.Limits { memory: 1 << 20 }
+      tasks.isolated(limits: limits, () => visit(visitors[key], key)) catch tasks.StopReport(_) {
+        expect visitors[key].fate is :sibling_panics | :memory_limit
+      }
+    }),
+  )
+
+  expect Numbers.alarms.is_empty()
+}
