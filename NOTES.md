@@ -26,4 +26,4 @@ None.
 - If several keys were touched, a conflict or a wakeup names one of them.
 - Waiters are named in the order that they began to wait.
 - A transaction that waits without having read anything waits until it's canceled.
-- If a panic or a limit stops a task that's asleep in `atomically`, its waiter stays in the store until a key that it read is touched.
+- If a panic or a limit stops a task that's asleep in `atomically`, `waiting_count` leaves it out at once. Later commits and waits, on any keys, remove its waiter.

@@ -14,10 +14,14 @@ import ./optimistic { Conflict, Store, Transaction, Wait, Waiter }
 
 pub port type SharedStore<K: Key + Ordered + Copy + Owned, V: Copy + Owned> {
   store: Store<K, V>,
-  alarms: Map<Waiter, tasks.Notify>,  // What each waiter's task is sleeping on.
+  alarms: Map<Waiter, Alarm>,
+  unchecked: Size,  // The alarms that `forget_stopped` has yet to look at, counting from the first.
 }
   // Every waiter can be woken, and no alarm outlives its waiter.
   claim every waiter: Waiter { @alarms.has(waiter) == @store.is_waiting(waiter) }
+
+// What a waiter's task is sleeping on, and the unit of work that the task is part of.
+data Alarm { bell: tasks.Notify, unit: tasks.UnitId }
 
 // The task was canceled, or passed its deadline. Its transaction wasn't committed.
 pub data Canceled {}
@@ -56,12 +60,14 @@ fn sleep_until_changed<K: Key + Ordered + Copy + Owned, V: Copy + Owned>(
   store: port SharedStore<K, V>,
   take tx: Transaction<K, V>,
 ) {
-  alarm = tasks.Notify.new()
-  waiter = store.wait(tx, alarm) catch Conflict(_) { return }
-  if not alarm.wait_until(forever, () => not store.is_waiting(waiter)) { store.cancel(waiter) }
+  bell = tasks.Notify.new()
+  waiter = store.wait(tx, bell) catch Conflict(_) { return }
+  if not bell.wait_until(forever, () => not store.is_waiting(waiter)) { store.cancel(waiter) }
 }
 
-pub fn SharedStore.new() -> SharedStore<K, V> { SharedStore { store: Store.new(), alarms: Map() } }
+pub fn SharedStore.new() -> SharedStore<K, V> {
+  SharedStore { store: Store.new(), alarms: Map(), unchecked: 0 }
+}
 
 // Returns a copy of a key's committed value, outside any transaction.
 pub fn SharedStore.get(self, key: K) -> V? { @store.get(key) }
@@ -79,17 +85,22 @@ pub fn SharedStore.commit(edit self, take tx: Transaction<K, V>) fails Conflict<
     }
 
     alarm = @alarms.swap_remove(wakeup.waiter) else panic("each waiter has an alarm")
-    alarm.wake_all()
+    alarm.bell.wake_all()
   }
+
+  @forget_stopped()
 }
 
-// The number of tasks that are asleep in `atomically`.
-pub fn SharedStore.waiting_count(self) -> Int { @alarms.size }
+// The number of tasks that are asleep in `atomically`. This looks at each one.
+pub fn SharedStore.waiting_count(self) -> Int uses tasks {
+  @alarms.count((_, alarm) => not alarm.unit.has_ended())
+}
 
-internal fn SharedStore.wait(edit self, take tx: Transaction<K, V>, alarm: tasks.Notify) -> Waiter
-    fails Conflict<K> uses Random {
+internal fn SharedStore.wait(edit self, take tx: Transaction<K, V>, bell: tasks.Notify) -> Waiter
+    fails Conflict<K> uses tasks, Random {
+  @forget_stopped()
   waiter = @store.wait(tx)
-  @alarms[waiter] = alarm
+  @alarms[waiter] = Alarm { bell, unit: tasks.current_unit() }
   waiter
 }
 
@@ -98,4 +109,17 @@ internal fn SharedStore.is_waiting(self, waiter: Waiter) -> Bool { @store.is_wai
 internal fn SharedStore.cancel(edit self, waiter: Waiter) {
   _ = @store.cancel(waiter)
   _ = @alarms.swap_remove(waiter)
+}
+
+// A task that a panic or a limit stops can't cancel its waiter, so each commit and each wait looks
+// at the next two. That's more than a wait adds, so those that were left behind can't pile up.
+//
+// It goes from the last to the first, since a removal moves the last alarm into the gap.
+fn SharedStore.forget_stopped(edit self) uses tasks {
+  for _ in 0..2 {
+    if @alarms.is_empty() { return }
+    if not 0 < @unchecked <= @alarms.size { @unchecked = @alarms.size }
+    @unchecked -= 1
+    if @alarms.value_at(@unchecked).unit.has_ended() { @cancel(@alarms.key_at(@unchecked)) }
+  }
 }
