@@ -178,6 +178,26 @@ fn check_waiters(small: Numbers) {
   })
 }
 
+// Times writes to other keys, beside a waiter that made this many calls before it gave up.
+fn time_beside_waiter(store: Numbers, count: Int, call: fn(edit Tx, Int)) -> Duration {
+  var watched = copy store
+  _ = wait_on(edit watched, tx => for n in 0..count { call(edit tx, few + n) })
+  time_transactions(watched, increment)
+}
+
+// However many calls a waiter's scans took, they cost later commits no more than what they covered.
+fn check_waiter(store: Numbers, job: Str, call: fn(edit Tx, Int)) {
+  expect_alike(
+    "writing beside a waiter after {job}",
+    () => (time_beside_waiter(store, 100, call), time_beside_waiter(store, 50_000, call)),
+  )
+}
+
+fn check_long_waiters(large: Numbers) {
+  queue = Range<Int> { start: :including(few) }
+  check_waiter(large, "draining a queue", (tx, _) => tx.remove(tx.scan(queue, limit: 1)[0].key))
+}
+
 // Keys, transactions and waiters come and go, while the store never holds more than one of each.
 fn churn() {
   var store = Numbers.new()
@@ -203,5 +223,6 @@ fn main() {
     () => (time_refusals(few), time_refusals(many)),
   )
   check_waiters(small)
+  check_long_waiters(large)
   tasks.isolated(limits: tasks.Limits { memory: 1 << 20 }, churn)
 }
