@@ -195,7 +195,28 @@ fn check_waiter(store: Numbers, job: Str, call: fn(edit Tx, Int)) {
 
 fn check_long_waiters(large: Numbers) {
   queue = Range<Int> { start: :including(few) }
-  check_waiter(large, "draining a queue", (tx, _) => tx.remove(tx.scan(queue, limit: 1)[0].key))
+  for order in Order.all {
+    check_waiter(large, "draining a queue in {order.name} order", (tx, _) => {
+      tx.remove(tx.scan(queue, limit: 1, order: order)[0].key)
+    })
+  }
+
+  check_waiter(large, "repeating a scan", (tx, _) => _ = tx.scan(queue, limit: 1))
+  check_waiter(large, "turning pages", (tx, key) => {
+    _ = tx.scan(Range { start: :excluding(key) }, limit: 1)
+  })
+
+  check_waiter(large, "scans that overlap, in no order", (tx, key) => {
+    low = few + key * 7919 % 1000
+    _ = tx.scan(Range<Int>.between(low, low + 2))
+  })
+
+  check_waiter(large, "scans in branches that were given up", (tx, key) => {
+    tx.attempt(branch => {
+      _ = branch.scan(Range<Int>.between(key, key + 1))
+      fail Wait {}
+    }) catch Wait {}
+  })
 }
 
 // Keys, transactions and waiters come and go, while the store never holds more than one of each.
