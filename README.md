@@ -98,7 +98,7 @@ A transaction belongs with the store that began it, but another store can't be f
 demo/main.stet is a longer example.
 
 ## What it costs
-`begin` and a branch take constant time. A read or a write takes logarithmic time, and a commit about as long again as the transaction's own calls. An open transaction keeps the values that it began with in memory. A commit that writes also looks at each range that a waiter scanned, but not at waiters that only read other keys. A long transaction whose keys keep changing can be refused every time.
+`begin` and a branch take constant time. A read or a write takes logarithmic time, and a commit about as long again as the transaction's own calls. An open transaction keeps the values that it began with in memory. A commit that writes also looks at each range that a waiter scanned, but not at waiters that only read other keys. A waiter's scans that overlap or meet count as one range. A long transaction whose keys keep changing can be refused every time.
 
 With a million Int keys, bench/main.stet measured about 1.2 µs for a transaction that reads one key, and 10 µs for one that reads and writes two. Each waiter on a range added under 10 ns to that.
 

@@ -200,7 +200,9 @@ pub fn Store.wait(edit self, take tx: Transaction<K, V>) -> Waiter fails Conflic
   }
 
   @check(tx)
-  @waiting.add(take tx.reads, new_tag())
+
+  // Every later commit looks at each of the waiter's ranges, so they should be few.
+  @waiting.add((take tx.reads).joined(), new_tag())
 }
 
 // Marks a commit's writes, or a waiter, as different from any that another store has.
