@@ -1,6 +1,6 @@
 // A branch gets its transaction with `edit`, so it could assign another one to it.
 
-import optimistic { Store, Wait }
+import optimistic { Conflict, Store, Transaction, Wait }
 import sim
 import tasks
 
@@ -26,4 +26,63 @@ test "a branch that starts its transaction afresh can't lose an update" {
     _ = store.commit(tx)
     store.get(0)
   }) fails tasks.StopReport(_)
+}
+
+type Way = attempt | first | second
+type Ways = List<Way> where 1 <= it.size <= 4
+type Ending = returned | waited | declined
+data Declined {}
+
+// What the innermost branch puts in its transaction's place.
+type Swap = nothing | fresh | from_other_store | used_in_branches
+
+fn replace_as(swap: Swap, edit tx: Transaction<Int, Int>, store: Numbers) {
+  match swap {
+    :nothing => {}
+    :fresh => tx = store.begin()
+    :from_other_store => tx = Numbers.new().begin()
+    :used_in_branches => {
+      var other = store.begin()
+      other.attempt(branch => _ = branch.get(1))
+      other.attempt(branch => if branch.get(2) is none { fail Wait {} }) catch Wait {}
+      tx = other
+    }
+  }
+}
+
+fn nest(edit tx: Transaction<Int, Int>, store: Numbers, ways: [Way], swap: Swap, ending: Ending)
+    fails Wait | Declined {
+  way = ways.first() else {
+    replace_as(swap, edit tx, store)
+    if ending is :waited { fail Wait {} }
+    if ending is :declined { fail Declined {} }
+    return
+  }
+
+  match way {
+    :attempt => tx.attempt(branch => nest(edit branch, store, ways[1..], swap, ending))
+    :first => tx.or_else(branch => nest(edit branch, store, ways[1..], swap, ending), _ => {})
+    :second =>
+      tx.or_else(_ => fail Wait {}, branch => nest(edit branch, store, ways[1..], swap, ending))
+  }
+}
+
+test "whatever its branches do, a transaction that read an old value isn't committed" (
+  ways: Ways,
+  swap: Swap,
+  ending: Ending,
+) {
+  sim.allow_panics(1)
+  _ = tasks.isolated(() => {
+    var store = Numbers.new(), tx = store.begin()
+    tx.put(0, (tx.get(0) else 0) + 1)
+    set(edit store, 0, 100)
+    nest(edit tx, store, ways, swap, ending) catch _ {}
+    store.commit(tx)
+  }) catch problem {
+    expect if swap is :nothing { problem is Conflict(_) } else { problem is tasks.StopReport(_) }
+    return
+  }
+
+  panic("it was committed")
 }
