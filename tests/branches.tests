@@ -28,6 +28,20 @@ test "a branch that starts its transaction afresh can't lose an update" {
   }) fails tasks.StopReport(_)
 }
 
+test "two branches that trade their transactions can't lose an update" {
+  var store = Numbers.new(), tx = store.begin(), other = store.begin()
+  tx.put(0, (tx.get(0) else 0) + 1)
+  set(edit store, 0, 100)
+  tx.attempt(mine => {
+    other.attempt(theirs => swap(edit mine, edit theirs))
+    fail Wait {}
+  }) catch Wait {}
+
+  expect store.commit(tx) succeeds
+  expect store.commit(other) fails Conflict { key: 0, .. }
+  expect store.get(0) == 100
+}
+
 type Way = attempt | first | second
 type Ways = List<Way> where 1 <= it.size <= 4
 type Ending = returned | waited | declined
