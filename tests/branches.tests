@@ -5,6 +5,7 @@ import sim
 import tasks
 
 type Numbers = Store<Int, Int>
+type Tx = Transaction<Int, Int>
 
 fn set(edit store: Numbers, key: Int, value: Int) {
   var tx = store.begin()
@@ -50,7 +51,7 @@ data Declined {}
 // What the innermost branch puts in its transaction's place.
 type Swap = nothing | fresh | from_other_store | used_in_branches
 
-fn replace_as(swap: Swap, edit tx: Transaction<Int, Int>, store: Numbers) {
+fn replace_as(swap: Swap, edit tx: Tx, store: Numbers) {
   match swap {
     :nothing => {}
     :fresh => tx = store.begin()
@@ -64,20 +65,19 @@ fn replace_as(swap: Swap, edit tx: Transaction<Int, Int>, store: Numbers) {
   }
 }
 
-fn nest(edit tx: Transaction<Int, Int>, store: Numbers, ways: [Way], swap: Swap, ending: Ending)
-    fails Wait | Declined {
+fn nest(edit tx: Tx, ways: [Way], ending: Ending, innermost: fn(edit Tx)) fails Wait | Declined {
   way = ways.first() else {
-    replace_as(swap, edit tx, store)
+    innermost(edit tx)
     if ending is :waited { fail Wait {} }
     if ending is :declined { fail Declined {} }
     return
   }
 
   match way {
-    :attempt => tx.attempt(branch => nest(edit branch, store, ways[1..], swap, ending))
-    :first => tx.or_else(branch => nest(edit branch, store, ways[1..], swap, ending), _ => {})
+    :attempt => tx.attempt(branch => nest(edit branch, ways[1..], ending, innermost))
+    :first => tx.or_else(branch => nest(edit branch, ways[1..], ending, innermost), _ => {})
     :second =>
-      tx.or_else(_ => fail Wait {}, branch => nest(edit branch, store, ways[1..], swap, ending))
+      tx.or_else(_ => fail Wait {}, branch => nest(edit branch, ways[1..], ending, innermost))
   }
 }
 
@@ -91,7 +91,7 @@ test "whatever its branches do, a transaction that read an old value isn't commi
     var store = Numbers.new(), tx = store.begin()
     tx.put(0, (tx.get(0) else 0) + 1)
     set(edit store, 0, 100)
-    nest(edit tx, store, ways, swap, ending) catch _ {}
+    nest(edit tx, ways, ending, branch => replace_as(swap, edit branch, store)) catch _ {}
     store.commit(tx)
   }) catch problem {
     expect if swap is :nothing { problem is Conflict(_) } else { problem is tasks.StopReport(_) }
@@ -99,4 +99,41 @@ test "whatever its branches do, a transaction that read an old value isn't commi
   }
 
   panic("it was committed")
+}
+
+data Side { ways: Ways, ending: Ending, is_stale: Bool }
+
+// Each side adds 1 to a key of its own. If it's stale, another commit has since set that to 100.
+test "wherever branches move a transaction, its writes stand or fall by its own reads" (
+  sides: [Side; 2],
+) {
+  sim.allow_panics(1)
+  are_level = sides[0].ways.size == sides[1].ways.size
+  values = tasks.isolated(() => {
+    var store = Numbers.new(), first = store.begin(), second = store.begin()
+    first.put(0, (first.get(0) else 0) + 1)
+    second.put(1, (second.get(1) else 0) + 1)
+    for key, side in sides {
+      if side.is_stale { set(edit store, key, 100) }
+    }
+
+    nest(edit first, sides[0].ways, sides[0].ending, mine => {
+      nest(edit second, sides[1].ways, sides[1].ending, theirs => {
+        swap(edit mine, edit theirs)
+      }) catch _ {}
+    }) catch _ {}
+
+    _ = store.commit(first) catch Conflict(_) { [] }
+    _ = store.commit(second) catch Conflict(_) { [] }
+    [store.get(0), store.get(1)]
+  }) catch tasks.StopReport(_) {
+    expect not are_level
+    return
+  }
+
+  for key, side in sides {
+    expect values[key] == if side.is_stale { 100 } else { 1 }
+  }
+
+  expect are_level
 }
