@@ -23,6 +23,7 @@ None.
 - A scan that stops at its limit has read only as far as its last entry, and one with a limit of 0 has read nothing.
 - Removing a key that isn't there touches nothing, so it refuses and wakes nobody.
 - A transaction that only reads is checked like any other.
+- `attempt` and `or_else` panic if a branch leaves another transaction in its own one's place. They can't tell if that one is just as many branches deep, and then it keeps its own reads and writes, and has its own branch undone.
 - If several keys were touched, a conflict or a wakeup names one of them.
 - Waiters are named in the order that they began to wait.
 - A transaction that waits without having read anything waits until it's canceled.

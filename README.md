@@ -83,7 +83,7 @@ Waiters and wakeups can be compared, kept in a Set or used as a Map's keys. Two 
 | `tx.get(key)` | Returns a copy of the value, or none. |
 | `tx.scan(range, limit, order)` | Returns the entries in a range. The last two are optional. |
 | `tx.put(key, value)`, `tx.remove(key)` | Buffer a write, which the transaction's later reads see. |
-| `tx.attempt(branch)` | Runs a branch, and undoes its writes if it fails. Its reads still count. |
+| `tx.attempt(branch)` | Runs a branch, and undoes its writes if it fails. Its reads still count. The branch mustn't assign another transaction to `tx`. |
 | `tx.or_else(first, second)` | Attempts `first`, and then `second` if that fails with `Wait`. |
 | `store.commit(tx)` | Makes the writes and returns a `Wakeup { waiter, key }` for each waiter to run again, or fails with a `Conflict { key, change, scanned }`. |
 | `store.wait(tx)` | Drops the writes and returns a `Waiter`, which a later commit will name. It fails with a `Conflict` if the change has already come. |
@@ -120,6 +120,7 @@ The proofs take `Range.has` as the meaning of a range, and the tests check that 
 - That an importer can compare waiters, wakeups and the package's other values, and can't make up a waiter. test/importer.sh checks that from a project of its own, where it runs all of tests/ again.
 - The rest of `sharing`: retrying, sleeping, waking and canceling, under simulated orders of tasks and on real cores.
 - That `attempt` and `or_else` read nothing but what their branches read, and that `or_else` doesn't even call its second branch unless the first waits.
+- That a branch which replaces its transaction can't get stale writes committed.
 - The costs. test/costs.stet fails if a call is ten times as slow in a store, a transaction or a crowd of waiters that's at least a hundred times as large, if a commit takes ten times as long as its transaction's calls, or if keys and waiters that have gone keep their memory. It doesn't notice a smaller slowdown, and nothing checks the benchmark's figures.
 - `with_prefix`, and the words of a conflict.
 

@@ -60,6 +60,10 @@ pub type Store<K: Key + Ordered + Copy + Owned, V: Copy + Owned> {
 pub unique type Transaction<K: Key + Ordered + Copy + Owned, V: Copy + Owned> {
   draft: Draft<K, V>,
   reads: Reads<K>,
+
+  // The draft as each running branch found it. These are kept here, and not in `attempt`, so that
+  // writes stay with the reads that led to them, even if a branch moves its transaction elsewhere.
+  before_branches: List<Draft<K, V>> = [],
 }
 
 // The range of the texts that start with `prefix`.
@@ -303,18 +307,28 @@ pub fn Transaction.remove(edit self, key: K) {
 }
 
 // Runs a branch, and undoes its writes if it fails. What it read still counts as read, since that's
-// why it failed.
+// why it failed. The branch mustn't put another transaction in this one's place.
 pub fn Transaction.attempt<K: Key + Ordered + Copy + Owned, V: Copy + Owned, T: Owned, E>(
   edit self,
   branch: fn(edit Transaction<K, V>) -> T fails E,
 ) -> T fails E {
   claim if fails { identical(@draft, old @draft) }
 
-  before = copy @draft
-  branch(edit self) catch problem {
-    @draft = before
+  @before_branches.push(@draft)
+  depth = @before_branches.size
+  outcome = branch(edit self) catch problem {
+    @draft = @leave_branch(depth)
     fail problem
   }
+
+  _ = @leave_branch(depth)
+  outcome
+}
+
+// Returns the draft as the branch found it.
+fn Transaction.leave_branch(edit self, depth: Int) -> Draft<K, V> {
+  if @before_branches.size != depth { panic("a branch replaced its transaction") }
+  @before_branches.remove(depth - 1)
 }
 
 // Attempts `first`, and if that fails with Wait, attempts `second` in its place. If both wait then
@@ -372,6 +386,10 @@ pub spec fn Transaction.began_with(self, key: K) -> V? { @draft.base.value_of(ke
 
 pub spec fn Transaction.has_same_start(self, other: Transaction<K, V>) -> Bool {
   identical(@draft.base, other.draft.base)
+}
+
+pub spec fn Transaction.is_in_same_branches(self, other: Transaction<K, V>) -> Bool {
+  identical(@before_branches, other.before_branches)
 }
 
 pub spec fn Transaction.sees(self, key: K) -> V? { @draft.view.value_of(key)?.value }

@@ -78,7 +78,7 @@ fn perform<K: Key + Ordered + Copy + Owned, V: Equal + Copy + Owned>(
     if (old tx).has_read(key) { tx.has_read(key) }
   }
 
-  claim tx.has_same_start(old tx)
+  claim tx.has_same_start(old tx) and tx.is_in_same_branches(old tx)
   claim if store.began(tx)
       and was_in_step
       and not store.is_stale(tx)
