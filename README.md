@@ -111,7 +111,7 @@ These are proved of a `Store` with Int keys and values, and of one with Text key
 - A store never gives out the same waiter twice, and one that has been named or canceled stays gone (proved.stet).
 - A transaction's `get` and `scan` return what the store held at `begin`, with the transaction's own writes on top.
 
-In a `SharedStore` of those types, each waiter has an alarm for its task to sleep on, and no alarm outlives its waiter. Ringing the alarm is only tested.
+In a `SharedStore` of those types, each waiter has an alarm for its task to sleep on, and no alarm outlives its waiter. A commit or a wait only takes an alarm away if it has rung it, or found that its task was stopped. That ringing wakes the task, and how a stopped one is told, are only tested.
 
 The proofs take `Range.has` as the meaning of a range, and the tests check that against a separate definition.
 

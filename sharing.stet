@@ -23,6 +23,11 @@ pub port type SharedStore<K: Key + Ordered + Copy + Owned, V: Copy + Owned> {
 // What a waiter's task is sleeping on, and the unit of work that the task is part of.
 data Alarm { bell: tasks.Notify, unit: tasks.UnitId }
 
+fn Alarm.ring(self) uses tasks { @bell.wake_all() }
+
+// Whether a panic or a limit stopped the task in its sleep.
+fn Alarm.is_abandoned(self) -> Bool uses tasks { @unit.has_ended() }
+
 // The task was canceled, or passed its deadline. Its transaction wasn't committed.
 pub data Canceled {}
 
@@ -78,14 +83,19 @@ pub fn SharedStore.begin(self) -> Transaction<K, V> { @store.begin() }
 // Commits a transaction as `Store.commit` does, and wakes the tasks that were waiting for it.
 pub fn SharedStore.commit(edit self, take tx: Transaction<K, V>) fails Conflict<K>
     uses tasks, Random {
+  // No task is left asleep without its alarm.
+  claim every waiter, alarm in old @alarms { @keeps(waiter, alarm) or is_done_with(alarm) }
+
   wakeups = @store.commit(tx)
   for at, wakeup in wakeups {
     invariant every waiter: Waiter {
       @alarms.has(waiter) == (@store.is_waiting(waiter) or is_named(waiter, wakeups[at..]))
     }
 
+    invariant every waiter, each in old @alarms { @keeps(waiter, each) or is_done_with(each) }
+
     alarm = @alarms.swap_remove(wakeup.waiter) else panic("each waiter has an alarm")
-    alarm.bell.wake_all()
+    alarm.ring()
   }
 
   @forget_stopped()
@@ -93,11 +103,17 @@ pub fn SharedStore.commit(edit self, take tx: Transaction<K, V>) fails Conflict<
 
 // The number of tasks that are asleep in `atomically`. This looks at each one.
 pub fn SharedStore.waiting_count(self) -> Int uses tasks {
-  @alarms.count((_, alarm) => not alarm.unit.has_ended())
+  @alarms.count((_, alarm) => not alarm.is_abandoned())
 }
 
 internal fn SharedStore.wait(edit self, take tx: Transaction<K, V>, bell: tasks.Notify) -> Waiter
     fails Conflict<K> uses tasks, Random {
+  claim if succeeds {
+    @alarms.get(result) is some(alarm) and identical(alarm.bell, bell)
+  }
+
+  claim every other, alarm in old @alarms { @keeps(other, alarm) or is_done_with(alarm) }
+
   @forget_stopped()
   waiter = @store.wait(tx)
   @alarms[waiter] = Alarm { bell, unit: tasks.current_unit() }
@@ -107,6 +123,8 @@ internal fn SharedStore.wait(edit self, take tx: Transaction<K, V>, bell: tasks.
 internal fn SharedStore.is_waiting(self, waiter: Waiter) -> Bool { @store.is_waiting(waiter) }
 
 internal fn SharedStore.cancel(edit self, waiter: Waiter) {
+  claim every other, alarm in old @alarms { other == waiter or @keeps(other, alarm) }
+
   _ = @store.cancel(waiter)
   _ = @alarms.swap_remove(waiter)
 }
@@ -116,10 +134,24 @@ internal fn SharedStore.cancel(edit self, waiter: Waiter) {
 //
 // It goes from the last to the first, since a removal moves the last alarm into the gap.
 fn SharedStore.forget_stopped(edit self) uses tasks {
+  claim every waiter, alarm in old @alarms { @keeps(waiter, alarm) or is_done_with(alarm) }
+
   for _ in 0..2 {
+    invariant every waiter, alarm in old @alarms { @keeps(waiter, alarm) or is_done_with(alarm) }
+
     if @alarms.is_empty() { return }
     if not 0 < @unchecked <= @alarms.size { @unchecked = @alarms.size }
     @unchecked -= 1
-    if @alarms.value_at(@unchecked).unit.has_ended() { @cancel(@alarms.key_at(@unchecked)) }
+    if @alarms.value_at(@unchecked).is_abandoned() { @cancel(@alarms.key_at(@unchecked)) }
   }
+}
+
+// The claims above are written in terms of these definitions.
+
+spec fn SharedStore.keeps(self, waiter: Waiter, alarm: Alarm) -> Bool {
+  identical(@alarms.get(waiter), some(alarm))
+}
+
+spec fn is_done_with(alarm: Alarm) -> Bool {
+  Alarm.ring(alarm) called or Alarm.is_abandoned(alarm) returned true
 }
