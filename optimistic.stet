@@ -312,8 +312,6 @@ pub fn Transaction.attempt<K: Key + Ordered + Copy + Owned, V: Copy + Owned, T: 
   edit self,
   branch: fn(edit Transaction<K, V>) -> T fails E,
 ) -> T fails E {
-  claim if fails { identical(@draft, old @draft) }
-
   @before_branches.push(@draft)
   depth = @before_branches.size
   outcome = branch(edit self) catch problem {
@@ -338,8 +336,6 @@ pub fn Transaction.or_else<K: Key + Ordered + Copy + Owned, V: Copy + Owned, T: 
   first: fn(edit Transaction<K, V>) -> T fails Wait | E,
   second: fn(edit Transaction<K, V>) -> T fails Wait | E,
 ) -> T fails Wait | E {
-  claim if fails { identical(@draft, old @draft) }
-
   @attempt(first) catch Wait { @attempt(second) }
 }
 
@@ -386,6 +382,10 @@ pub spec fn Transaction.began_with(self, key: K) -> V? { @draft.base.value_of(ke
 
 pub spec fn Transaction.has_same_start(self, other: Transaction<K, V>) -> Bool {
   identical(@draft.base, other.draft.base)
+}
+
+pub spec fn Transaction.has_same_draft(self, other: Transaction<K, V>) -> Bool {
+  identical(@draft, other.draft)
 }
 
 pub spec fn Transaction.is_in_same_branches(self, other: Transaction<K, V>) -> Bool {

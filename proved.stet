@@ -152,6 +152,23 @@ spec fn has_made<K: Key + Ordered + Copy + Owned, V: Equal + Copy + Owned>(
   }
 }
 
+// A branch that's given up leaves no writes behind, even in a transaction that will be refused.
+fn leaves_no_writes<K: Key + Ordered + Copy + Owned, V: Equal + Copy + Owned>(
+  store: Store<K, V>,
+  edit tx: Transaction<K, V>,
+  writes: ProofOnly<SpecMap<K, V?>>,
+  first: History<K, V>,
+  second: History<K, V>?,
+) -> Int fails Wait | Declined | OtherHistory {
+  claim if fails { tx.has_same_draft(old tx) }
+
+  other = second else return tx.attempt(inner => perform(store, edit inner, writes, first))
+  tx.or_else(
+    inner => perform(store, edit inner, writes, first),
+    inner => perform(store, edit inner, writes, other),
+  )
+}
+
 // What it means to run alone. None of this uses a Transaction.
 
 // A write of none removes its key.
@@ -368,6 +385,8 @@ fn never_reuses_a_waiter<K: Key + Ordered + Copy + Owned, V: Copy + Owned>(
 
 pub fn laws_for_numbers(
   history: History<Int, Int>,
+  alternative: History<Int, Int>?,
+  edit open: Transaction<Int, Int>,
   scans: [Scan<Int, Int>; 2],
   writes: ProofOnly<SpecMap<Int, Int?>>,
   take others: List<Transaction<Int, Int>>,
@@ -381,11 +400,14 @@ pub fn laws_for_numbers(
   _ = misses_no_change(edit store, tx, events)
   _ = never_reuses_a_waiter(edit store, store.begin(), later_events)
   _ = commits_as_if_alone(edit store, history, others)
+  _ = leaves_no_writes(store, edit open, writes, history, alternative) catch _ { 0 }
   proof scan_has_one_answer(store, writes, scans[0], scans[1])
 }
 
 pub fn laws_for_texts(
   history: History<Text, Text>,
+  alternative: History<Text, Text>?,
+  edit open: Transaction<Text, Text>,
   scans: [Scan<Text, Text>; 2],
   writes: ProofOnly<SpecMap<Text, Text?>>,
   take others: List<Transaction<Text, Text>>,
@@ -399,5 +421,6 @@ pub fn laws_for_texts(
   _ = misses_no_change(edit store, tx, events)
   _ = never_reuses_a_waiter(edit store, store.begin(), later_events)
   _ = commits_as_if_alone(edit store, history, others)
+  _ = leaves_no_writes(store, edit open, writes, history, alternative) catch _ { 0 }
   proof scan_has_one_answer(store, writes, scans[0], scans[1])
 }
