@@ -1,7 +1,9 @@
 # Notes
 
 ## Open questions
-None.
+- **Should `atomically` promise that a transaction gets its turn?** It doesn't. A body that takes 10 ms, beside a task that writes its key every 5 ms, is run again until that task stops or its own deadline passes. The alternatives are to hold other commits back after some refusals, which is a lock, or to fail with the conflict after a number of tries.
+- **Should a scan count the keys that its transaction has already written as read?** It does, although `get` doesn't. So a commit to such a key refuses a transaction whose answers it couldn't have changed. Leaving those keys out would refuse less, but split the ranges that are checked and that a conflict shows.
+- **Should a copy of a store keep the original's waiters?** It does, so each of the two can name the same waiter, and putting a store back to an earlier copy brings back waiters that had gone. Rules 7 and 9 are taken not to cover that. The alternative is a store that can't be copied, with a method that copies just its keys.
 
 ## Rules that must always hold
 1. Committed transactions give the same results as running them one at a time, in commit order, whichever store began them.
