@@ -5,6 +5,7 @@
 
 pub module
 
+import ./core/adjustments
 import ./core/draft { Draft }
 import ./core/range
 import ./core/reads { Reads }
@@ -17,6 +18,7 @@ pub type Range<K: Key + Ordered + Copy + Owned> = range.Range<K>
 pub type Order = range.Order
 pub type Entry<K, V> = tree.Entry<K, V>
 pub type Change = snapshot.Change
+pub type Verdict<V> = adjustments.Verdict<V>
 pub type Waiter = waiters.Waiter
 pub type Wakeup<K> = waiters.Wakeup<K>
 
@@ -304,6 +306,12 @@ pub fn Transaction.remove(edit self, key: K) {
   claim @sees(key) is none and @has_only_written(old self, key)
 
   @draft.write(key, none)
+}
+
+// Has the commit change a key as `rule` says, given what the key holds then. This isn't a read. The
+// rule is also run now, so that later gets and scans see what it makes of the value seen here.
+pub fn Transaction.adjust(edit self, take key: K, take rule: fn(read V?) -> Verdict<V>) {
+  @draft.adjust(:key(key, rule))
 }
 
 // Runs a branch, and undoes its writes if it fails. What it read still counts as read, since that's

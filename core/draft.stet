@@ -1,23 +1,29 @@
-// A transaction's writes, on top of the snapshot that it began with. A copy takes constant time.
+// A transaction's writes and adjustments, on top of the snapshot that it began with. A copy takes
+// constant time.
 
+import ./adjustments { Adjustment, Adjustments, as_write }
 import ./range { Range }
 import ./snapshot { Snapshot }
 import ./tree { Tree }
 import ./waiters { is_ascending }
 
-// A write of none removes its key. The view is the base with the writes made, so that a read
-// doesn't have to merge the two.
+// A write of none removes its key. The view is the base with the writes and adjustments made, so
+// that a read doesn't have to merge them.
+//
+// Once a key has been written, its value no longer depends on the store. So a later adjustment just
+// changes that write, and `adjustments` only counts for the other keys.
 pub type Draft<K: Key + Ordered + Copy + Owned, V: Copy + Owned> {
   pub readonly base: Snapshot<K, V>,
   pub readonly view: Snapshot<K, V>,
   pub readonly writes: Tree<K, Frozen<V>?>,
+  pub readonly adjustments: Adjustments<K, V>,
 }
   claim every key: K {
     identical(@view.value_of(key), @writes.lookup(key) else @base.value_of(key))
   }
 
 pub fn Draft.new(base: Snapshot<K, V>) -> Draft<K, V> {
-  Draft { base, view: base, writes: Tree.new() }
+  Draft { base, view: base, writes: Tree.new(), adjustments: Adjustments.new() }
 }
 
 pub fn Draft.write(edit self, key: K, take value: Frozen<V>?) {
@@ -25,7 +31,32 @@ pub fn Draft.write(edit self, key: K, take value: Frozen<V>?) {
   @writes.put(key, value)
 }
 
-// Makes the same writes in another snapshot, and returns the keys that this touched.
+pub fn Draft.adjust(edit self, take adjustment: Adjustment<K, V>) {
+  for key in adjustment.keys_in(@view) {
+    value = as_write(adjustment.verdict(key, @view.get(key))) else continue
+    _ = @view.write(key, value, tag: 0)
+    if @writes.has(key) { @writes.put(key, value) }
+  }
+
+  @adjustments.push(adjustment)
+}
+
+// The draft's writes, along with those that its adjustments come to in another snapshot.
+fn Draft.writes_for(self, target: Snapshot<K, V>) -> Tree<K, Frozen<V>?> {
+  var writes = @writes, adjusted = target
+  for adjustment in @adjustments.oldest_first() {
+    for key in adjustment.keys_in(adjusted) {
+      if @writes.has(key) { continue }
+      value = as_write(adjustment.verdict(key, adjusted.get(key))) else continue
+      _ = adjusted.write(key, value, tag: 0)
+      writes.put(key, value)
+    }
+  }
+
+  writes
+}
+
+// Makes the writes and adjustments in another snapshot, and returns the keys that this touched.
 pub fn Draft.apply_to(self, edit target: Snapshot<K, V>, tag: Int) -> List<K> {
   claim every key: K {
     identical(target.value_of(key), @writes.lookup(key) else (old target).value_of(key))
@@ -45,7 +76,8 @@ pub fn Draft.apply_to(self, edit target: Snapshot<K, V>, tag: Int) -> List<K> {
     if (old target).follows(earlier) { target.follows(earlier) }
   }
 
-  writes = @writes.scan(Range {})
+  // Every rule runs before the first write, so one that panics leaves the target as it was.
+  writes = @writes_for(target).scan(Range {})
   var touched = List<K>()
   for at, write in writes {
     invariant every done in writes[..at] { identical(target.value_of(done.key), done.value) }

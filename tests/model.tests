@@ -1,7 +1,7 @@
 // Runs interleaved transactions on a store and on a plain model of SPEC.md, and compares them.
 
 import clock { FakeRandom }
-import optimistic { Bound, Conflict, Order, Range, Store, Transaction, Wait, Waiter }
+import optimistic { Bound, Conflict, Order, Range, Store, Transaction, Verdict, Wait, Waiter }
 import random
 
 const key_count = 8
@@ -13,6 +13,21 @@ type Limit = Int where 0 <= it <= key_count + 1
 
 data Scan { start: Bound<SmallKey>, end: Bound<SmallKey>, limit: Limit, order: Order }
 
+// What a rule does to a key that's absent, or that holds an even or an odd number.
+type Move = leave | remove | keep | mix(u8)
+data Rule { absent: Move, even: Move, odd: Move }
+
+// `keep` sets the value that's there. `mix` shows if it's run twice, or out of order.
+fn decide(value: u8?, rule: Rule) -> Verdict<u8> {
+  held = value else 0
+  match if value is none { rule.absent } else if held % 2 == 0 { rule.even } else { rule.odd } {
+    :leave => :leave
+    :remove => :remove
+    :keep => :set(held)
+    :mix(amount) => :set(held *% 3 +% amount)
+  }
+}
+
 type Ending = returned | waited | declined
 data Declined {}
 data Branch { actions: List<Action>, ending: Ending }
@@ -23,6 +38,7 @@ type Action =
   | put(SmallKey, u8)
   | remove(SmallKey)
   | scan(Scan)
+  | adjust(SmallKey, Rule)
   | attempt(Branch)
   | or_else(Branch, Branch)
 
@@ -54,6 +70,7 @@ fn act(edit tx: Transaction<Int, u8>, action: Action) {
     :get(key) => Heard.note(:found(if tx.get(key) is some(value) { [(key, value)] } else { [] }))
     :put(key, value) => tx.put(key, value)
     :remove(key) => tx.remove(key)
+    :adjust(key, rule) => tx.adjust(key, decide(_, rule))
     :scan(scan) => {
       range = Range<Int> { start: widened(scan.start), end: widened(scan.end) }
       entries = tx.scan(range, scan.limit, scan.order)
@@ -91,7 +108,8 @@ fn widened(bound: Bound<SmallKey>) -> Bound<Int> {
 // A transaction that has a Map all to itself.
 data Solo {
   values: Map<Int, u8>,
-  written: Set<Int> = Set(),
+  written: Set<Int> = Set(),   // By a put or a remove.
+  adjusted: Set<Int> = Set(),  // By a rule that didn't leave it alone.
   seen: Set<Int> = Set(),
   answers: Answers = [],
 }
@@ -110,6 +128,7 @@ fn Solo.perform(edit self, action: Action) {
       _ = @values.swap_remove(key)
       _ = @written.add(key)
     }
+    :adjust(key, rule) => @obey(key, decide(@values.get(key), rule))
     :scan(scan) => {
       var found = List<(Int, u8)>()
       for n in 0..key_count {
@@ -133,12 +152,23 @@ fn Solo.perform(edit self, action: Action) {
   }
 }
 
+fn Solo.obey(edit self, key: Int, verdict: Verdict<u8>) {
+  match verdict {
+    :set(value) => @values[key] = value
+    :remove => _ = @values.swap_remove(key)
+    :leave => return
+  }
+
+  _ = @adjusted.add(key)
+}
+
 fn Solo.follow(edit self, branch: Branch) {
   before = copy self
   for action in branch.actions { @perform(action) }
   if branch.ending is not :returned {
     @values = before.values
     @written = before.written
+    @adjusted = before.adjusted
   }
 }
 
@@ -204,7 +234,8 @@ fn World.commit(edit self, take open: Open) {
   for action in open.actions { serial.perform(action) }
   expect serial.answers == open.answers
 
-  touched = Set.of(serial.written.filter(key => @values.has(key) or serial.values.has(key)).keys())
+  changed = serial.written.union(serial.adjusted)
+  touched = Set.of(changed.filter(key => @values.has(key) or serial.values.has(key)).keys())
   @values = serial.values
   for edit other in @slots { other.written_since.add_all(touched) }
 
@@ -291,9 +322,10 @@ test "a store agrees with the model over a long, busy run" (seed: u32) {
 
 fn random_action(edit rng: random.Rng) -> Action {
   key = rng.below(key_count)
-  match rng.below(11) {
+  match rng.below(14) {
     0 => :or_else(random_branch(edit rng), random_branch(edit rng))
     10 => :attempt(random_branch(edit rng))
+    11..=13 => :adjust(key, random_rule(edit rng))
     1 | 2 => :get(key)
     3 | 4 => :remove(key)
     5..=7 => :put(key, u8(rng.below(3)))
@@ -303,6 +335,19 @@ fn random_action(edit rng: random.Rng) -> Action {
       limit: rng.below(key_count + 2),
       order: Order.all[rng.below(2)],
     })
+  }
+}
+
+fn random_rule(edit rng: random.Rng) -> Rule {
+  Rule { absent: random_move(edit rng), even: random_move(edit rng), odd: random_move(edit rng) }
+}
+
+fn random_move(edit rng: random.Rng) -> Move {
+  match rng.below(5) {
+    0 => :leave
+    1 => :remove
+    2 => :keep
+    else => :mix(u8(rng.below(4)))
   }
 }
 

@@ -1,0 +1,138 @@
+// Adjusting keys in a plain store.
+
+import optimistic { Conflict, Range, Store, Transaction, Verdict, Wait, Waiter, Wakeup }
+
+type Numbers = Store<Int, Int>
+type Tx = Transaction<Int, Int>
+
+fn add(value: Int?, amount: Int) -> Verdict<Int> { :set((value else 0) + amount) }
+fn double(value: Int?) -> Verdict<Int> { :set(2 * (value else 0)) }
+fn always(_value: Int?, verdict: Verdict<Int>) -> Verdict<Int> { verdict }
+
+fn commit(edit store: Numbers, body: fn(edit Tx)) -> List<Wakeup<Int>> {
+  var tx = store.begin()
+  body(edit tx)
+  store.commit(tx)
+}
+
+fn store_of(entries: [(Int, Int)]) -> Numbers {
+  var store = Numbers.new()
+  _ = commit(edit store, tx => for (key, value) in entries { tx.put(key, value) })
+  store
+}
+
+fn contents(store: Numbers) -> List<(Int, Int)> {
+  var tx = store.begin()
+  tx.scan(Range {}).map(entry => (entry.key, entry.value))
+}
+
+fn wait_for(edit store: Numbers, key: Int) -> Waiter {
+  var tx = store.begin()
+  _ = tx.get(key)
+  store.wait(tx)
+}
+
+test "two adjustments of a key both commit, and take effect in commit order" {
+  var store = store_of([(0, 10)]), adds = store.begin(), doubles = store.begin()
+  adds.adjust(0, add(_, 5))
+  doubles.adjust(0, double)
+
+  if each(true, false) {
+    _ = store.commit(doubles)
+    _ = store.commit(adds)
+    expect store.get(0) == 25
+  } else {
+    _ = store.commit(adds)
+    _ = store.commit(doubles)
+    expect store.get(0) == 30
+  }
+}
+
+test "getting an adjusted key sees the adjustment, and is a read" {
+  var store = store_of([(0, 10)]), tx = store.begin()
+  tx.adjust(0, add(_, 5))
+  expect tx.get(0) == 15
+
+  _ = commit(edit store, other => other.put(0, 100))
+  expect store.commit(tx) fails Conflict { key: 0, change: :overwritten, .. }
+  expect store.get(0) == 100
+}
+
+test "a put replaces an adjustment, and then a get isn't a read" {
+  var store = store_of([(0, 10)]), tx = store.begin()
+  tx.adjust(0, add(_, 5))
+  tx.put(0, 1)
+  tx.adjust(0, add(_, 2))
+  expect tx.get(0) == 3
+
+  _ = commit(edit store, other => other.put(0, 100))
+  _ = store.commit(tx)
+  expect store.get(0) == 3
+}
+
+test "a rule that was replaced isn't run at commit" {
+  var store = store_of([(0, 10), (1, 10)]), tx = store.begin()
+  for key in 0..2 { tx.adjust(key, double) }
+  tx.put(0, 1)
+  tx.remove(1)
+
+  // Doubling these would overflow.
+  _ = commit(edit store, other => for key in 0..2 { other.put(key, Int.max_value()) })
+  _ = store.commit(tx)
+  expect contents(store) == [(0, 1)]
+}
+
+// Whether a commit of these verdicts on a key touches it, as both a reader and a waiter find.
+fn touches(held: Int?, verdicts: [Verdict<Int>]) -> Bool {
+  var store = store_of(if held is some(value) { [(0, value)] } else { [] }), reader = store.begin()
+  _ = reader.get(0)
+  waiter = wait_for(edit store, 0)
+  _ = commit(edit store, tx => for verdict in verdicts { tx.adjust(0, always(_, verdict)) })
+
+  if store.is_waiting(waiter) {
+    expect store.check(reader) succeeds
+  } else {
+    expect store.check(reader) fails Conflict { key: 0, .. }
+  }
+
+  not store.is_waiting(waiter)
+}
+
+test touches {
+  1, [:set(1)]             => true
+  1, [:remove]             => true
+  1, [:leave]              => false
+  1, [:set(2), :leave]     => true
+  1, [:remove, :set(1)]    => true
+  none, [:set(1)]          => true
+  none, [:remove]          => false
+  none, [:leave]           => false
+  none, [:set(1), :remove] => false
+}
+
+test "waiting drops a transaction's adjustments, and doesn't watch their keys" {
+  var store = store_of([(0, 10)]), tx = store.begin()
+  tx.adjust(0, add(_, 5))
+  expect tx.get(1) is none
+  waiter = store.wait(tx)
+
+  expect commit(edit store, other => other.adjust(0, double)).is_empty()
+  expect commit(edit store, other => other.adjust(1, add(_, 1))) == [Wakeup { waiter, key: 1 }]
+  expect contents(store) == [(0, 20), (1, 1)]
+}
+
+test "a branch that's given up leaves no adjustments" {
+  var store = store_of([(0, 10)]), tx = store.begin()
+  tx.adjust(0, add(_, 1))
+  tx.or_else(
+    branch => {
+      branch.adjust(0, add(_, 1000))
+      fail Wait {}
+    },
+    branch => branch.adjust(0, double),
+  )
+
+  _ = commit(edit store, other => other.put(0, 100))
+  _ = store.commit(tx)
+  expect store.get(0) == 202
+}
