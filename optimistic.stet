@@ -314,6 +314,11 @@ pub fn Transaction.adjust(edit self, take key: K, take rule: fn(read V?) -> Verd
   @draft.adjust(:key(key, rule))
 }
 
+// Likewise, for each entry that's in the range at commit, even one added since `begin`.
+pub fn Transaction.adjust_range(edit self, take keys: Range<K>, take rule: fn(K, V) -> Verdict<V>) {
+  @draft.adjust(:range(keys, rule))
+}
+
 // Runs a branch, and undoes its writes if it fails. What it read still counts as read, since that's
 // why it failed. The branch mustn't put another transaction in this one's place.
 pub fn Transaction.attempt<K: Key + Ordered + Copy + Owned, V: Copy + Owned, T: Owned, E>(

@@ -1,14 +1,14 @@
 // Changes that are worked out from what a key holds, so that they can be made again at commit.
 
+import ./range { Range }
 import ./snapshot { Snapshot }
 
 // What a rule does to a key.
 pub type Verdict<V> = set(V) | remove | leave
 
-pub type Adjustment<K: Key + Ordered + Copy + Owned, V: Copy + Owned> = | key(
-  K,
-  fn(read V?) -> Verdict<V>,
-)
+pub type Adjustment<K: Key + Ordered + Copy + Owned, V: Copy + Owned> =
+  | key(K, fn(read V?) -> Verdict<V>)
+  | range(Range<K>, fn(K, V) -> Verdict<V>)
 
 // A transaction's adjustments. Each links to those before it, so that a branch can copy them all in
 // constant time.
@@ -22,16 +22,18 @@ type Link<K: Key + Ordered + Copy + Owned, V: Copy + Owned> {
 }
 
 // The keys that the rule has to be run for.
-pub fn Adjustment.keys_in(self, _snapshot: Snapshot<K, V>) -> List<K> {
+pub fn Adjustment.keys_in(self, snapshot: Snapshot<K, V>) -> List<K> {
   match self {
     :key(key, _) => [key]
+    :range(keys, _) => snapshot.keys_in(keys)
   }
 }
 
 // Runs the rule for one of those keys.
-pub fn Adjustment.verdict(self, _key: K, value: Frozen<V>?) -> Verdict<V> {
+pub fn Adjustment.verdict(self, key: K, value: Frozen<V>?) -> Verdict<V> {
   match self {
     :key(_, rule) => rule(value?.value)
+    :range(_, rule) => if value is some(held) { rule(key, held.value) } else { :leave }
   }
 }
 

@@ -46,7 +46,12 @@ fn Draft.writes_for(self, target: Snapshot<K, V>) -> Tree<K, Frozen<V>?> {
   var writes = @writes, adjusted = target
   for adjustment in @adjustments.oldest_first() {
     for key in adjustment.keys_in(adjusted) {
-      if @writes.has(key) { continue }
+      // A written key is taken out, so that later ranges don't each have to step over it.
+      if @writes.has(key) {
+        _ = adjusted.write(key, none, tag: 0)
+        continue
+      }
+
       value = as_write(adjustment.verdict(key, adjusted.get(key))) else continue
       _ = adjusted.write(key, value, tag: 0)
       writes.put(key, value)

@@ -43,6 +43,8 @@ pub fn Snapshot.scan(self, range: Range<K>, limit: Size, order: Order) -> List<E
   rows.map(row => Entry<K, V> { key: row.key, value: row.value.value.value })
 }
 
+pub fn Snapshot.keys_in(self, range: Range<K>) -> List<K> { @rows.scan(range).map(row => row.key) }
+
 // Sets a key's value, or removes the key if the value is none. Returns false if that touched
 // nothing, because the key to remove wasn't there.
 pub fn Snapshot.write(edit self, key: K, take value: Frozen<V>?, tag: Int) -> Bool {

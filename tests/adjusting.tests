@@ -1,6 +1,8 @@
-// Adjusting keys in a plain store.
+// Adjusting keys and ranges in a plain store.
 
-import optimistic { Conflict, Range, Store, Transaction, Verdict, Wait, Waiter, Wakeup }
+import optimistic {
+  Conflict, Range, Store, Transaction, Verdict, Wait, Waiter, Wakeup, with_prefix,
+}
 
 type Numbers = Store<Int, Int>
 type Tx = Transaction<Int, Int>
@@ -135,4 +137,106 @@ test "a branch that's given up leaves no adjustments" {
   _ = commit(edit store, other => other.put(0, 100))
   _ = store.commit(tx)
   expect store.get(0) == 202
+}
+
+fn add_to_entry(_key: Int, value: Int, amount: Int) -> Verdict<Int> { :set(value + amount) }
+fn double_entry(_key: Int, value: Int) -> Verdict<Int> { :set(2 * value) }
+
+test "a range's rule applies to the entries that are there at commit" {
+  var store = store_of([(1, 100), (2, 200), (10, 7)]), tx = store.begin()
+  tx.adjust_range(Range<Int>.between(1, 10), double_entry)
+  _ = commit(edit store, other => {
+    other.put(1, 150)
+    other.remove(2)
+    other.put(3, 30)
+  })
+
+  _ = store.commit(tx)
+  expect contents(store) == [(1, 300), (3, 60), (10, 7)]
+}
+
+test "puts and adjustments take effect in the order that they were made" {
+  var store = store_of([(1, 1), (2, 2)]), tx = store.begin()
+  tx.put(3, 3)
+  tx.adjust(1, add(_, 10))
+  tx.adjust_range(Range<Int>.between(1, 10), double_entry)
+  tx.put(2, 5)
+  tx.adjust(4, add(_, 1))
+  expect tx.attempt(branch => {
+    branch.adjust_range(Range {}, add_to_entry(_, _, 1000))
+    fail Wait {}
+  }) fails Wait {}
+
+  _ = commit(edit store, other => {
+    other.put(1, 50)
+    other.put(5, 6)
+  })
+
+  _ = store.commit(tx)
+  expect contents(store) == [(1, 120), (2, 5), (3, 6), (4, 1), (5, 12)]
+}
+
+table tidy_entry(_key: Int, value: Int) -> Verdict<Int> {
+  _ | 0 => :remove
+  _ | 5 => :set(5)
+  _ | _ => :leave
+}
+
+fn tidy(edit tx: Tx) {
+  tx.adjust_range(Range<Int>.between(1, 10), tidy_entry)
+  tx.adjust(4, always(_, :remove))
+}
+
+test "a commit wakes those whose keys its rules set or removed, and no others" {
+  var store = store_of([(1, 0), (2, 5), (3, 9)])
+  waiters = List.filled_by(4, n => wait_for(edit store, n + 1))
+  expect commit(edit store, tidy)
+    == [Wakeup { waiter: waiters[0], key: 1 }, Wakeup { waiter: waiters[1], key: 2 }]
+  expect store.is_waiting(waiters[2]) and store.is_waiting(waiters[3])
+}
+
+test "a scan's limit counts the entries that the rules have left" {
+  var store = store_of([(1, 0), (2, 5), (3, 9)]), tx = store.begin()
+  tidy(edit tx)
+  expect tx.scan(Range {}, limit: 1).map(entry => (entry.key, entry.value)) == [(2, 5)]
+
+  // It read as far as key 2, including the key that the rule removed.
+  _ = commit(edit store, other => other.put(3, 0))
+  expect store.check(tx) succeeds
+  _ = commit(edit store, other => other.put(1, 7))
+  expect store.check(tx) fails Conflict { key: 1, change: :overwritten, .. }
+}
+
+// A value that can't be compared from here, and that's itself optional.
+type Latest = Store<Int, Int>?
+
+fn start_or_clear(value: Latest?) -> Verdict<Latest> {
+  match value {
+    none => :set(some(Numbers.new()))
+    some(some(_)) => :set(none)
+    some(none) => :remove
+  }
+}
+
+fn append(value: Text?, suffix: Str) -> Verdict<Text> { :set((value else "") + suffix) }
+fn sign(key: Str, value: Str) -> Verdict<Text> { :set("{value} by {key}") }
+
+test "keys and values of other types can be adjusted" {
+  var notes = Store<Text, Text>.new(), tx = notes.begin()
+  for key in ["jobs/a", "other"] { tx.adjust(key, append(_, "done")) }
+  tx.adjust_range(with_prefix("jobs/"), sign)
+  _ = notes.commit(tx)
+  expect notes.get("jobs/a") == "done by jobs/a" and notes.get("other") == "done"
+
+  var nested = Store<(Text, Int), Latest>.new()
+  for round in 0..3 {
+    var next = nested.begin()
+    next.adjust(("a", 1), start_or_clear)
+    _ = nested.commit(next)
+    expect match nested.get(("a", 1)) {
+      some(some(_)) => round == 0
+      some(none) => round == 1
+      none => round == 2
+    }
+  }
 }

@@ -28,6 +28,10 @@ fn decide(value: u8?, rule: Rule) -> Verdict<u8> {
   }
 }
 
+fn decide_entry(key: Int, value: u8, rule: Rule) -> Verdict<u8> {
+  decide(value +% u8.wrap(key), rule)
+}
+
 type Ending = returned | waited | declined
 data Declined {}
 data Branch { actions: List<Action>, ending: Ending }
@@ -39,6 +43,7 @@ type Action =
   | remove(SmallKey)
   | scan(Scan)
   | adjust(SmallKey, Rule)
+  | adjust_range(Bound<SmallKey>, Bound<SmallKey>, Rule)
   | attempt(Branch)
   | or_else(Branch, Branch)
 
@@ -71,6 +76,10 @@ fn act(edit tx: Transaction<Int, u8>, action: Action) {
     :put(key, value) => tx.put(key, value)
     :remove(key) => tx.remove(key)
     :adjust(key, rule) => tx.adjust(key, decide(_, rule))
+    :adjust_range(start, end, rule) => {
+      range = Range<Int> { start: widened(start), end: widened(end) }
+      tx.adjust_range(range, decide_entry(_, _, rule))
+    }
     :scan(scan) => {
       range = Range<Int> { start: widened(scan.start), end: widened(scan.end) }
       entries = tx.scan(range, scan.limit, scan.order)
@@ -129,11 +138,14 @@ fn Solo.perform(edit self, action: Action) {
       _ = @written.add(key)
     }
     :adjust(key, rule) => @obey(key, decide(@values.get(key), rule))
+    :adjust_range(start, end, rule) => for key, value in copy @values {
+      if not is_outside(start, end, key) { @obey(key, decide_entry(key, value, rule)) }
+    }
     :scan(scan) => {
       var found = List<(Int, u8)>()
       for n in 0..key_count {
         key = if scan.order is :ascending { n } else { key_count - 1 - n }
-        if found.size == scan.limit or is_outside(scan, key) { continue }
+        if found.size == scan.limit or is_outside(scan.start, scan.end, key) { continue }
         _ = @seen.add(key)
         if @values.get(key) is some(value) { found.push((key, value)) }
       }
@@ -172,11 +184,11 @@ fn Solo.follow(edit self, branch: Branch) {
   }
 }
 
-fn is_outside(scan: Scan, key: Int) -> Bool {
-  (scan.start is :including(low) and key < low)
-    or (scan.start is :excluding(under) and key <= under)
-    or (scan.end is :including(high) and key > high)
-    or (scan.end is :excluding(over) and key >= over)
+fn is_outside(start: Bound<SmallKey>, end: Bound<SmallKey>, key: Int) -> Bool {
+  (start is :including(low) and key < low)
+    or (start is :excluding(under) and key <= under)
+    or (end is :including(high) and key > high)
+    or (end is :excluding(over) and key >= over)
 }
 
 type Open {
@@ -322,10 +334,11 @@ test "a store agrees with the model over a long, busy run" (seed: u32) {
 
 fn random_action(edit rng: random.Rng) -> Action {
   key = rng.below(key_count)
-  match rng.below(14) {
+  match rng.below(16) {
     0 => :or_else(random_branch(edit rng), random_branch(edit rng))
     10 => :attempt(random_branch(edit rng))
     11..=13 => :adjust(key, random_rule(edit rng))
+    14 | 15 => :adjust_range(random_bound(edit rng), random_bound(edit rng), random_rule(edit rng))
     1 | 2 => :get(key)
     3 | 4 => :remove(key)
     5..=7 => :put(key, u8(rng.below(3)))
