@@ -35,6 +35,9 @@ Canceled is Shown {
   fn text(self) -> Text { "the transaction was canceled before it committed" }
 }
 
+// How many refused commits it takes to give up.
+pub type RefusalLimit = Int where it >= 1
+
 // Runs `body` in a transaction, commits that, and returns the body's result.
 //
 // After a conflict, the body is run again. If it fails with Wait, it's run again once something
@@ -43,6 +46,31 @@ Canceled is Shown {
 pub fn atomically<K: Key + Ordered + Copy + Owned, V: Copy + Owned, T: Owned, E>(
   store: port SharedStore<K, V>,
   body: fn(edit Transaction<K, V>) -> T fails Wait | E,
+) -> T fails Canceled | E uses tasks, Random {
+  retry(store, body, _ => {})
+}
+
+// Like `atomically`, but once `max_refusals` commits have been refused, this fails with the last
+// conflict, and has written nothing. Waits don't count.
+//
+// `body` lists this call's own failures too, or a caller whose body has them couldn't catch them.
+pub fn atomically_or_give_up<K: Key + Ordered + Copy + Owned, V: Copy + Owned, T: Owned, E>(
+  store: port SharedStore<K, V>,
+  max_refusals: RefusalLimit,
+  body: fn(edit Transaction<K, V>) -> T fails Wait | Conflict<K> | Canceled | E,
+) -> T fails Conflict<K> | Canceled | E uses tasks, Random {
+  var refusals = 0
+  retry(store, body, conflict => {
+    refusals += 1
+    if refusals == max_refusals { fail conflict }
+  })
+}
+
+// `on_refusal` ends the loop by failing.
+fn retry<K: Key + Ordered + Copy + Owned, V: Copy + Owned, T: Owned, E>(
+  store: port SharedStore<K, V>,
+  body: fn(edit Transaction<K, V>) -> T fails Wait | E,
+  on_refusal: fn(Conflict<K>) fails E,
 ) -> T fails Canceled | E uses tasks, Random {
   while tasks.yield_now() {
     var tx = store.begin()
@@ -53,7 +81,11 @@ pub fn atomically<K: Key + Ordered + Copy + Owned, V: Copy + Owned, T: Owned, E>
 
     // A cancel may have cut one of the body's own waits short, and left its work half done.
     if tasks.is_canceled() { break }
-    store.commit(tx) catch Conflict(_) { continue }
+    store.commit(tx) catch Conflict(conflict) {
+      on_refusal(conflict)
+      continue
+    }
+
     return outcome
   }
 
