@@ -85,3 +85,20 @@ test "a sleeping task isn't run again for a key that was left alone" {
 
   expect runs == 2
 }
+
+fn halve_even(_key: Int, value: Int) -> Verdict<Int> {
+  if value % 2 != 0 { panic("the rule has a bug") }
+  :set(value / 2)
+}
+
+test "a rule that panics as it's given stops its own task, and the store carries on" {
+  sim.allow_panics(1)
+  atomically(Numbers, tx => for key in 0..2 { tx.put(key, 2 + key) })
+  expect tasks.isolated(() => atomically(Numbers, tx => {
+    tx.put(9, 2)
+    tx.adjust_range(Range {}, halve_even)
+  })) fails tasks.StopReport(_)
+
+  atomically(Numbers, tx => tx.adjust(1, add(_, 1)))
+  expect Numbers.get(0) == 2 and Numbers.get(1) == 4 and Numbers.get(9) is none
+}
