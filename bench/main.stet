@@ -1,6 +1,6 @@
 // Times the package's calls on a large store.
 
-import optimistic { Range, Store, Transaction }
+import optimistic { Range, Store, Transaction, Verdict }
 import random
 
 const key_count = 1_000_000
@@ -28,6 +28,33 @@ fn transfer(edit store: Numbers, edit rng: random.Rng) {
   }
 
   commit(edit store, tx)
+}
+
+fn add(value: Int?, amount: Int) -> Verdict<Int> { :set((value else 0) + amount) }
+fn add_to_entry(_key: Int, value: Int, amount: Int) -> Verdict<Int> { :set(value + amount) }
+
+fn report_adjustments(edit store: Numbers, edit rng: random.Rng) {
+  report(
+    "a transaction that adjusts two keys",
+    200_000,
+    () => for _ in 0..200_000 {
+      var tx = store.begin()
+      for amount in [-1, 1] { tx.adjust(rng.below(key_count), add(_, amount)) }
+      commit(edit store, tx)
+    },
+  )
+
+  report("each key, scanning and putting them all", key_count, () => {
+    var tx = store.begin()
+    for entry in tx.scan(Range {}) { tx.put(entry.key, entry.value + 1) }
+    commit(edit store, tx)
+  })
+
+  report("each key, adjusting them all as a range", key_count, () => {
+    var tx = store.begin()
+    tx.adjust_range(Range {}, add_to_entry(_, _, 1))
+    commit(edit store, tx)
+  })
 }
 
 // Adds waiters that no transfer wakes.
@@ -69,6 +96,7 @@ fn main() {
     commit(edit store, tx)
   })
 
+  report_adjustments(edit store, edit rng)
   add_waiters(edit store, 100_000, (tx, key) => _ = tx.get(key))
   report("two keys again, with 100,000 waiting on keys", 100_000, () => {
     for _ in 0..100_000 { transfer(edit store, edit rng) }

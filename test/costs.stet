@@ -3,7 +3,7 @@
 // Each check compares two timings, so the machine's speed doesn't matter. They should be about
 // equal, and the sizes are such that a step which took linear time would set them 100 times apart.
 
-import optimistic { Order, Range, Store, Transaction, Wait, Waiter }
+import optimistic { Order, Range, Store, Transaction, Verdict, Wait, Waiter }
 import tasks
 import unix
 
@@ -71,6 +71,9 @@ fn time_transactions(take store: Numbers, body: fn(edit Tx, Int)) -> Duration {
 
 fn increment(edit tx: Tx, key: Int) { tx.put(key, (tx.get(key) else 0) + 1) }
 
+fn add(value: Int?, amount: Int) -> Verdict<Int> { :set((value else 0) + amount) }
+fn add_to_entry(_key: Int, value: Int, amount: Int) -> Verdict<Int> { :set(value + amount) }
+
 fn check_store_size(small: Numbers, large: Numbers, job: Str, body: fn(edit Tx, Int)) {
   expect_alike(
     "{job}, in a large store",
@@ -80,6 +83,11 @@ fn check_store_size(small: Numbers, large: Numbers, job: Str, body: fn(edit Tx, 
 
 fn check_small_transactions(small: Numbers, large: Numbers) {
   check_store_size(small, large, "reading and writing a key", increment)
+  check_store_size(small, large, "adjusting a key and a short range", (tx, key) => {
+    tx.adjust(key, add(_, 1))
+    tx.adjust_range(Range<Int>.between(key, key + 3), add_to_entry(_, _, 1))
+  })
+
   check_store_size(small, large, "removing and putting back a key", (tx, key) => {
     tx.remove(key)
     tx.put(key, 0)
@@ -97,10 +105,14 @@ fn check_small_transactions(small: Numbers, large: Numbers) {
   }
 }
 
-// Times branches that are given up, in a transaction that has already read and written a lot.
+// Times branches that are given up, in a transaction that has already made a lot of calls.
 fn time_branches(store: Numbers, earlier_calls: Int) -> Duration {
   var tx = store.begin()
-  for key in 0..earlier_calls { increment(edit tx, key) }
+  for key in 0..earlier_calls {
+    tx.adjust(key, add(_, 1))
+    increment(edit tx, key)
+  }
+
   time(
     () => for _ in 0..rounds {
       tx.attempt(branch => {
@@ -139,6 +151,89 @@ fn check_long_transactions(small: Numbers, large: Numbers) {
       tx.remove(tx.scan(Range {}, limit: 1, order: order)[0].key)
     })
   }
+}
+
+// Times one transaction of this many calls, along with its commit.
+fn time_calls(take store: Numbers, count: Int, call: fn(edit Tx, Int)) -> Duration {
+  time(() => {
+    var tx = store.begin()
+    for n in 0..count { call(edit tx, n) }
+    commit(edit store, tx)
+  })
+}
+
+fn check_adjusting(
+  store: Numbers,
+  job: Str,
+  count: Int,
+  by_puts: fn(edit Tx, Int),
+  by_rules: fn(edit Tx, Int),
+) {
+  expect_alike(job, () => (time_calls(store, count, by_puts), time_calls(store, count, by_rules)))
+}
+
+fn scan_and_put(edit tx: Tx, keys: Range<Int>) {
+  for entry in tx.scan(keys) { tx.put(entry.key, entry.value + 1) }
+}
+
+fn check_adjustments(small: Numbers, large: Numbers) {
+  check_adjusting(
+    large,
+    "adjusting many keys",
+    20_000,
+    (tx, n) => tx.put(n, 1),
+    (tx, n) => tx.adjust(n, add(_, 1)),
+  )
+
+  check_adjusting(
+    small,
+    "adjusting one key again and again",
+    many,
+    (tx, n) => tx.put(0, n),
+    (tx, n) => tx.adjust(0, add(_, n)),
+  )
+
+  check_adjusting(
+    small,
+    "getting a key after each adjustment",
+    50_000,
+    (tx, _) => increment(edit tx, 0),
+    (tx, _) => {
+      tx.adjust(0, add(_, 1))
+      _ = tx.get(0)
+    },
+  )
+
+  check_adjusting(
+    large,
+    "adjusting every entry",
+    1,
+    (tx, _) => scan_and_put(edit tx, Range {}),
+    (tx, _) => tx.adjust_range(Range {}, add_to_entry(_, _, 1)),
+  )
+
+  check_adjusting(
+    large,
+    "adjusting many short ranges",
+    20_000,
+    (tx, n) => scan_and_put(edit tx, Range<Int>.between(n, n + 2)),
+    (tx, n) => tx.adjust_range(Range<Int>.between(n, n + 2), add_to_entry(_, _, 1)),
+  )
+
+  // These ranges are empty to the transaction, though the store still has their keys.
+  check_adjusting(
+    large,
+    "adjusting ranges whose keys were removed",
+    20_000,
+    (tx, n) => {
+      tx.remove(n)
+      scan_and_put(edit tx, Range<Int>.between(0, n))
+    },
+    (tx, n) => {
+      tx.remove(n)
+      tx.adjust_range(Range<Int>.between(0, n), add_to_entry(_, _, 1))
+    },
+  )
 }
 
 // Times refusing a scan of an empty store, once this many keys have been added.
@@ -239,6 +334,7 @@ fn main() {
   large = store_of(many)
   check_small_transactions(small, large)
   check_long_transactions(small, large)
+  check_adjustments(small, large)
   expect_alike(
     "refusing a scan after many keys came",
     () => (time_refusals(few), time_refusals(many)),
