@@ -5,7 +5,7 @@
 
 pub module
 
-import ./core/adjustments
+import ./core/adjustments { Adjustment }
 import ./core/draft { Draft }
 import ./core/range
 import ./core/reads { Reads }
@@ -92,24 +92,23 @@ pub fn Store.begin(self) -> Transaction<K, V> {
     identical(result.sees(key), @value_of(key))
       and not result.has_read(key)
       and not result.has_written(key)
+      and result.has_left_alone(key)
       and not @has_touched(result, key)
   }
 
   Transaction { draft: Draft.new(@committed), reads: Reads {} }
 }
 
-// Makes all of a transaction's writes, or fails and makes none. Returns the waiters that read a key
-// which this touched, with the longest wait first. Each is named only once, so don't drop them.
+// Makes all of a transaction's writes and adjustments, or fails and makes none. Returns the waiters
+// that read a key which this touched, with the longest wait first. Each is named only once, so
+// don't drop them.
 pub fn Store.commit(edit self, take tx: Transaction<K, V>) -> List<Wakeup<K>> fails Conflict<K>
     uses Random {
   claim fails == (old self).is_stale(old tx)
   claim if fails { identical(self, old self) }
   claim if succeeds {
     every key: K {
-      identical(
-        @value_of(key),
-        if (old tx).has_written(key) { (old tx).sees(key) } else { (old self).value_of(key) },
-      )
+      identical(@value_of(key), (old tx).would_leave(key, (old self).value_of(key)))
     }
   }
 
@@ -117,7 +116,7 @@ pub fn Store.commit(edit self, take tx: Transaction<K, V>) -> List<Wakeup<K>> fa
   claim if succeeds {
     every key: K {
       @differs_at(old self, key)
-        == ((old tx).has_written(key)
+        == ((old tx).would_write(key, (old self).value_of(key))
           and ((old self).value_of(key) is not none or @value_of(key) is not none))
     }
   }
@@ -126,20 +125,21 @@ pub fn Store.commit(edit self, take tx: Transaction<K, V>) -> List<Wakeup<K>> fa
   claim if succeeds {
     any Random.below(limit) returned tag {
       limit >= 1 << 62 and every key: K {
-        if (old tx).has_written(key) { @committed.is_tagged(key, tag) }
+        if (old tx).would_write(key, (old self).value_of(key)) { @committed.is_tagged(key, tag) }
       }
     }
   }
 
-  // Other open transactions are only affected in the keys that this one wrote.
-  claim every other: Transaction<K, V> {
-    if (old self).began(other) { @began(other) }
+  // Other open transactions, from any start, are only affected in the keys that this one wrote.
+  claim every start: Snapshot<K, V> {
+    if (old @committed).follows(start) { @committed.follows(start) }
   }
 
-  claim every other: Transaction<K, V> {
+  claim every start: Snapshot<K, V> {
     every key: K {
-      if @has_touched(other, key) {
-        (old self).has_touched(other, key) or (old tx).has_written(key)
+      if @committed.differs_at(start, key) {
+        (old @committed).differs_at(start, key)
+          or (old tx).would_write(key, (old self).value_of(key))
       }
     }
   }
@@ -176,9 +176,9 @@ pub fn Store.commit(edit self, take tx: Transaction<K, V>) -> List<Wakeup<K>> fa
   @waiting.wake(touched)
 }
 
-// Ends a transaction that can't go on, and drops its writes. The first commit that touches
-// something it read will name the waiter that this returns. If one already has, this fails, and the
-// transaction should be run again at once.
+// Ends a transaction that can't go on, and drops its writes and adjustments. The first commit that
+// touches something it read will name the waiter that this returns. If one already has, this fails,
+// and the transaction should be run again at once.
 pub fn Store.wait(edit self, take tx: Transaction<K, V>) -> Waiter fails Conflict<K> uses Random {
   claim fails == (old self).is_stale(old tx)
   claim if fails Conflict(conflict) { identical(self, old self) and @is_to_blame(conflict, old tx) }
@@ -311,16 +311,20 @@ pub fn Transaction.remove(edit self, key: K) {
 // Has the commit change a key as `rule` says, given what the key holds then. This isn't a read. The
 // rule is also run now, so that later gets and scans see what it makes of the value seen here.
 pub fn Transaction.adjust(edit self, take key: K, take rule: fn(read V?) -> Verdict<V>) {
+  claim @has_only_adjusted(old self, :key(old key, old rule))
+
   @draft.adjust(:key(key, rule))
 }
 
 // Likewise, for each entry that's in the range at commit, even one added since `begin`.
 pub fn Transaction.adjust_range(edit self, take keys: Range<K>, take rule: fn(K, V) -> Verdict<V>) {
+  claim @has_only_adjusted(old self, :range(old keys, old rule))
+
   @draft.adjust(:range(keys, rule))
 }
 
-// Runs a branch, and undoes its writes if it fails. What it read still counts as read, since that's
-// why it failed. The branch mustn't put another transaction in this one's place.
+// Runs a branch, and undoes its writes and adjustments if it fails. What it read still counts as
+// read, since that's why it failed. The branch mustn't put another transaction in this one's place.
 pub fn Transaction.attempt<K: Key + Ordered + Copy + Owned, V: Copy + Owned, T: Owned, E>(
   edit self,
   branch: fn(edit Transaction<K, V>) -> T fails E,
@@ -409,15 +413,47 @@ pub spec fn Transaction.sees(self, key: K) -> V? { @draft.view.value_of(key)?.va
 
 pub spec fn Transaction.has_read(self, key: K) -> Bool { @reads.covers(key) }
 
+// Whether it has put or removed the key, so that its value no longer depends on the store.
 pub spec fn Transaction.has_written(self, key: K) -> Bool { @draft.writes.holds(key) }
+
+// What its commit would leave in a key that holds `current`.
+pub spec fn Transaction.would_leave(self, key: K, current: V?) -> V? {
+  @draft.would_leave(key, current)
+}
+
+// Whether its commit would set or remove a key that holds `current`.
+pub spec fn Transaction.would_write(self, key: K, current: V?) -> Bool {
+  @draft.would_write(key, current)
+}
+
+spec fn Transaction.has_left_alone(self, key: K) -> Bool {
+  every current: V? {
+    not @would_write(key, current) and identical(@would_leave(key, current), current)
+  }
+}
 
 spec fn Transaction.has_only_written(self, before: Transaction<K, V>, key: K) -> Bool {
   @has_written(key)
     and identical(@reads, before.reads)
     and identical(@draft.base, before.draft.base)
+    and identical(@draft.adjustments, before.draft.adjustments)
     and every other: K {
       other == key
         or (identical(@sees(other), before.sees(other))
           and @has_written(other) == before.has_written(other))
+    }
+}
+
+spec fn Transaction.has_only_adjusted(
+  self,
+  before: Transaction<K, V>,
+  adjustment: Adjustment<K, V>,
+) -> Bool {
+  identical(@reads, before.reads)
+    and identical(@draft.base, before.draft.base)
+    and identical(@draft.adjustments.all(), before.draft.adjustments.all() + [adjustment])
+    and every key: K {
+      identical(@sees(key), adjustment.value_after(key, before.sees(key)))
+        and @has_written(key) == before.has_written(key)
     }
 }

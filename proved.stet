@@ -1,10 +1,11 @@
 // The laws that span several calls. Each is a function that makes those calls, and is only here to
 // be proved.
 
+import ./core/adjustments { Adjustment }
 import ./core/range { precedes }
 import ./core/snapshot { is_reached }
 import ./core/tree { is_in_order }
-import ./optimistic { Entry, Order, Range, Store, Transaction, Wait, Waiter }
+import ./optimistic { Entry, Order, Range, Store, Transaction, Verdict, Wait, Waiter }
 
 // How a transaction's body, or one of its branches, ends.
 pub type Ending = returned(Int) | waited | declined
@@ -17,6 +18,8 @@ pub type History<K: Key + Ordered + Copy + Owned, V> =
   | scan(Scan<K, V>, History<K, V>)
   | put(K, V, History<K, V>)
   | remove(K, History<K, V>)
+  | adjust(K, fn(read V?) -> Verdict<V>, History<K, V>)
+  | adjust_range(Range<K>, fn(K, V) -> Verdict<V>, History<K, V>)
   | attempt(History<K, V>, Ending, History<K, V>)
   | or_else(History<K, V>, History<K, V>, Ending, History<K, V>)
 
@@ -49,16 +52,19 @@ fn commits_as_if_alone<K: Key + Ordered + Copy + Owned, V: Equal + Copy + Owned>
   }
 
   spec before = store
-  value = perform(store, edit tx, proof_only(SpecMap<K, V?>()), history) catch _ {
+  value = perform(store, edit tx, proof_only(Writes<K, V>.nothing), history) catch _ {
     return proof_only(true)
   }
 
   _ = store.commit(tx) catch _ { return proof_only(true) }
   proof_only(
-    run_alone(before, SpecMap<K, V?>(), history) is some(run)
+    run_alone(before, Writes<K, V>.nothing, history) is some(run)
       and run.ending == :returned(value)
       and every key: K {
         identical(store.value_of(key), value_after(before, run.writes, key))
+          and store.differs_at(before, key)
+            == (is_written(before, run.writes, key)
+              and (before.value_of(key) is not none or store.value_of(key) is not none))
       }
   )
 }
@@ -69,10 +75,10 @@ fn commits_as_if_alone<K: Key + Ordered + Copy + Owned, V: Equal + Copy + Owned>
 fn perform<K: Key + Ordered + Copy + Owned, V: Equal + Copy + Owned>(
   store: Store<K, V>,
   edit tx: Transaction<K, V>,
-  writes: ProofOnly<SpecMap<K, V?>>,
+  writes: ProofOnly<Writes<K, V>>,
   history: History<K, V>,
 ) -> Int fails Wait | Declined | OtherHistory {
-  spec was_in_step = has_made(old tx, writes)
+  spec was_in_step = has_made(store, old tx, writes)
 
   claim every key: K {
     if (old tx).has_read(key) { tx.has_read(key) }
@@ -84,7 +90,7 @@ fn perform<K: Key + Ordered + Copy + Owned, V: Equal + Copy + Owned>(
       and not store.is_stale(tx)
       and not fails OtherHistory(_) {
     run_alone(store, writes, history) is some(run) and match run.ending {
-      :returned(value) => succeeds and result == value and has_made(tx, run.writes)
+      :returned(value) => succeeds and result == value and has_made(store, tx, run.writes)
       :waited => fails Wait
       :declined => fails Declined
     }
@@ -104,11 +110,19 @@ fn perform<K: Key + Ordered + Copy + Owned, V: Equal + Copy + Owned>(
     }
     :put(key, value, rest) => {
       tx.put(key, value)
-      perform(store, edit tx, proof_only(writes.with_entry(key, some(value))), rest)
+      perform(store, edit tx, proof_only(Writes<K, V>.write(writes, key, some(value))), rest)
     }
     :remove(key, rest) => {
       tx.remove(key)
-      perform(store, edit tx, proof_only(writes.with_entry(key, none)), rest)
+      perform(store, edit tx, proof_only(Writes<K, V>.write(writes, key, none)), rest)
+    }
+    :adjust(key, rule, rest) => {
+      tx.adjust(key, rule)
+      perform(store, edit tx, proof_only(Writes<K, V>.adjust(writes, key, rule)), rest)
+    }
+    :adjust_range(keys, rule, rest) => {
+      tx.adjust_range(keys, rule)
+      perform(store, edit tx, proof_only(Writes<K, V>.adjust_range(writes, keys, rule)), rest)
     }
     :attempt(branch, ending, rest) => {
       expect_ending(ending, () => tx.attempt(inner => perform(store, edit inner, writes, branch)))
@@ -143,20 +157,22 @@ fn expect_ending(expected: Ending, call: fn() -> Int fails Wait | Declined | Oth
 }
 
 spec fn has_made<K: Key + Ordered + Copy + Owned, V: Equal + Copy + Owned>(
+  store: Store<K, V>,
   tx: Transaction<K, V>,
-  writes: SpecMap<K, V?>,
+  writes: Writes<K, V>,
 ) -> Bool {
   every key: K {
-    tx.has_written(key) == writes.has(key)
-      and if writes.get(key) is some(value) { identical(tx.sees(key), value) }
+    tx.would_write(key, store.value_of(key)) == is_written(store, writes, key)
+      and identical(tx.would_leave(key, store.value_of(key)), value_after(store, writes, key))
   }
 }
 
-// A branch that's given up leaves no writes behind, even in a transaction that will be refused.
+// A branch that's given up leaves no writes or adjustments, even in a transaction that will be
+// refused.
 fn leaves_no_writes<K: Key + Ordered + Copy + Owned, V: Equal + Copy + Owned>(
   store: Store<K, V>,
   edit tx: Transaction<K, V>,
-  writes: ProofOnly<SpecMap<K, V?>>,
+  writes: ProofOnly<Writes<K, V>>,
   first: History<K, V>,
   second: History<K, V>?,
 ) -> Int fails Wait | Declined | OtherHistory {
@@ -169,11 +185,44 @@ fn leaves_no_writes<K: Key + Ordered + Copy + Owned, V: Equal + Copy + Owned>(
   )
 }
 
+// Adjusting never gets a transaction refused, whatever is committed meanwhile.
+fn adjusts_unrefused<K: Key + Ordered + Copy + Owned, V: Copy + Owned>(
+  edit store: Store<K, V>,
+  adjustments: [Adjustment<K, V>],
+  take others: List<Transaction<K, V>>,
+) -> Bool {
+  claim result
+
+  var tx = store.begin()
+  for adjustment in adjustments {
+    invariant every key: K { not tx.has_read(key) }
+
+    match adjustment {
+      :key(key, rule) => tx.adjust(key, rule)
+      :range(keys, rule) => tx.adjust_range(keys, rule)
+    }
+  }
+
+  for other in take others {
+    _ = store.commit(other) catch _ { continue }
+  }
+
+  _ = store.commit(tx) catch _ { return false }
+  true
+}
+
 // What it means to run alone. None of this uses a Transaction.
 
-// A write of none removes its key.
+// The changes that a body has made so far, each after those that it holds. A write of none removes
+// its key.
+pub type Writes<K: Key + Ordered + Copy + Owned, V> =
+  | nothing
+  | write(Writes<K, V>, K, V?)
+  | adjust(Writes<K, V>, K, fn(read V?) -> Verdict<V>)
+  | adjust_range(Writes<K, V>, Range<K>, fn(K, V) -> Verdict<V>)
+
 spec data Run<K: Key + Ordered + Copy + Owned, V: Equal + Copy + Owned> {
-  writes: SpecMap<K, V?>,
+  writes: Writes<K, V>,
   ending: Ending,
 }
 
@@ -181,7 +230,7 @@ spec data Run<K: Key + Ordered + Copy + Owned, V: Equal + Copy + Owned> {
 // each call gets the answer that the history has.
 spec fn run_alone<K: Key + Ordered + Copy + Owned, V: Equal + Copy + Owned>(
   store: Store<K, V>,
-  writes: SpecMap<K, V?>,
+  writes: Writes<K, V>,
   history: History<K, V>,
 ) -> Run<K, V>? {
   match history {
@@ -194,8 +243,10 @@ spec fn run_alone<K: Key + Ordered + Copy + Owned, V: Equal + Copy + Owned>(
       if not is_right(store, writes, scan) { return none }
       run_alone(store, writes, rest)
     }
-    :put(key, value, rest) => run_alone(store, writes.with_entry(key, some(value)), rest)
-    :remove(key, rest) => run_alone(store, writes.with_entry(key, none), rest)
+    :put(key, value, rest) => run_alone(store, Writes<K, V>.write(writes, key, some(value)), rest)
+    :remove(key, rest) => run_alone(store, Writes<K, V>.write(writes, key, none), rest)
+    :adjust(key, rule, rest) => run_alone(store, :adjust(writes, key, rule), rest)
+    :adjust_range(keys, rule, rest) => run_alone(store, :adjust_range(writes, keys, rule), rest)
     :attempt(branch, ending, rest) => {
       run = run_alone(store, writes, branch)
       if run?.ending != ending { return none }
@@ -219,24 +270,67 @@ spec fn chosen<K: Key + Ordered + Copy + Owned, V: Equal + Copy + Owned>(
 
 // A branch keeps its writes only if it returns.
 spec fn kept<K: Key + Ordered + Copy + Owned, V: Equal + Copy + Owned>(
-  before: SpecMap<K, V?>,
+  before: Writes<K, V>,
   branch: Run<K, V>?,
-) -> SpecMap<K, V?> {
+) -> Writes<K, V> {
   if branch is some(run) and run.ending is :returned(_) { run.writes } else { before }
 }
 
 spec fn value_after<K: Key + Ordered + Copy + Owned, V: Equal + Copy + Owned>(
   store: Store<K, V>,
-  writes: SpecMap<K, V?>,
+  writes: Writes<K, V>,
   key: K,
 ) -> V? {
-  writes.get(key) else store.value_of(key)
+  earlier = writes.earlier() else return store.value_of(key)
+  held = value_after(store, earlier, key)
+  match writes.last_verdict(key, held) {
+    :set(value) => some(value)
+    :remove => none
+    :leave => held
+  }
+}
+
+// Whether any of the changes sets or removes the key.
+spec fn is_written<K: Key + Ordered + Copy + Owned, V: Equal + Copy + Owned>(
+  store: Store<K, V>,
+  writes: Writes<K, V>,
+  key: K,
+) -> Bool {
+  earlier = writes.earlier() else return false
+  is_written(store, earlier, key)
+    or writes.last_verdict(key, value_after(store, earlier, key)) is not :leave
+}
+
+spec fn Writes.earlier<K: Key + Ordered + Copy + Owned, V: Equal + Copy + Owned>(
+  self,
+) -> Writes<K, V>? {
+  match self {
+    :nothing => none
+    :write(earlier, _, _) | :adjust(earlier, _, _) | :adjust_range(earlier, _, _) => earlier
+  }
+}
+
+// What the last change does to a key, given what that holds just before it.
+spec fn Writes.last_verdict<K: Key + Ordered + Copy + Owned, V: Equal + Copy + Owned>(
+  self,
+  key: K,
+  held: V?,
+) -> Verdict<V> {
+  match self {
+    :write(_, target, some(value)) if target == key => :set(value)
+    :write(_, target, none) if target == key => :remove
+    :adjust(_, target, rule) if target == key =>
+      Adjustment<K, V>.key(target, rule).answer(key, held)
+    :adjust_range(_, keys, rule) if keys.has(key) and held is not none =>
+      Adjustment<K, V>.range(keys, rule).answer(key, held)
+    else => :leave
+  }
 }
 
 // A scan finds real entries, in order, and only leaves out those that lie past its limit.
 spec fn is_right<K: Key + Ordered + Copy + Owned, V: Equal + Copy + Owned>(
   store: Store<K, V>,
-  writes: SpecMap<K, V?>,
+  writes: Writes<K, V>,
   scan: Scan<K, V>,
 ) -> Bool {
   scan.found.size <= scan.limit
@@ -255,7 +349,7 @@ spec fn is_right<K: Key + Ordered + Copy + Owned, V: Equal + Copy + Owned>(
 // That leaves no room: a scan has only one right answer.
 proof fn scan_has_one_answer<K: Key + Ordered + Copy + Owned, V: Equal + Copy + Owned>(
   store: Store<K, V>,
-  writes: SpecMap<K, V?>,
+  writes: Writes<K, V>,
   scan: Scan<K, V>,
   other: Scan<K, V>,
 ) {
@@ -385,42 +479,63 @@ fn never_reuses_a_waiter<K: Key + Ordered + Copy + Owned, V: Copy + Owned>(
 
 pub fn laws_for_numbers(
   history: History<Int, Int>,
-  alternative: History<Int, Int>?,
-  edit open: Transaction<Int, Int>,
   scans: [Scan<Int, Int>; 2],
-  writes: ProofOnly<SpecMap<Int, Int?>>,
+  writes: ProofOnly<Writes<Int, Int>>,
   take others: List<Transaction<Int, Int>>,
   edit store: Store<Int, Int>,
   take tx: Transaction<Int, Int>,
   take events: List<Event<Int, Int>>,
   take later_events: List<Event<Int, Int>>,
+  adjustments: [Adjustment<Int, Int>],
+  take rivals: List<Transaction<Int, Int>>,
 ) {
   proved require store.began(tx)
 
   _ = misses_no_change(edit store, tx, events)
   _ = never_reuses_a_waiter(edit store, store.begin(), later_events)
   _ = commits_as_if_alone(edit store, history, others)
-  _ = leaves_no_writes(store, edit open, writes, history, alternative) catch _ { 0 }
+  _ = adjusts_unrefused(edit store, adjustments, rivals)
   proof scan_has_one_answer(store, writes, scans[0], scans[1])
+}
+
+// This law is called apart, as the prover can't follow it in a function that has steps of its own.
+pub fn branch_law_for_numbers(
+  store: Store<Int, Int>,
+  edit open: Transaction<Int, Int>,
+  writes: ProofOnly<Writes<Int, Int>>,
+  history: History<Int, Int>,
+  alternative: History<Int, Int>?,
+) {
+  _ = leaves_no_writes(store, edit open, writes, history, alternative) catch _ { 0 }
 }
 
 pub fn laws_for_texts(
   history: History<Text, Text>,
-  alternative: History<Text, Text>?,
-  edit open: Transaction<Text, Text>,
   scans: [Scan<Text, Text>; 2],
-  writes: ProofOnly<SpecMap<Text, Text?>>,
+  writes: ProofOnly<Writes<Text, Text>>,
   take others: List<Transaction<Text, Text>>,
   edit store: Store<Text, Text>,
   take tx: Transaction<Text, Text>,
   take events: List<Event<Text, Text>>,
   take later_events: List<Event<Text, Text>>,
+  adjustments: [Adjustment<Text, Text>],
+  take rivals: List<Transaction<Text, Text>>,
 ) {
   proved require store.began(tx)
 
   _ = misses_no_change(edit store, tx, events)
   _ = never_reuses_a_waiter(edit store, store.begin(), later_events)
   _ = commits_as_if_alone(edit store, history, others)
-  _ = leaves_no_writes(store, edit open, writes, history, alternative) catch _ { 0 }
+  _ = adjusts_unrefused(edit store, adjustments, rivals)
   proof scan_has_one_answer(store, writes, scans[0], scans[1])
+}
+
+pub fn branch_law_for_texts(
+  store: Store<Text, Text>,
+  edit open: Transaction<Text, Text>,
+  writes: ProofOnly<Writes<Text, Text>>,
+  history: History<Text, Text>,
+  alternative: History<Text, Text>?,
+) {
+  _ = leaves_no_writes(store, edit open, writes, history, alternative) catch _ { 0 }
 }

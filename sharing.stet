@@ -112,7 +112,8 @@ pub fn SharedStore.get(self, key: K) -> V? { @store.get(key) }
 // Opens a transaction, for a caller that wants to see its conflicts and handle them itself.
 pub fn SharedStore.begin(self) -> Transaction<K, V> { @store.begin() }
 
-// Commits a transaction as `Store.commit` does, and wakes the tasks that were waiting for it.
+// Commits a transaction as `Store.commit` does, and wakes the tasks that were waiting for it. If a
+// rule panics here, that ends the program, as any panic in a shared edit does.
 pub fn SharedStore.commit(edit self, take tx: Transaction<K, V>) fails Conflict<K>
     uses tasks, Random {
   // No task is left asleep without its alarm.

@@ -2,6 +2,7 @@
 
 import ./range { Range }
 import ./snapshot { Snapshot }
+import ./waiters { is_ascending }
 
 // What a rule does to a key.
 pub type Verdict<V> = set(V) | remove | leave
@@ -23,6 +24,11 @@ type Link<K: Key + Ordered + Copy + Owned, V: Copy + Owned> {
 
 // The keys that the rule has to be run for.
 pub fn Adjustment.keys_in(self, snapshot: Snapshot<K, V>) -> List<K> {
+  claim is_ascending(result)
+  claim every key: K {
+    result.has(key) == @applies_to(key, snapshot.value_of(key)?.value)
+  }
+
   match self {
     :key(key, _) => [key]
     :range(keys, _) => snapshot.keys_in(keys)
@@ -31,6 +37,8 @@ pub fn Adjustment.keys_in(self, snapshot: Snapshot<K, V>) -> List<K> {
 
 // Runs the rule for one of those keys.
 pub fn Adjustment.verdict(self, key: K, value: Frozen<V>?) -> Verdict<V> {
+  claim if @applies_to(key, value?.value) { identical(result, @verdict_on(key, value?.value)) }
+
   match self {
     :key(_, rule) => rule(value?.value)
     :range(_, rule) => if value is some(held) { rule(key, held.value) } else { :leave }
@@ -46,20 +54,94 @@ pub fn as_write<V: Copy + Owned>(take verdict: Verdict<V>) -> Frozen<V>?? {
   }
 }
 
-pub fn Adjustments.new() -> Adjustments<K, V> { Adjustments { latest: none } }
+pub fn Adjustments.new() -> Adjustments<K, V> {
+  claim result.all().is_empty()
+
+  Adjustments { latest: none }
+}
 
 pub fn Adjustments.push(edit self, take adjustment: Adjustment<K, V>) {
+  claim identical(@all(), (old self).all() + [old adjustment])
+
   earlier = replace(edit self, Adjustments.new())
   @latest = Frozen.of(Link { earlier, adjustment })
 }
 
 pub fn Adjustments.oldest_first(self) -> List<Adjustment<K, V>> {
-  var found = List<Adjustment<K, V>>(), rest = @latest
-  while rest is some(link) {
+  claim identical(result, @all())
+
+  var found = List<Adjustment<K, V>>(), rest = copy self
+  while rest.latest is some(link) {
+    invariant identical(rest.all() + found.reversed(), @all())
+    decreases rest.all().size
+
     found.push(link.adjustment)
-    rest = link.earlier.latest
+    rest = link.earlier
   }
 
   found.reverse()
   found
+}
+
+// The claims above are written in terms of these definitions.
+
+pub spec fn Adjustments.all(self) -> List<Adjustment<K, V>> {
+  link = @latest else return []
+  link.earlier.all() + [link.adjustment]
+}
+
+pub spec fn Adjustment.applies_to(self, key: K, value: V?) -> Bool {
+  match self {
+    :key(only, _) => key == only
+    :range(keys, _) => keys.has(key) and value is not none
+  }
+}
+
+pub spec fn Adjustment.verdict_on(self, key: K, value: V?) -> Verdict<V> {
+  if @applies_to(key, value) { @answer(key, value) } else { :leave }
+}
+
+// What the rule answers. A definition has to have a value even if the rule panics, though no claim
+// depends on that one, since they're all about calls that return.
+pub spec fn Adjustment.answer(self, key: K, value: V?) -> Verdict<V> {
+  if @ask(key, value) returns verdict { return verdict }
+  :leave
+}
+
+// `returns` can only be asked of a named function.
+fn Adjustment.ask(self, key: K, value: V?) -> Verdict<V> {
+  match self {
+    :key(_, rule) => rule(value)
+    :range(_, rule) => if value is some(held) { rule(key, held) } else { :leave }
+  }
+}
+
+pub spec fn Adjustment.value_after(self, key: K, value: V?) -> V? {
+  match @verdict_on(key, value) {
+    :set(next) => some(next)
+    :remove => none
+    :leave => value
+  }
+}
+
+// What a key that holds `start` is left with.
+pub spec fn value_after<K: Key + Ordered + Copy + Owned, V: Copy + Owned>(
+  adjustments: [Adjustment<K, V>],
+  key: K,
+  start: V?,
+) -> V? {
+  last = adjustments.last() else return start
+  last.value_after(key, value_after(adjustments[..adjustments.size - 1], key, start))
+}
+
+// Whether any of the rules sets or removes a key that holds `start`.
+pub spec fn is_changed<K: Key + Ordered + Copy + Owned, V: Copy + Owned>(
+  adjustments: [Adjustment<K, V>],
+  key: K,
+  start: V?,
+) -> Bool {
+  last = adjustments.last() else return false
+  earlier = adjustments[..adjustments.size - 1]
+  is_changed(earlier, key, start)
+    or last.verdict_on(key, value_after(earlier, key, start)) is not :leave
 }

@@ -1,7 +1,7 @@
 // A transaction's writes and adjustments, on top of the snapshot that it began with. A copy takes
 // constant time.
 
-import ./adjustments { Adjustment, Adjustments, as_write }
+import ./adjustments { Adjustment, Adjustments, as_write, is_changed, value_after }
 import ./range { Range }
 import ./snapshot { Snapshot }
 import ./tree { Tree }
@@ -19,7 +19,7 @@ pub type Draft<K: Key + Ordered + Copy + Owned, V: Copy + Owned> {
   pub readonly adjustments: Adjustments<K, V>,
 }
   claim every key: K {
-    identical(@view.value_of(key), @writes.lookup(key) else @base.value_of(key))
+    identical(@view.value_of(key)?.value, @would_leave(key, @base.value_of(key)?.value))
   }
 
 pub fn Draft.new(base: Snapshot<K, V>) -> Draft<K, V> {
@@ -32,7 +32,36 @@ pub fn Draft.write(edit self, key: K, take value: Frozen<V>?) {
 }
 
 pub fn Draft.adjust(edit self, take adjustment: Adjustment<K, V>) {
-  for key in adjustment.keys_in(@view) {
+  claim identical(@base, old @base)
+  claim identical(@adjustments.all(), (old @adjustments).all() + [old adjustment])
+  claim every key: K { @writes.holds(key) == (old @writes).holds(key) }
+  claim every key: K {
+    identical(
+      @view.value_of(key)?.value,
+      (old adjustment).value_after(key, (old @view).value_of(key)?.value),
+    )
+  }
+
+  keys = adjustment.keys_in(@view)
+  for at, key in keys {
+    invariant every each: K { @writes.holds(each) == (old @writes).holds(each) }
+    invariant every each: K {
+      if @writes.lookup(each) is some(value) {
+        identical(@view.value_of(each)?.value, value?.value)
+      }
+    }
+
+    invariant every each: K {
+      identical(
+        @view.value_of(each)?.value,
+        if keys[..at].has(each) {
+          adjustment.value_after(each, (old @view).value_of(each)?.value)
+        } else {
+          (old @view).value_of(each)?.value
+        },
+      )
+    }
+
     value = as_write(adjustment.verdict(key, @view.get(key))) else continue
     _ = @view.write(key, value, tag: 0)
     if @writes.has(key) { @writes.put(key, value) }
@@ -43,9 +72,34 @@ pub fn Draft.adjust(edit self, take adjustment: Adjustment<K, V>) {
 
 // The draft's writes, along with those that its adjustments come to in another snapshot.
 fn Draft.writes_for(self, target: Snapshot<K, V>) -> Tree<K, Frozen<V>?> {
+  claim every key: K {
+    result.holds(key) == @would_write(key, target.value_of(key)?.value)
+  }
+
+  claim every key: K {
+    identical(
+      (result.lookup(key) else target.value_of(key))?.value,
+      @would_leave(key, target.value_of(key)?.value),
+    )
+  }
+
   var writes = @writes, adjusted = target
-  for adjustment in @adjustments.oldest_first() {
-    for key in adjustment.keys_in(adjusted) {
+  all = @adjustments.oldest_first()
+  for done, adjustment in all {
+    invariant every each: K { @has_replayed(all[..done], each, target, adjusted, writes) }
+
+    keys = adjustment.keys_in(adjusted)
+    for at, key in keys {
+      invariant every each: K {
+        @has_replayed(
+          if keys[..at].has(each) { all[..done + 1] } else { all[..done] },
+          each,
+          target,
+          adjusted,
+          writes,
+        )
+      }
+
       // A written key is taken out, so that later ranges don't each have to step over it.
       if @writes.has(key) {
         _ = adjusted.write(key, none, tag: 0)
@@ -64,17 +118,19 @@ fn Draft.writes_for(self, target: Snapshot<K, V>) -> Tree<K, Frozen<V>?> {
 // Makes the writes and adjustments in another snapshot, and returns the keys that this touched.
 pub fn Draft.apply_to(self, edit target: Snapshot<K, V>, tag: Int) -> List<K> {
   claim every key: K {
-    identical(target.value_of(key), @writes.lookup(key) else (old target).value_of(key))
+    identical(target.value_of(key)?.value, @would_leave(key, (old target).value_of(key)?.value))
   }
 
   claim every key: K {
-    if @writes.holds(key) { target.is_tagged(key, tag) }
+    if @would_write(key, (old target).value_of(key)?.value) { target.is_tagged(key, tag) }
   }
 
-  claim is_ascending(result) and every key in result { @writes.holds(key) }
+  claim is_ascending(result)
   claim every key: K { result.has(key) == target.differs_at(old target, key) }
   claim every key: K {
-    if @writes.lookup(key) is some(some(_)) { target.differs_at(old target, key) }
+    target.differs_at(old target, key)
+      == (@would_write(key, (old target).value_of(key)?.value)
+        and ((old target).value_of(key) is not none or target.value_of(key) is not none))
   }
 
   claim every earlier: Snapshot<K, V> {
@@ -82,13 +138,14 @@ pub fn Draft.apply_to(self, edit target: Snapshot<K, V>, tag: Int) -> List<K> {
   }
 
   // Every rule runs before the first write, so one that panics leaves the target as it was.
-  writes = @writes_for(target).scan(Range {})
+  settled = @writes_for(target)
+  writes = settled.scan(Range {})
   var touched = List<K>()
   for at, write in writes {
     invariant every done in writes[..at] { identical(target.value_of(done.key), done.value) }
     invariant every done in writes[..at] { target.is_tagged(done.key, tag) }
     invariant every key: K {
-      @writes.holds(key) or identical(target.value_of(key), (old target).value_of(key))
+      settled.holds(key) or identical(target.value_of(key), (old target).value_of(key))
     }
 
     invariant every done in writes[..at] {
@@ -96,7 +153,7 @@ pub fn Draft.apply_to(self, edit target: Snapshot<K, V>, tag: Int) -> List<K> {
     }
 
     invariant every key in touched {
-      @writes.holds(key) and every later in writes[at..] { key < later.key }
+      settled.holds(key) and every later in writes[at..] { key < later.key }
     }
 
     invariant every key: K { touched.has(key) == target.differs_at(old target, key) }
@@ -105,4 +162,36 @@ pub fn Draft.apply_to(self, edit target: Snapshot<K, V>, tag: Int) -> List<K> {
   }
 
   touched
+}
+
+// The claims above are written in terms of these definitions.
+
+// What a commit would leave in a key that holds `current`.
+pub spec fn Draft.would_leave(self, key: K, current: V?) -> V? {
+  if @writes.lookup(key) is some(value) {
+    value?.value
+  } else {
+    value_after(@adjustments.all(), key, current)
+  }
+}
+
+// Whether a commit would set or remove a key that holds `current`.
+pub spec fn Draft.would_write(self, key: K, current: V?) -> Bool {
+  @writes.holds(key) or is_changed(@adjustments.all(), key, current)
+}
+
+// Whether `writes_for` has got this far with a key.
+spec fn Draft.has_replayed(
+  self,
+  done: [Adjustment<K, V>],
+  key: K,
+  target: Snapshot<K, V>,
+  adjusted: Snapshot<K, V>,
+  writes: Tree<K, Frozen<V>?>,
+) -> Bool {
+  if @writes.holds(key) { return identical(writes.lookup(key), @writes.lookup(key)) }
+  start = target.value_of(key)
+  identical(adjusted.value_of(key)?.value, value_after(done, key, start?.value))
+    and identical(adjusted.value_of(key), writes.lookup(key) else start)
+    and writes.holds(key) == is_changed(done, key, start?.value)
 }

@@ -5,6 +5,7 @@
 
 import ./range { Order, Range, precedes }
 import ./tree { Entry, Tree, is_in_order }
+import ./waiters { is_ascending }
 
 // What happened to a key between two snapshots.
 pub type Change = added | overwritten | removed
@@ -43,7 +44,15 @@ pub fn Snapshot.scan(self, range: Range<K>, limit: Size, order: Order) -> List<E
   rows.map(row => Entry<K, V> { key: row.key, value: row.value.value.value })
 }
 
-pub fn Snapshot.keys_in(self, range: Range<K>) -> List<K> { @rows.scan(range).map(row => row.key) }
+pub fn Snapshot.keys_in(self, range: Range<K>) -> List<K> {
+  claim every key: K {
+    result.has(key) == (range.has(key) and @value_of(key) is not none)
+  }
+
+  claim is_ascending(result)
+
+  @rows.scan(range).map(row => row.key)
+}
 
 // Sets a key's value, or removes the key if the value is none. Returns false if that touched
 // nothing, because the key to remove wasn't there.
