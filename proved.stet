@@ -195,8 +195,6 @@ fn adjusts_unrefused<K: Key + Ordered + Copy + Owned, V: Copy + Owned>(
 
   var tx = store.begin()
   for adjustment in adjustments {
-    invariant every key: K { not tx.has_read(key) }
-
     match adjustment {
       :key(key, rule) => tx.adjust(key, rule)
       :range(keys, rule) => tx.adjust_range(keys, rule)

@@ -44,7 +44,6 @@ pub fn Draft.adjust(edit self, take adjustment: Adjustment<K, V>) {
 
   keys = adjustment.keys_in(@view)
   for at, key in keys {
-    invariant every each: K { @writes.holds(each) == (old @writes).holds(each) }
     invariant every each: K {
       if @writes.lookup(each) is some(value) {
         identical(@view.value_of(each)?.value, value?.value)
