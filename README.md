@@ -36,6 +36,49 @@ fn main() {
 ```
 To limit a wait, put the call inside `tasks.limit_waits`. It then fails with `Canceled`, and has written nothing.
 
+The loop promises no turn, and never holds other commits back, so a body whose keys keep changing can be refused forever. `atomically_or_give_up(Bank, 3, body)` stops at the third refused commit, and fails with that `Conflict`, having written nothing. The limit is 1 or more, and waits don't count.
+
+## Adjusting busy keys
+If you don't need a value, don't read it. Give a rule for how it should change, and the commit applies that to whatever the key holds then. Adjusting isn't a read, so it never gets a transaction refused.
+```stet
+import local/optimistic { Verdict, with_prefix }
+import local/optimistic/sharing { SharedStore, atomically }
+import tasks
+
+shared port Shop = SharedStore<Text, Int>
+
+fn add(total: Int?, amount: Int) -> Verdict<Int> { :set((total else 0) + amount) }
+
+fn credit(_account: Str, balance: Int, amount: Int) -> Verdict<Int> { :set(balance + amount) }
+
+fn main() {
+  with Shop = SharedStore<Text, Int>.new() {
+    // Each order adds to the day's total, and none has to run again.
+    tasks.each_index(1000, order => atomically(Shop, tx => {
+      tx.put("orders/{order}", 5)
+      tx.adjust("totals/monday", add(_, 5))
+    }))
+
+    // This credits every account that's there when it commits, however busy they are.
+    atomically(Shop, tx => tx.put("accounts/ann", 100))
+    atomically(Shop, tx => tx.adjust_range(with_prefix("accounts/"), credit(_, _, 1)))
+
+    Console.print("{Shop.get("totals/monday") else 0}")  // 5000
+    Console.print("{Shop.get("accounts/ann") else 0}")   // 101
+  }
+}
+```
+A rule is a named function, with `_` for the arguments that it's given later, and not a closure. A key's rule is given the value, or none. A range's rule is given each entry's key and value, so it can't add a key. Either returns `:set(value)`, `:remove` or `:leave`. Setting or removing touches the key as a put or a remove does, and leaving it touches nothing.
+
+Puts, removes and adjustments take effect in the order that they were made. Later gets and scans see the rules applied to the values that the transaction began with. They're reads as usual, so getting the total afterward brings the refusals back. A `get` of a key that the transaction has put or removed is still not a read.
+
+**Read instead when anything else depends on the value.** A withdrawal that mustn't overdraw has to `get` the balance, as `withdraw` does above. A rule could leave a low balance alone, but its transaction would never find out, and would pay the money out all the same.
+
+**A rule shouldn't panic,** for instance by overflowing. It runs when it's given, on what the transaction sees, and again at commit. Nobody ever sees part of a commit, since all of its rules run before its first write.
+- If it panics when it's given, that's like any other panic in the body. The store is unchanged, and other tasks can go on using it if the panic was in a request or in `tasks.isolated`.
+- If it panics in a `Store`'s commit, the store is unchanged, and the panic ends the work that called `commit`.
+- If it panics in a `SharedStore`'s commit, **the whole program ends** and the store goes with it, even inside `tasks.isolated`. Stet does that for any panic while shared state is being edited.
+
 ## Driving a store yourself
 A `Store` is a plain value that never waits, for a program with its own scheduler.
 ```stet
@@ -81,12 +124,13 @@ Waiters and wakeups can be compared, kept in a Set or used as a Map's keys. Two 
 |-|-|
 | `store.begin()` | Opens a transaction. Drop it to abandon it. |
 | `tx.get(key)` | Returns a copy of the value, or none. |
-| `tx.scan(range, limit, order)` | Returns the entries in a range. The last two are optional. |
+| `tx.scan(range, limit, order)` | Returns the entries in a range. The last two are optional. It reads even the keys there that the transaction has written. |
 | `tx.put(key, value)`, `tx.remove(key)` | Buffer a write, which the transaction's later reads see. |
-| `tx.attempt(branch)` | Runs a branch, and undoes its writes if it fails. Its reads still count. The branch mustn't assign another transaction to `tx`. |
+| `tx.adjust(key, rule)`, `tx.adjust_range(range, rule)` | Buffer a rule, which the commit applies to what's there then. |
+| `tx.attempt(branch)` | Runs a branch, and undoes its writes and adjustments if it fails. Its reads still count. The branch mustn't assign another transaction to `tx`. |
 | `tx.or_else(first, second)` | Attempts `first`, and then `second` if that fails with `Wait`. |
-| `store.commit(tx)` | Makes the writes and returns a `Wakeup { waiter, key }` for each waiter to run again, or fails with a `Conflict { key, change, scanned }`. |
-| `store.wait(tx)` | Drops the writes and returns a `Waiter`, which a later commit will name. It fails with a `Conflict` if the change has already come. |
+| `store.commit(tx)` | Makes the writes and adjustments, and returns a `Wakeup { waiter, key }` for each waiter to run again, or fails with a `Conflict { key, change, scanned }`. |
+| `store.wait(tx)` | Drops the writes and adjustments, and returns a `Waiter`, which a later commit will name. It fails with a `Conflict` if the change has already come. |
 | `store.cancel(waiter)`, `store.is_waiting(waiter)` | Forget a waiter, or ask whether it's still waiting. |
 | `store.check(tx)` | Fails if `commit` would. |
 | `store.get(key)` | Reads one committed value, outside any transaction. |
@@ -98,18 +142,21 @@ A transaction belongs with the store that began it, but another store can't be f
 demo/main.stet is a longer example.
 
 ## What it costs
-`begin` and a branch take constant time. A read or a write takes logarithmic time, and a commit about as long again as the transaction's own calls. An open transaction keeps the values that it began with in memory. A commit that writes also looks at each range that a waiter scanned, but not at waiters that only read other keys. A waiter's scans that overlap or meet count as one range. A long transaction whose keys keep changing can be refused every time.
+`begin` and a branch take constant time. A read or a write takes logarithmic time, and a commit about as long again as the transaction's own calls. An open transaction keeps the values that it began with in memory. A commit that writes also looks at each range that a waiter scanned, but not at waiters that only read other keys. A waiter's scans that overlap or meet count as one range.
 
-With a million Int keys, bench/main.stet measured about 1.2 µs for a transaction that reads one key, and 10 µs for one that reads and writes two. Each waiter on a range added under 10 ns to that.
+Adjusting a key costs one to three puts, however often it's repeated, and a range costs about as much as scanning and putting its entries. Each adjustment is kept in memory until its transaction ends. A `SharedStore` does nothing else while a commit runs its rules, so keep them quick.
+
+With a million Int keys, bench/main.stet measured about 1.2 µs for a transaction that reads one key, and 10 µs for one that reads and writes two. Each waiter on a range added under 10 ns to that. Adjusting two keys took about a quarter longer than reading and writing them.
 
 ## What's proved
 These are proved of a `Store` with Int keys and values, and of one with Text keys and values, for transactions that it began. They're about calls that return, so they don't rule out a panic.
-- A transaction that commits got the same answers, and leaves the same values, as if it had run alone at that moment (proved.stet). That includes its scans, and branches inside branches to any depth, whether they return, wait or fail in another way. A branch keeps its writes only if it returns, and `or_else` goes by its second branch only if the first waits. The proof is of a body that only calls its transaction's methods, and doesn't assign another transaction to it.
-- A commit makes the transaction's writes and no others. A refused one changes nothing.
-- A transaction is refused exactly when a key that it read has been touched since it began. The conflict names such a key, and says rightly whether it was added, overwritten or removed. A key is touched by a commit that writes it, unless it was absent before and is absent now.
+- A transaction that commits got the same answers, and leaves the same values, as if it had run alone at that moment (proved.stet). That includes its scans, its adjustments of keys and ranges by any rules, each made once and in order, and branches inside branches to any depth, whether they return, wait or fail in another way. A branch keeps its writes and adjustments only if it returns, and `or_else` goes by its second branch only if the first waits. The proof is of a body that only calls its transaction's methods, and doesn't assign another transaction to it.
+- A commit makes the transaction's writes and adjustments, and no others. A refused one changes nothing.
+- A transaction is refused exactly when a key that it read has been touched since it began. The conflict names such a key, and says rightly whether it was added, overwritten or removed. A key is touched by a commit that puts it, removes it, or has a rule set or remove it, unless it was absent before and is absent now. A key that the rules left alone isn't touched.
+- Adjusting reads nothing, and a transaction that only adjusts is never refused (proved.stet).
 - A commit names exactly the waiters that read a key which it touched, once each and oldest first. Until a waiter is named or canceled, each key that it read still has the value that it began with (proved.stet).
 - A store never gives out the same waiter twice, and one that has been named or canceled stays gone (proved.stet).
-- A transaction's `get` and `scan` return what the store held at `begin`, with the transaction's own writes on top.
+- A transaction's `get` and `scan` return what the store held at `begin`, with the transaction's own writes and adjustments on top.
 
 In a `SharedStore` of those types, each waiter has an alarm for its task to sleep on, and no alarm outlives its waiter. A commit or a wait only takes an alarm away if it has rung it, or found that its task was stopped. That ringing wakes the task, and how a stopped one is told, are only tested.
 
@@ -118,10 +165,11 @@ The proofs take `Range.has` as the meaning of a range, and the tests check that 
 ## What's only tested
 - That a store which didn't begin a transaction accepts it only if it could have run there alone, and that waiters from different stores differ, so that a store ignores another's. It's proved that each commit marks its writes with a fresh random number, and each wait its waiter, but two of them could draw the same one, with odds of 1 in 2^63. In a test with generated inputs, `Random` repeats far more often, so give it a `FakeRandom` if the test mixes stores.
 - That an importer can compare waiters, wakeups and the package's other values, and can't make up a waiter. test/importer.sh checks that from a project of its own, where it runs all of tests/ again.
-- The rest of `sharing`: retrying, sleeping, waking and canceling, under simulated orders of tasks and on real cores.
+- The rest of `sharing`: retrying, giving up, sleeping, waking and canceling, under simulated orders of tasks and on real cores.
 - That `attempt` and `or_else` read nothing but what their branches read, and that `or_else` doesn't even call its second branch unless the first waits.
 - That a branch which replaces its transaction can't get stale writes committed.
-- The costs. test/costs.stet fails if a call is ten times as slow in a store, a transaction or a crowd of waiters that's at least a hundred times as large, if a commit takes ten times as long as its transaction's calls, or if keys and waiters that have gone keep their memory. It doesn't notice a smaller slowdown, and nothing checks the benchmark's figures.
+- What a rule's panic does to a `SharedStore`, and that the commit doesn't run a rule which a put or a remove replaced. Nothing checks that a `Store` is unchanged by one, since no test can reach it afterward.
+- The costs. test/costs.stet fails if a call is ten times as slow in a store, a transaction or a crowd of waiters that's at least a hundred times as large, if adjusting takes ten times as long as putting, if a commit takes ten times as long as its transaction's calls, or if keys and waiters that have gone keep their memory. It doesn't notice a smaller slowdown, and nothing checks the benchmark's figures.
 - `with_prefix`, and the words of a conflict.
 
 tests/model.tests also compares interleaved transactions with a plain model that runs them one at a time.
