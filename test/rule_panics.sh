@@ -4,7 +4,7 @@
 
 set -eu
 
-if said=$(stet run test/programs/rule_panics.stet 2>&1); then
+if said=$(stet run tests/programs/rule_panics.stet 2>&1); then
   echo "$said"
   echo "The program should have ended with the panic."
   exit 1
