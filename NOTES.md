@@ -1,7 +1,8 @@
 # Notes
 
 ## Open questions
-None.
+- The ticket for `clear` says that updates to the cleared entries don't get it refused. But if the transaction adjusted an entry before clearing it, with a rule such as "remove it if it has expired", an update can make the count wrong. Rule 1 outranks the ticket, so just those updates do refuse it. Is that wanted?
+- To wake a waiter for just those updates too (rule 4), the commit that makes one runs the rules that the waiter gave before it cleared. So a waiter's rule that panics does so in another's commit. Would you rather have it woken by every update to such a key?
 
 ## Rules that must always hold
 1. Committed transactions give the same results as running them one at a time, in commit order, whichever store began them.
@@ -17,16 +18,21 @@ None.
 11. The retry loop promises no turn, and never holds other commits back.
 12. A scan reads its whole range, even keys that its transaction has written.
 13. A copy of a store keeps the original's waiters. So each of the two can name the same waiter, and putting a store back to an earlier copy brings back waiters that had gone. Rules 7 and 9 don't cover that.
+14. Just after a clear commits, its range holds only what that transaction wrote there after clearing.
+15. A clear never touches a key outside its range.
 
 ## Other rules
 - A later commit is one that came after the transaction's `begin`, even if it came before the read.
 - A key that was absent when a transaction began, and has been added and removed again, causes no refusal. A key that's overwritten counts as touched, even if it gets an equal value.
 - A store accepts another store's transaction if its reads hold there, as README.md defines. If they don't, the conflict may name a key that only the other store wrote. Importers have to grant `Random` for this.
 - Writing a key doesn't read it, so two transactions that only write it both commit, and the later one wins.
-- A `get` of a key that the transaction has already put or removed isn't a read, even if it has adjusted the key since. A `get` of one that it has only adjusted is a read, whatever the rule did.
+- A `get` of a key that the transaction has already put, removed or cleared an entry from isn't a read, even if it has adjusted the key since. A `get` of one that it has only adjusted is a read, whatever the rule did.
 - A transaction's puts, removes and adjustments take effect in the order that it made them. The commit applies each rule to what the key holds then, or to the entries that are in the range then. Waiting drops them.
 - A rule that sets or removes a key touches it as a put or a remove does, even if a later rule leaves it alone. A key that's absent both before and after a commit isn't touched, whatever its rules did in between.
-- A rule is run as soon as it's given, on what the transaction sees, and again at commit. It isn't run at commit for a key that the transaction has put or removed.
+- A rule is run as soon as it's given, on what the transaction sees, and again at commit. It isn't run at commit for a key that the transaction has put, removed or cleared, except to check a clear's count. For that, rules that were given before a clear are run on the keys in cleared ranges that another commit has touched.
+- A clear's count is a read of which keys in its range have an entry, as its transaction sees them, and not of their values. Another commit gets it refused, or wakes it, just when the clear would now find an entry where it found none, or none where it found one. That holds even if the total is the same, the count was ignored or its branch was given up.
+- So unlike a scan, a clear reads nothing of a key that its transaction had already put or removed, or that its rules give an entry either way.
+- A conflict over a clear has the cleared range in `scanned`, and is worded like a scan's.
 - A limit on the retry loop counts refused commits, over the whole call. A wait neither counts nor starts the count again, even if its change had already come.
 - A scan that stops at its limit has read only as far as its last entry, and one with a limit of 0 has read nothing.
 - Removing a key that isn't there touches nothing, so it refuses and wakes nobody.
