@@ -15,7 +15,9 @@ pub type Adjustment<K: Key + Ordered + Copy + Owned, V: Copy + Owned> =
 // constant time.
 pub type Adjustments<K: Key + Ordered + Copy + Owned, V: Copy + Owned> {
   latest: Frozen<Link<K, V>>?,
+  pub readonly size: Int,
 }
+  claim @size == @all().size
 
 type Link<K: Key + Ordered + Copy + Owned, V: Copy + Owned> {
   earlier: Adjustments<K, V>,
@@ -45,6 +47,19 @@ pub fn Adjustment.verdict(self, key: K, value: Frozen<V>?) -> Verdict<V> {
   }
 }
 
+// The keys that the rule could be run for, whatever a snapshot holds.
+pub fn Adjustment.span(self) -> Range<K> {
+  match self {
+    :key(key, _) => Range { start: :including(key), end: :including(key) }
+    :range(keys, _) => keys
+  }
+}
+
+// What the rule leaves in one of those keys.
+pub fn Adjustment.apply(self, key: K, value: Frozen<V>?) -> Frozen<V>? {
+  as_write(@verdict(key, value)) else value
+}
+
 // The write that carries out a verdict, if it takes one. A write of none removes its key.
 pub fn as_write<V: Copy + Owned>(take verdict: Verdict<V>) -> Frozen<V>?? {
   match take verdict {
@@ -57,21 +72,24 @@ pub fn as_write<V: Copy + Owned>(take verdict: Verdict<V>) -> Frozen<V>?? {
 pub fn Adjustments.new() -> Adjustments<K, V> {
   claim result.all().is_empty()
 
-  Adjustments { latest: none }
+  Adjustments { latest: none, size: 0 }
 }
 
 pub fn Adjustments.push(edit self, take adjustment: Adjustment<K, V>) {
   claim identical(@all(), (old self).all() + [old adjustment])
 
   earlier = replace(edit self, Adjustments.new())
+  @size = earlier.size + 1
   @latest = Frozen.of(Link { earlier, adjustment })
 }
 
-pub fn Adjustments.oldest_first(self) -> List<Adjustment<K, V>> {
-  claim identical(result, @all())
+// All but the first `count`, oldest first.
+pub fn Adjustments.after(self, count: Int) -> List<Adjustment<K, V>> {
+  proved require 0 <= count <= @size
+  claim identical(result, @all()[count..])
 
   var found = List<Adjustment<K, V>>(), rest = copy self
-  while rest.latest is some(link) {
+  while rest.size > count and rest.latest is some(link) {
     invariant identical(rest.all() + found.reversed(), @all())
     decreases rest.all().size
 

@@ -17,6 +17,7 @@ pub type Draft<K: Key + Ordered + Copy + Owned, V: Copy + Owned> {
   pub readonly view: Snapshot<K, V>,
   pub readonly writes: Tree<K, Frozen<V>?>,
   pub readonly adjustments: Adjustments<K, V>,
+  pub readonly checkpoint: Size? = none,  // Its latest, in its transaction's Counts.
 }
   claim every key: K {
     identical(@view.value_of(key)?.value, @would_leave(key, @base.value_of(key)?.value))
@@ -25,6 +26,8 @@ pub type Draft<K: Key + Ordered + Copy + Owned, V: Copy + Owned> {
 pub fn Draft.new(base: Snapshot<K, V>) -> Draft<K, V> {
   Draft { base, view: base, writes: Tree.new(), adjustments: Adjustments.new() }
 }
+
+pub fn Draft.set_checkpoint(edit self, at: Size) { @checkpoint = at }
 
 pub fn Draft.write(edit self, key: K, take value: Frozen<V>?) {
   _ = @view.write(key, value, tag: 0)  // Nothing compares the view's stamps.
@@ -83,7 +86,7 @@ fn Draft.writes_for(self, target: Snapshot<K, V>) -> Tree<K, Frozen<V>?> {
   }
 
   var writes = @writes, adjusted = target
-  all = @adjustments.oldest_first()
+  all = @adjustments.after(0)
   for done, adjustment in all {
     invariant every each: K { @has_replayed(all[..done], each, target, adjusted, writes) }
 

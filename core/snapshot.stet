@@ -119,6 +119,17 @@ pub fn Snapshot.first_change_since(self, earlier: Snapshot<K, V>, range: Range<K
   ((try after.get(before.size)).key, :added)
 }
 
+// Returns the keys in these ranges that have been touched since an earlier snapshot.
+pub fn Snapshot.touched_since(self, earlier: Snapshot<K, V>, ranges: [Range<K>]) -> List<K> {
+  var touched = List<K>()
+  for range in ranges {
+    touched.append(earlier.keys_in(range).filter(key => @change_since(earlier, key) is not none))
+    touched.append(@keys_in(range).filter(key => not earlier.rows.has(key)))
+  }
+
+  touched
+}
+
 // The claims above are written in terms of these definitions.
 
 pub spec fn Snapshot.value_of(self, key: K) -> Frozen<V>? { @rows.lookup(key)?.value }

@@ -33,6 +33,8 @@ pub fn Tree.get(self, key: K) -> read T? {
   if key < node.entry.key { node.left.get(key) } else { node.right.get(key) }
 }
 
+pub fn Tree.is_empty(self) -> Bool { @root is none }
+
 pub fn Tree.has(self, key: K) -> Bool {
   claim result == @holds(key)
 
