@@ -6,6 +6,7 @@
 pub module
 
 import ./core/adjustments { Adjustment }
+import ./core/counts { Counts }
 import ./core/draft { Draft }
 import ./core/range
 import ./core/reads { Reads }
@@ -27,7 +28,8 @@ pub data Conflict<K: Key + Ordered + Copy + Owned> {
   key: K,
   change: Change,
 
-  // The range that held the key, unless it was read by `get`. Scans that overlap count as one.
+  // The scanned or cleared range that held the key, unless it was read by `get`. Scans that overlap
+  // count as one.
   scanned: Range<K>? = none,
 }
 
@@ -46,7 +48,7 @@ pub data Wait {}
 // The committed keys and values, and the transactions that are waiting for them to change.
 pub type Store<K: Key + Ordered + Copy + Owned, V: Copy + Owned> {
   committed: Snapshot<K, V>,
-  waiting: Waiters<K>,
+  waiting: Waiters<K, V>,
 }
   // The store remembers which waiters it has given out, and one that has gone never comes back.
   claim every pub method {
@@ -62,6 +64,7 @@ pub type Store<K: Key + Ordered + Copy + Owned, V: Copy + Owned> {
 pub unique type Transaction<K: Key + Ordered + Copy + Owned, V: Copy + Owned> {
   draft: Draft<K, V>,
   reads: Reads<K>,
+  counts: Counts<K, V>,
 
   // The draft as each running branch found it. These are kept here, and not in `attempt`, so that
   // writes stay with the reads that led to them, even if a branch moves its transaction elsewhere.
@@ -96,7 +99,7 @@ pub fn Store.begin(self) -> Transaction<K, V> {
       and not @has_touched(result, key)
   }
 
-  Transaction { draft: Draft.new(@committed), reads: Reads {} }
+  Transaction { draft: Draft.new(@committed), reads: Reads {}, counts: Counts.new() }
 }
 
 // Makes all of a transaction's writes and adjustments, or fails and makes none. Returns the waiters
@@ -172,8 +175,13 @@ pub fn Store.commit(edit self, take tx: Transaction<K, V>) -> List<Wakeup<K>> fa
   }
 
   @check(tx)
-  touched = tx.draft.apply_to(edit @committed, new_tag())
-  @waiting.wake(touched)
+
+  // Waking may run a waiter's rules, so the writes are kept aside until that's done.
+  var next = @committed
+  touched = tx.draft.apply_to(edit next, new_tag())
+  wakeups = @waiting.wake(touched, @committed, next)
+  @committed = next
+  wakeups
 }
 
 // Ends a transaction that can't go on, and drops its writes and adjustments. The first commit that
@@ -208,7 +216,7 @@ pub fn Store.wait(edit self, take tx: Transaction<K, V>) -> Waiter fails Conflic
   @check(tx)
 
   // Every later commit looks at each of the waiter's ranges, so they should be few.
-  @waiting.add((take tx.reads).joined(), new_tag())
+  @waiting.add((take tx.reads).joined(), (take tx.counts).joined(), new_tag())
 }
 
 // Marks a commit's writes, or a waiter, as different from any that another store has.
@@ -256,6 +264,12 @@ pub fn Store.check(self, tx: Transaction<K, V>) fails Conflict<K> {
 
   prove every key: K {
     if tx.reads.keys.has(key) { not @has_touched(tx, key) }
+  }
+
+  if tx.counts.miscount(tx.draft.base, @committed) is some(found) {
+    change = @committed.change_since(tx.draft.base, found.key)
+      else panic("only a touched key is miscounted")
+    fail Conflict { key: found.key, change, scanned: found.cleared }
   }
 }
 
@@ -308,6 +322,13 @@ pub fn Transaction.remove(edit self, key: K) {
   @draft.write(key, none)
 }
 
+// Removes every entry in a range, and returns how many there were. That reads which keys have an
+// entry, but not their values, so another commit may update them.
+pub fn Transaction.clear(edit self, keys: Range<K>) -> Size {
+  @counts.record(edit @draft, keys)
+  @draft.clear(keys)
+}
+
 // Has the commit change a key as `rule` says, given what the key holds then. This isn't a read. The
 // rule is also run now, so that later gets and scans see what it makes of the value seen here.
 pub fn Transaction.adjust(edit self, take key: K, take rule: fn(read V?) -> Verdict<V>) {
@@ -332,7 +353,7 @@ pub fn Transaction.attempt<K: Key + Ordered + Copy + Owned, V: Copy + Owned, T: 
   @before_branches.push(@draft)
   depth = @before_branches.size
   outcome = branch(edit self) catch problem {
-    @draft = @leave_branch(depth)
+    @go_back_to(@leave_branch(depth))
     fail problem
   }
 
@@ -344,6 +365,13 @@ pub fn Transaction.attempt<K: Key + Ordered + Copy + Owned, V: Copy + Owned, T: 
 fn Transaction.leave_branch(edit self, depth: Int) -> Draft<K, V> {
   if @before_branches.size != depth { panic("a branch replaced its transaction") }
   @before_branches.remove(depth - 1)
+}
+
+// If the branch cleared, this leaves a checkpoint for later clears to carry on from. Otherwise each
+// branch that's given up would have the same earlier adjustments replayed for it.
+fn Transaction.go_back_to(edit self, take earlier: Draft<K, V>) {
+  if earlier.checkpoint != @draft.checkpoint { @counts.record(edit earlier, none) }
+  @draft = earlier
 }
 
 // Attempts `first`, and if that fails with Wait, attempts `second` in its place. If both wait then

@@ -50,6 +50,12 @@ pub fn Counts.record(edit self, edit draft: Draft<K, V>, take cleared: Range<K>?
   })
 }
 
+// The same counts, with ranges that overlap or meet joined into one.
+pub fn Counts.joined(take self) -> Counts<K, V> {
+  @ranges = merged(@ranges)
+  self
+}
+
 // Returns a key that a clear would count differently, had it begun with `after` and not `before`.
 pub fn Counts.miscount(self, before: Snapshot<K, V>, after: Snapshot<K, V>) -> Miscount<K>? {
   if @is_empty() { return none }
@@ -61,6 +67,23 @@ pub fn Counts.miscount(self, before: Snapshot<K, V>, after: Snapshot<K, V>) -> M
 
   @miscount_among(firsts, before, after)
     else @miscount_among(after.touched_since(before, ranges), before, after)
+}
+
+// Likewise, for one commit that touched these keys.
+pub fn Counts.miscount_from(
+  self,
+  touched: [K],
+  before: Snapshot<K, V>,
+  after: Snapshot<K, V>,
+) -> Miscount<K>? {
+  var inside = List<K>()
+  for range in @ranges {
+    rest = touched[touched.partition_point(key => not range.starts_by(key))..]
+    inside.extend(rest[..rest.partition_point(key => range.extends_to(key))])
+  }
+
+  if inside.is_empty() { return none }
+  @miscount_among(inside, before, after)
 }
 
 fn Counts.miscount_among(

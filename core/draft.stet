@@ -34,6 +34,13 @@ pub fn Draft.write(edit self, key: K, take value: Frozen<V>?) {
   @writes.put(key, value)
 }
 
+// Removes each entry in the range, and returns how many there were.
+pub fn Draft.clear(edit self, range: Range<K>) -> Size {
+  keys = @view.keys_in(range)
+  for key in keys { @write(key, none) }
+  keys.size
+}
+
 pub fn Draft.adjust(edit self, take adjustment: Adjustment<K, V>) {
   claim identical(@base, old @base)
   claim identical(@adjustments.all(), (old @adjustments).all() + [old adjustment])

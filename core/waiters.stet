@@ -1,7 +1,9 @@
 // The transactions that are waiting, with an index from what they read.
 
+import ./counts { Counts }
 import ./range { Range }
 import ./reads { Reads }
+import ./snapshot { Snapshot }
 
 // Names one wait. A store never gives out the same id twice, and the random tag keeps another store
 // from taking this for one of its own.
@@ -13,10 +15,11 @@ Waiter is Equal
 // Names a waiter to run again, and a key that it read and that a commit touched.
 pub data Wakeup<K> { waiter: Waiter, key: K }
 
-pub type Waiters<K: Key + Ordered + Copy + Owned> {
+pub type Waiters<K: Key + Ordered + Copy + Owned, V: Copy + Owned> {
   reads: Map<Waiter, Reads<K>>,
   by_key: Map<K, Set<Waiter>>,
   scanners: Map<Waiter, List<Range<K>>>,  // Those that read a range, with their ranges to hand.
+  counters: Map<Waiter, Counts<K, V>>,    // Those that cleared a range.
   next_id: Int,
 }
   claim every waiter, _ in @reads { waiter.id < @next_id }
@@ -41,13 +44,13 @@ pub type Waiters<K: Key + Ordered + Copy + Owned> {
     }
   }
 
-pub fn Waiters.new() -> Waiters<K> {
-  Waiters { reads: Map(), by_key: Map(), scanners: Map(), next_id: 0 }
+pub fn Waiters.new() -> Waiters<K, V> {
+  Waiters { reads: Map(), by_key: Map(), scanners: Map(), counters: Map(), next_id: 0 }
 }
 
 pub fn Waiters.has(self, waiter: Waiter) -> Bool { @reads.has(waiter) }
 
-pub fn Waiters.add(edit self, take seen: Reads<K>, tag: Int) -> Waiter {
+pub fn Waiters.add(edit self, take seen: Reads<K>, take counts: Counts<K, V>, tag: Int) -> Waiter {
   claim not (old self).has(result) and identical(@reads_of(result), some(old seen))
   claim @has_given(result) and not (old self).has_given(result)
   claim result.is_tagged(tag)
@@ -70,6 +73,7 @@ pub fn Waiters.add(edit self, take seen: Reads<K>, tag: Int) -> Waiter {
   }
 
   if not seen.ranges.is_empty() { @scanners[waiter] = seen.ranges }
+  if not counts.is_empty() { @counters[waiter] = counts }
   @reads[waiter] = seen
   waiter
 }
@@ -96,11 +100,18 @@ pub fn Waiters.remove(edit self, waiter: Waiter) -> Bool {
   }
 
   _ = @scanners.swap_remove(waiter)
+  _ = @counters.swap_remove(waiter)
   true
 }
 
-// Removes and returns the waiters that read any of these keys, with the longest wait first.
-pub fn Waiters.wake(edit self, touched: [K]) -> List<Wakeup<K>> {
+// Removes and returns the waiters that read any of these keys, or would count one differently
+// after this commit, with the longest wait first.
+pub fn Waiters.wake(
+  edit self,
+  touched: [K],
+  before: Snapshot<K, V>,
+  after: Snapshot<K, V>,
+) -> List<Wakeup<K>> {
   proved require is_ascending(touched)
   claim is_oldest_first(result)
   claim every wakeup in result {
@@ -121,7 +132,10 @@ pub fn Waiters.wake(edit self, touched: [K]) -> List<Wakeup<K>> {
     }
   }
 
-  var wakeups = @find_affected(touched).map((waiter, key) => Wakeup { waiter, key })
+  var affected = @find_affected(touched)
+  if not touched.is_empty() { @add_miscounted(edit affected, touched, before, after) }
+
+  var wakeups = affected.map((waiter, key) => Wakeup { waiter, key })
   wakeups.sort_by(wakeup => wakeup.waiter.id)
   for wakeup in wakeups { _ = @remove(wakeup.waiter) }
   wakeups
@@ -167,6 +181,19 @@ fn Waiters.find_affected(self, touched: [K]) -> Map<Waiter, K> {
   }
 
   affected
+}
+
+fn Waiters.add_miscounted(
+  self,
+  edit affected: Map<Waiter, K>,
+  touched: [K],
+  before: Snapshot<K, V>,
+  after: Snapshot<K, V>,
+) {
+  for waiter, counts in @counters {
+    if affected.has(waiter) { continue }
+    if counts.miscount_from(touched, before, after) is some(found) { affected[waiter] = found.key }
+  }
 }
 
 // Returns one of the keys that's in one of the ranges.
