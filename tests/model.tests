@@ -44,6 +44,7 @@ type Action =
   | scan(Scan)
   | adjust(SmallKey, Rule)
   | adjust_range(Bound<SmallKey>, Bound<SmallKey>, Rule)
+  | clear(Bound<SmallKey>, Bound<SmallKey>)
   | attempt(Branch)
   | or_else(Branch, Branch)
 
@@ -51,8 +52,8 @@ type Action =
 // the waiters that there have been, counting back from the latest.
 type Step = act(Slot, Action) | commit(Slot) | wait(Slot) | drop(Slot) | cancel_oldest | cancel(u8)
 
-// The entries that each read returned, and how each `attempt` or `or_else` ended.
-type Answer = found(List<(Int, u8)>) | ended(Ending)
+// The entries that each read returned, each clear's count, and how each branching call ended.
+type Answer = found(List<(Int, u8)>) | counted(Int) | ended(Ending)
 type Answers = List<Answer>
 
 // Two closures can't both edit a variable, so the answers are gathered through a port.
@@ -85,6 +86,8 @@ fn act(edit tx: Transaction<Int, u8>, action: Action) {
       entries = tx.scan(range, scan.limit, scan.order)
       Heard.note(:found(entries.map(entry => (entry.key, entry.value))))
     }
+    :clear(start, end) =>
+      Heard.note(:counted(tx.clear(Range { start: widened(start), end: widened(end) })))
     :attempt(branch) => note_ending(() => tx.attempt(inner => follow(edit inner, branch)))
     :or_else(first, second) => note_ending(
       () => tx.or_else(inner => follow(edit inner, first), inner => follow(edit inner, second))
@@ -117,9 +120,10 @@ fn widened(bound: Bound<SmallKey>) -> Bound<Int> {
 // A transaction that has a Map all to itself.
 data Solo {
   values: Map<Int, u8>,
-  written: Set<Int> = Set(),   // By a put or a remove.
+  written: Set<Int> = Set(),   // By a put, a remove or a clear.
   adjusted: Set<Int> = Set(),  // By a rule that didn't leave it alone.
   seen: Set<Int> = Set(),
+  cleared: List<Set<Int>> = [],  // What each clear removed, even in a branch that was given up.
   answers: Answers = [],
 }
 
@@ -151,6 +155,12 @@ fn Solo.perform(edit self, action: Action) {
       }
 
       @answers.push(:found(found))
+    }
+    :clear(start, end) => {
+      gone = @values.keys().filter(key => not is_outside(start, end, key))
+      for key in gone { @perform(:remove(key)) }
+      @cleared.push(Set.of(gone))
+      @answers.push(:counted(gone.size))
     }
     :attempt(branch) => {
       @follow(branch)
@@ -191,6 +201,29 @@ fn is_outside(start: Bound<SmallKey>, end: Bound<SmallKey>, key: Int) -> Bool {
     or (end is :excluding(over) and key >= over)
 }
 
+// The keys that one of these clears finds if it starts from one Map, but not from the other.
+fn miscounted(actions: [Action], before: Map<Int, u8>, after: Map<Int, u8>) -> Set<Int> {
+  var first = Solo { values: before }, second = Solo { values: after }, keys = Set<Int>()
+  for action in actions {
+    first.perform(action)
+    second.perform(action)
+  }
+
+  for at, gone in first.cleared {
+    keys.add_all(gone.difference(second.cleared[at]))
+    keys.add_all(second.cleared[at].difference(gone))
+  }
+
+  keys
+}
+
+data Sleeper { waiter: Waiter, seen: Set<Int>, actions: List<Action>, began_with: Map<Int, u8> }
+
+// The keys that a commit may wake it for. If there are any, it has to.
+fn Sleeper.reasons(self, touched: Set<Int>, values: Map<Int, u8>) -> Set<Int> {
+  @seen.intersection(touched).union(miscounted(@actions, @began_with, values))
+}
+
 type Open {
   tx: Transaction<Int, u8>,
   solo: Solo,
@@ -204,7 +237,7 @@ type World {
   store: Store<Int, u8> = Store.new(),
   values: Map<Int, u8> = Map(),
   slots: List<Open> = [],
-  waiting: List<(Waiter, Set<Int>)> = [],
+  waiting: List<Sleeper> = [],
   given: List<Waiter> = [],  // Every waiter so far, including those that have gone.
 }
 
@@ -220,7 +253,8 @@ fn World.end(edit self, slot: Slot) -> Open {
 // The conflicts that a transaction may be refused with. If there are any, it has to be.
 fn World.conflicts(self, open: Open) -> List<(Int, optimistic.Change)> {
   var found = List<(Int, optimistic.Change)>()
-  for key in open.solo.seen.intersection(open.written_since) {
+  stale = open.solo.seen.intersection(open.written_since)
+  for key in stale.union(miscounted(open.actions, open.began_with, @values)) {
     match (open.began_with.has(key), @values.has(key)) {
       (false, false) => {}
       (false, true) => found.push((key, :added))
@@ -251,10 +285,14 @@ fn World.commit(edit self, take open: Open) {
   @values = serial.values
   for edit other in @slots { other.written_since.add_all(touched) }
 
-  due = @waiting.filter(((_, seen)) => seen.has_any(touched))
-  expect wakeups.map(wakeup => wakeup.waiter) == due.map(((waiter, _)) => waiter)
-  for at, wakeup in wakeups { expect touched.has(wakeup.key) and due[at].1.has(wakeup.key) }
-  @waiting.retain(((_, seen)) => not seen.has_any(touched))
+  due = @waiting.filter(sleeper => not sleeper.reasons(touched, @values).is_empty())
+  named = wakeups.map(wakeup => wakeup.waiter)
+  expect named == due.map(sleeper => sleeper.waiter)
+  for at, wakeup in wakeups {
+    expect touched.has(wakeup.key) and due[at].reasons(touched, @values).has(wakeup.key)
+  }
+
+  @waiting.retain(sleeper => not named.has(sleeper.waiter))
 }
 
 fn World.wait(edit self, take open: Open) {
@@ -267,15 +305,22 @@ fn World.wait(edit self, take open: Open) {
   expect conflicts.is_empty()
   expect not @given.has(waiter)
   @given.push(waiter)
-  @waiting.push((waiter, open.solo.seen))
+  @waiting.push(Sleeper {
+    waiter,
+    seen: open.solo.seen,
+    actions: open.actions,
+    began_with: open.began_with,
+  })
 }
 
-fn World.is_waiting(self, waiter: Waiter) -> Bool { @waiting.any(((each, _)) => each == waiter) }
+fn World.is_waiting(self, waiter: Waiter) -> Bool {
+  @waiting.any(sleeper => sleeper.waiter == waiter)
+}
 
 fn World.cancel(edit self, waiter: Waiter) {
   was_waiting = @is_waiting(waiter)
   expect @store.cancel(waiter) == was_waiting
-  @waiting.retain(((each, _)) => each != waiter)
+  @waiting.retain(sleeper => sleeper.waiter != waiter)
 }
 
 fn check_steps(steps: [Step]) {
@@ -297,7 +342,7 @@ fn check_steps(steps: [Step]) {
       }
       :wait(slot) => world.wait(world.end(slot))
       :drop(slot) => _ = world.end(slot)
-      :cancel_oldest => if world.waiting.first() is some((waiter, _)) { world.cancel(waiter) }
+      :cancel_oldest => if world.waiting.first() is some(oldest) { world.cancel(oldest.waiter) }
       :cancel(back) => if not world.given.is_empty() {
         world.cancel(world.given[world.given.size - 1 - Int(back) % world.given.size])
       }
@@ -332,13 +377,49 @@ test "a store agrees with the model over a long, busy run" (seed: u32) {
   check_steps(steps)
 }
 
+// Above, gets and scans cause most refusals, and few transactions clear twice. Here a long one
+// reads nothing but its counts, while others change one key at a time.
+test "a store agrees with the model about transactions that only read by clearing" (seed: u32) {
+  var rng = random.new(seed), steps = List<Step>()
+  for _ in 0..10 {
+    steps.push(:drop(0))
+    for _ in 0..8 { steps.push(:act(0, random_change(edit rng))) }
+    for _ in 0..rng.below(4) {
+      key = rng.below(key_count)
+      steps.push(
+        :act(1, if rng.below(4) == 0 { :remove(key) } else { :put(key, u8(rng.below(4))) })
+      )
+      steps.push(:commit(1))
+    }
+
+    steps.push(if rng.below(2) == 0 { :wait(0) } else { :commit(0) })
+  }
+
+  check_steps(steps)
+}
+
+// Any action but a get or a scan, even inside its branches.
+fn random_change(edit rng: random.Rng) -> Action {
+  loop {
+    match random_action(edit rng) {
+      :get(_) | :scan(_) => continue
+      :attempt(_) | :or_else(_, _) => {
+        actions = List.filled_by(3, _ => random_change(edit rng))
+        return :attempt(Branch { actions, ending: Ending.all[rng.below(3)] })
+      }
+      other => return other
+    }
+  }
+}
+
 fn random_action(edit rng: random.Rng) -> Action {
   key = rng.below(key_count)
-  match rng.below(16) {
+  match rng.below(18) {
     0 => :or_else(random_branch(edit rng), random_branch(edit rng))
     10 => :attempt(random_branch(edit rng))
     11..=13 => :adjust(key, random_rule(edit rng))
     14 | 15 => :adjust_range(random_bound(edit rng), random_bound(edit rng), random_rule(edit rng))
+    16 | 17 => :clear(random_bound(edit rng), random_bound(edit rng))
     1 | 2 => :get(key)
     3 | 4 => :remove(key)
     5..=7 => :put(key, u8(rng.below(3)))
