@@ -57,6 +57,26 @@ fn report_adjustments(edit store: Numbers, edit rng: random.Rng) {
   })
 }
 
+// Empties a copy of the store, in ranges of this many keys.
+fn report_clearing(store: Numbers, width: Int) {
+  ranges = List.filled_by(key_count / width, n => Range<Int>.between(n * width, (n + 1) * width))
+  var scanned = copy store, cleared = copy store
+  report("each key, scanning and removing {width.with_commas()} at a time", key_count, () => {
+    var tx = scanned.begin()
+    for range in ranges {
+      for entry in tx.scan(range) { tx.remove(entry.key) }
+    }
+
+    commit(edit scanned, tx)
+  })
+
+  report("each key, clearing {width.with_commas()} at a time", key_count, () => {
+    var tx = cleared.begin()
+    for range in ranges { _ = tx.clear(range) }
+    commit(edit cleared, tx)
+  })
+}
+
 // Adds waiters that no transfer wakes.
 fn add_waiters(edit store: Numbers, count: Int, look: fn(edit Transaction<Int, Int>, Int)) {
   for n in 0..count {
@@ -97,6 +117,7 @@ fn main() {
   })
 
   report_adjustments(edit store, edit rng)
+  for width in [key_count, 10, 1] { report_clearing(store, width) }
   add_waiters(edit store, 100_000, (tx, key) => _ = tx.get(key))
   report("two keys again, with 100,000 waiting on keys", 100_000, () => {
     for _ in 0..100_000 { transfer(edit store, edit rng) }

@@ -162,14 +162,14 @@ fn time_calls(take store: Numbers, count: Int, call: fn(edit Tx, Int)) -> Durati
   })
 }
 
-fn check_adjusting(
+fn check_calls(
   store: Numbers,
   job: Str,
   count: Int,
-  by_puts: fn(edit Tx, Int),
-  by_rules: fn(edit Tx, Int),
+  baseline: fn(edit Tx, Int),
+  call: fn(edit Tx, Int),
 ) {
-  expect_alike(job, () => (time_calls(store, count, by_puts), time_calls(store, count, by_rules)))
+  expect_alike(job, () => (time_calls(store, count, baseline), time_calls(store, count, call)))
 }
 
 fn scan_and_put(edit tx: Tx, keys: Range<Int>) {
@@ -177,7 +177,7 @@ fn scan_and_put(edit tx: Tx, keys: Range<Int>) {
 }
 
 fn check_adjustments(small: Numbers, large: Numbers) {
-  check_adjusting(
+  check_calls(
     large,
     "adjusting many keys",
     20_000,
@@ -185,7 +185,7 @@ fn check_adjustments(small: Numbers, large: Numbers) {
     (tx, n) => tx.adjust(n, add(_, 1)),
   )
 
-  check_adjusting(
+  check_calls(
     small,
     "adjusting one key again and again",
     many,
@@ -193,7 +193,7 @@ fn check_adjustments(small: Numbers, large: Numbers) {
     (tx, n) => tx.adjust(0, add(_, n)),
   )
 
-  check_adjusting(
+  check_calls(
     small,
     "getting a key after each adjustment",
     50_000,
@@ -204,7 +204,7 @@ fn check_adjustments(small: Numbers, large: Numbers) {
     },
   )
 
-  check_adjusting(
+  check_calls(
     large,
     "adjusting every entry",
     1,
@@ -212,7 +212,7 @@ fn check_adjustments(small: Numbers, large: Numbers) {
     (tx, _) => tx.adjust_range(Range {}, add_to_entry(_, _, 1)),
   )
 
-  check_adjusting(
+  check_calls(
     large,
     "adjusting many short ranges",
     20_000,
@@ -221,7 +221,7 @@ fn check_adjustments(small: Numbers, large: Numbers) {
   )
 
   // These ranges are empty to the transaction, though the store still has their keys.
-  check_adjusting(
+  check_calls(
     large,
     "adjusting ranges whose keys were removed",
     20_000,
@@ -236,16 +236,110 @@ fn check_adjustments(small: Numbers, large: Numbers) {
   )
 }
 
-// Times refusing a scan of an empty store, once this many keys have been added.
-fn time_refusals(added: Int) -> Duration {
+fn scan_and_remove(edit tx: Tx, keys: Range<Int>) -> Int {
+  entries = tx.scan(keys)
+  for entry in entries { tx.remove(entry.key) }
+  entries.size
+}
+
+type Way = by_removes | by_clear
+
+fn Way.empty(self, edit tx: Tx, low: Int, high: Int) -> Int {
+  keys = Range<Int>.between(low, high)
+  if self is :by_clear { tx.clear(keys) } else { scan_and_remove(edit tx, keys) }
+}
+
+type Clearing = whole_store | short_ranges | growing_ranges | after_adjusting | given_up
+
+fn Clearing.call(self, edit tx: Tx, n: Int, way: Way) {
+  match self {
+    :whole_store => _ = way.empty(edit tx, 0, many)
+    :short_ranges => _ = way.empty(edit tx, 2 * n, 2 * n + 2)
+    :growing_ranges => _ = way.empty(edit tx, 0, n)
+    :after_adjusting => {
+      tx.adjust(n, add(_, 1))
+      tx.adjust(-1, add(_, way.empty(edit tx, 0, n + 1)))
+    }
+    :given_up => {
+      tx.adjust(n, add(_, 1))
+      tx.attempt(branch => {
+        _ = way.empty(edit branch, n, n + 1)
+        fail Wait {}
+      }) catch Wait {}
+    }
+  }
+}
+
+// Times a transaction that begins in one store, and commits in a later one.
+fn time_clearing(start: Numbers, take end: Numbers, job: Clearing, way: Way) -> Duration {
+  time(() => {
+    var tx = start.begin()
+    for n in 0..20_000 { job.call(edit tx, n, way) }
+    commit(edit end, tx)
+  })
+}
+
+fn check_clears(small: Numbers, large: Numbers) {
+  var updated = copy large
+  fill(edit updated, 20_000)
+  for job in Clearing.all {
+    for (others, end) in [("alone", copy large), ("beside updates", copy updated)] {
+      expect_alike(
+        "clearing, {job.name}, {others}",
+        () => (
+          time_clearing(large, large, job, :by_removes),
+          time_clearing(large, end, job, :by_clear),
+        ),
+      )
+    }
+  }
+
+  check_store_size(small, large, "clearing and putting back a key", (tx, key) => {
+    tx.put(key, tx.clear(Range<Int>.between(key, key + 1)))
+  })
+
+  // The writes beside this one update the entries that it counted.
+  check_waiter(large, "clearing ever longer ranges", (tx, key) => {
+    _ = tx.clear(Range<Int>.between(0, key))
+  })
+}
+
+// Times clearing one value of this many bytes, which another commit has updated.
+fn time_clearing_value(size: Int) -> Duration {
+  var store = Store<Int, Text>.new(), start = copy store
+  for letter in ["a", "b"] {
+    start = store
+    var tx = store.begin()
+    tx.put(0, letter.repeat(size))
+    _ = store.commit(tx) catch conflict { panic("no job has a conflict, but {conflict}") }
+  }
+
+  time(
+    () => for _ in 0..rounds {
+      var tx = start.begin(), end = copy store
+      _ = tx.clear(Range {})
+      _ = end.commit(tx) catch conflict { panic("no job has a conflict, but {conflict}") }
+    }
+  )
+}
+
+// Times refusing a look at an empty store, once this many keys have been added.
+fn time_refusals(added: Int, look: fn(edit Tx)) -> Duration {
   var store = Numbers.new(), tx = store.begin()
-  _ = tx.scan(Range {})
+  look(edit tx)
   fill(edit store, added)
   time(
     () => for _ in 0..rounds {
       store.check(tx) catch _ { continue }
       panic("the added keys weren't noticed")
     }
+  )
+}
+
+fn check_refusal(job: Str, look: fn(edit Tx)) {
+  expect_alike(
+    "refusing {job} after many keys came",
+    () => (time_refusals(few, look), time_refusals(many, look)),
   )
 }
 
@@ -335,10 +429,13 @@ fn main() {
   check_small_transactions(small, large)
   check_long_transactions(small, large)
   check_adjustments(small, large)
+  check_clears(small, large)
   expect_alike(
-    "refusing a scan after many keys came",
-    () => (time_refusals(few), time_refusals(many)),
+    "clearing a large value",
+    () => (time_clearing_value(1), time_clearing_value(1 << 23)),
   )
+  check_refusal("a scan", tx => _ = tx.scan(Range {}))
+  check_refusal("a clear", tx => _ = tx.clear(Range {}))
   check_waiters(small)
   check_long_waiters(large)
   tasks.isolated(limits: tasks.Limits { memory: 1 << 20 }, churn)
