@@ -176,9 +176,16 @@ pub fn Store.commit(edit self, take tx: Transaction<K, V>) -> List<Wakeup<K>> fa
 
   @check(tx)
 
-  // Waking may run a waiter's rules, so the writes are kept aside until that's done.
+  // Writing in place is faster, and only a waiter that cleared needs the old values.
+  tag = new_tag()
+  if not @waiting.has_counters() {
+    touched = tx.draft.apply_to(edit @committed, tag)
+    return @waiting.wake(touched, @committed, @committed)
+  }
+
+  // Waking may run such a waiter's rules, so the writes are kept aside until that's done.
   var next = @committed
-  touched = tx.draft.apply_to(edit next, new_tag())
+  touched = tx.draft.apply_to(edit next, tag)
   wakeups = @waiting.wake(touched, @committed, next)
   @committed = next
   wakeups

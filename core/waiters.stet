@@ -50,6 +50,8 @@ pub fn Waiters.new() -> Waiters<K, V> {
 
 pub fn Waiters.has(self, waiter: Waiter) -> Bool { @reads.has(waiter) }
 
+pub fn Waiters.has_counters(self) -> Bool { not @counters.is_empty() }
+
 pub fn Waiters.add(edit self, take seen: Reads<K>, take counts: Counts<K, V>, tag: Int) -> Waiter {
   claim not (old self).has(result) and identical(@reads_of(result), some(old seen))
   claim @has_given(result) and not (old self).has_given(result)
