@@ -70,6 +70,8 @@ pub unique type Transaction<K: Key + Ordered + Copy + Owned, V: Copy + Owned> {
   // writes stay with the reads that led to them, even if a branch moves its transaction elsewhere.
   before_branches: List<Draft<K, V>> = [],
 }
+  claim @counts.leads_to(@draft)
+  claim every earlier in @before_branches { @counts.leads_to(earlier) }
 
 // The range of the texts that start with `prefix`.
 pub fn with_prefix(prefix: Str) -> Range<Text> { range.with_prefix(prefix) }
@@ -90,7 +92,7 @@ pub fn Store.get(self, key: K) -> V? {
 
 // Opens a transaction, in constant time.
 pub fn Store.begin(self) -> Transaction<K, V> {
-  claim @began(result)
+  claim @began(result) and result.has_never_cleared()
   claim every key: K {
     identical(result.sees(key), @value_of(key))
       and not result.has_read(key)
@@ -153,17 +155,13 @@ pub fn Store.commit(edit self, take tx: Transaction<K, V>) -> List<Wakeup<K>> fa
 
   // A waiter is named exactly if something that it read was touched. The others go on waiting.
   claim if succeeds {
-    every wakeup in result {
-      (old self).awaits(wakeup.waiter, wakeup.key) and @differs_at(old self, wakeup.key)
-    }
+    every wakeup in result { @has_disturbed(old self, wakeup.waiter, wakeup.key) }
   }
 
   claim if succeeds {
     every waiter: Waiter {
       every key: K {
-        if (old self).awaits(waiter, key) and @differs_at(old self, key) {
-          is_named(waiter, result)
-        }
+        if @has_disturbed(old self, waiter, key) { is_named(waiter, result) }
       }
     }
   }
@@ -201,6 +199,7 @@ pub fn Store.wait(edit self, take tx: Transaction<K, V>) -> Waiter fails Conflic
   claim if succeeds {
     @is_waiting(result)
       and not (old self).is_waiting(result)
+      and @has_counts_of(result, old tx)
       and every key: K { @awaits(result, key) == (old tx).has_read(key) }
   }
 
@@ -253,6 +252,10 @@ pub fn Store.check(self, tx: Transaction<K, V>) fails Conflict<K> {
     }
   }
 
+  claim if succeeds and @began(tx) {
+    every key: K { not tx.would_miscount(key, @value_of(key)) }
+  }
+
   for key in tx.reads.keys {
     if @committed.change_since(tx.draft.base, key) is some(change) { fail Conflict { key, change } }
   }
@@ -283,6 +286,7 @@ pub fn Store.check(self, tx: Transaction<K, V>) fails Conflict<K> {
 // Returns a copy of a key's value, as this transaction sees it. Finding none counts as a read too.
 pub fn Transaction.get(edit self, key: K) -> V? {
   claim identical(result, @sees(key)) and identical(@draft, old @draft)
+  claim identical(@counts, old @counts)
   claim every other: K {
     @has_read(other) == ((old self).has_read(other) or (other == key and not @has_written(key)))
   }
@@ -301,6 +305,7 @@ pub fn Transaction.scan(
   order: Order = :ascending,
 ) -> List<Entry<K, V>> {
   claim @draft.view.is_scan(result, keys, limit, order) and identical(@draft, old @draft)
+  claim identical(@counts, old @counts)
   claim every key: K {
     @has_read(key) == ((old self).has_read(key) or is_reached(key, result, keys, limit, order))
   }
@@ -332,6 +337,32 @@ pub fn Transaction.remove(edit self, key: K) {
 // Removes every entry in a range, and returns how many there were. That reads which keys have an
 // entry, but not their values, so another commit may update them.
 pub fn Transaction.clear(edit self, keys: Range<K>) -> Size {
+  claim (old @draft).view.has_count(keys, result)
+  claim identical(@reads, old @reads) and @has_same_start(old self)
+
+  // Each entry in the range is removed, and nothing is done to any other key.
+  claim every key: K {
+    every current: V? {
+      if keys.has(key) and (old self).sees(key) is not none {
+        @has_written(key) and @would_leave(key, current) is none
+      } else {
+        @has_written(key) == (old self).has_written(key)
+          and @would_write(key, current) == (old self).would_write(key, current)
+          and identical(@would_leave(key, current), (old self).would_leave(key, current))
+      }
+    }
+  }
+
+  // All that it reads of a key in the range is whether there's an entry to remove.
+  claim every key: K {
+    every current: V? {
+      @would_miscount(key, current)
+        == ((old self).would_miscount(key, current)
+          or (keys.has(key)
+            and ((old self).would_leave(key, current) is none) != ((old self).sees(key) is none)))
+    }
+  }
+
   @counts.record(edit @draft, keys)
   @draft.clear(keys)
 }
@@ -377,6 +408,11 @@ fn Transaction.leave_branch(edit self, depth: Int) -> Draft<K, V> {
 // If the branch cleared, this leaves a checkpoint for later clears to carry on from. Otherwise each
 // branch that's given up would have the same earlier adjustments replayed for it.
 fn Transaction.go_back_to(edit self, take earlier: Draft<K, V>) {
+  proved require @counts.leads_to(earlier)
+  claim @draft.has_same_changes(old earlier)
+  claim identical(@reads, old @reads) and @is_in_same_branches(old self)
+  claim @counts.is_like(old @counts)
+
   if earlier.checkpoint != @draft.checkpoint { @counts.record(edit earlier, none) }
   @draft = earlier
 }
@@ -412,20 +448,41 @@ pub spec fn Store.has_given(self, waiter: Waiter) -> Bool { @waiting.has_given(w
 pub spec fn Store.awaits(self, waiter: Waiter, key: K) -> Bool { @waiting.awaits(waiter, key) }
 
 pub spec fn Store.keeps_wait(self, earlier: Store<K, V>, waiter: Waiter) -> Bool {
-  identical(@waiting.reads_of(waiter), earlier.waiting.reads_of(waiter))
+  @waiting.keeps(earlier.waiting, waiter)
+}
+
+// Whether the waiter is watching just what the transaction's clears counted.
+pub spec fn Store.has_counts_of(self, waiter: Waiter, tx: Transaction<K, V>) -> Bool {
+  every key: K {
+    every first: V? {
+      every second: V? {
+        @waiting.tells_apart(waiter, key, first, second)
+          == tx.counts.tells_apart(key, first, second)
+      }
+    }
+  }
+}
+
+// Whether a key has been touched, and the waiter had read it or would now count it differently.
+pub spec fn Store.has_disturbed(self, earlier: Store<K, V>, waiter: Waiter, key: K) -> Bool {
+  @differs_at(earlier, key) and earlier.waiting.is_due(waiter, key, earlier.committed, @committed)
+}
+
+// Likewise, for an open transaction.
+pub spec fn Store.has_spoiled(self, tx: Transaction<K, V>, key: K) -> Bool {
+  @has_touched(tx, key) and (tx.has_read(key) or tx.would_miscount(key, @value_of(key)))
 }
 
 pub spec fn Store.is_stale(self, tx: Transaction<K, V>) -> Bool {
-  any key: K { tx.has_read(key) and @has_touched(tx, key) }
+  any key: K { @has_spoiled(tx, key) }
 }
 
 pub spec fn Store.is_to_blame(self, conflict: Conflict<K>, tx: Transaction<K, V>) -> Bool {
-  tx.has_read(conflict.key)
-    and @has_touched(tx, conflict.key)
+  @has_spoiled(tx, conflict.key)
     and @committed.is_explained(tx.draft.base, conflict.key, conflict.change)
     and if conflict.scanned is some(keys) {
       keys.has(conflict.key) and every key: K {
-        if keys.has(key) { tx.has_read(key) }
+        if keys.has(key) { tx.has_read(key) or tx.counts.covers(key) }
       }
     }
 }
@@ -437,7 +494,7 @@ pub spec fn Transaction.has_same_start(self, other: Transaction<K, V>) -> Bool {
 }
 
 pub spec fn Transaction.has_same_draft(self, other: Transaction<K, V>) -> Bool {
-  identical(@draft, other.draft)
+  @draft.has_same_changes(other.draft)
 }
 
 pub spec fn Transaction.is_in_same_branches(self, other: Transaction<K, V>) -> Bool {
@@ -447,6 +504,15 @@ pub spec fn Transaction.is_in_same_branches(self, other: Transaction<K, V>) -> B
 pub spec fn Transaction.sees(self, key: K) -> V? { @draft.view.value_of(key)?.value }
 
 pub spec fn Transaction.has_read(self, key: K) -> Bool { @reads.covers(key) }
+
+pub spec fn Transaction.has_never_cleared(self) -> Bool {
+  @counts.is_empty() and every key: K { not @counts.covers(key) }
+}
+
+// Whether one of its clears would have counted a key differently, had that held `current`.
+pub spec fn Transaction.would_miscount(self, key: K, current: V?) -> Bool {
+  @counts.tells_apart(key, @began_with(key), current)
+}
 
 // Whether it has put or removed the key, so that its value no longer depends on the store.
 pub spec fn Transaction.has_written(self, key: K) -> Bool { @draft.writes.holds(key) }
@@ -470,6 +536,7 @@ spec fn Transaction.has_left_alone(self, key: K) -> Bool {
 spec fn Transaction.has_only_written(self, before: Transaction<K, V>, key: K) -> Bool {
   @has_written(key)
     and identical(@reads, before.reads)
+    and identical(@counts, before.counts)
     and identical(@draft.base, before.draft.base)
     and identical(@draft.adjustments, before.draft.adjustments)
     and every other: K {
@@ -485,6 +552,7 @@ spec fn Transaction.has_only_adjusted(
   adjustment: Adjustment<K, V>,
 ) -> Bool {
   identical(@reads, before.reads)
+    and identical(@counts, before.counts)
     and identical(@draft.base, before.draft.base)
     and identical(@draft.adjustments.all(), before.draft.adjustments.all() + [adjustment])
     and every key: K {

@@ -5,6 +5,7 @@ import ./core/adjustments { Adjustment }
 import ./core/range { precedes }
 import ./core/snapshot { is_reached }
 import ./core/tree { is_in_order }
+import ./core/waiters { is_ascending }
 import ./optimistic { Entry, Order, Range, Store, Transaction, Verdict, Wait, Waiter }
 
 // How a transaction's body, or one of its branches, ends.
@@ -20,6 +21,7 @@ pub type History<K: Key + Ordered + Copy + Owned, V> =
   | remove(K, History<K, V>)
   | adjust(K, fn(read V?) -> Verdict<V>, History<K, V>)
   | adjust_range(Range<K>, fn(K, V) -> Verdict<V>, History<K, V>)
+  | clear(Range<K>, Int, History<K, V>)
   | attempt(History<K, V>, Ending, History<K, V>)
   | or_else(History<K, V>, History<K, V>, Ending, History<K, V>)
 
@@ -84,6 +86,12 @@ fn perform<K: Key + Ordered + Copy + Owned, V: Equal + Copy + Owned>(
     if (old tx).has_read(key) { tx.has_read(key) }
   }
 
+  claim every key: K {
+    if (old tx).would_miscount(key, store.value_of(key)) {
+      tx.would_miscount(key, store.value_of(key))
+    }
+  }
+
   claim tx.has_same_start(old tx) and tx.is_in_same_branches(old tx)
   claim if store.began(tx)
       and was_in_step
@@ -124,6 +132,10 @@ fn perform<K: Key + Ordered + Copy + Owned, V: Equal + Copy + Owned>(
       tx.adjust_range(keys, rule)
       perform(store, edit tx, proof_only(Writes<K, V>.adjust_range(writes, keys, rule)), rest)
     }
+    :clear(keys, count, rest) => {
+      if clear_in_step(store, edit tx, writes, keys) != count { fail OtherHistory {} }
+      perform(store, edit tx, proof_only(Writes<K, V>.clear(writes, keys)), rest)
+    }
     :attempt(branch, ending, rest) => {
       expect_ending(ending, () => tx.attempt(inner => perform(store, edit inner, writes, branch)))
       perform(store, edit tx, proof_only(kept(writes, run_alone(store, writes, branch))), rest)
@@ -141,6 +153,20 @@ fn perform<K: Key + Ordered + Copy + Owned, V: Equal + Copy + Owned>(
       perform(store, edit tx, proof_only(kept(writes, run)), rest)
     }
   }
+}
+
+// Unless its count is out of date, a clear does what it would have done alone.
+fn clear_in_step<K: Key + Ordered + Copy + Owned, V: Equal + Copy + Owned>(
+  store: Store<K, V>,
+  edit tx: Transaction<K, V>,
+  writes: ProofOnly<Writes<K, V>>,
+  keys: Range<K>,
+) -> Int {
+  claim if has_made(store, old tx, writes) and store.began(tx) and not store.is_stale(tx) {
+    has_count(store, writes, keys, result) and has_made(store, tx, :clear(writes, keys))
+  }
+
+  tx.clear(keys)
 }
 
 fn expect_ending(expected: Ending, call: fn() -> Int fails Wait | Declined | OtherHistory)
@@ -209,6 +235,46 @@ fn adjusts_unrefused<K: Key + Ordered + Copy + Owned, V: Copy + Owned>(
   true
 }
 
+// No entry outlives a clear that commits, even one that came after `tx` began. Outside the range,
+// the commit does just what it would have done without the clear.
+fn clears_just_its_range<K: Key + Ordered + Copy + Owned, V: Copy + Owned>(
+  edit store: Store<K, V>,
+  take tx: Transaction<K, V>,
+  keys: Range<K>,
+) {
+  proved require store.began(tx)
+  claim if succeeds {
+    every key: K {
+      if keys.has(key) {
+        store.value_of(key) is none
+      } else {
+        identical(store.value_of(key), (old tx).would_leave(key, (old store).value_of(key)))
+          and if store.differs_at(old store, key) {
+            (old tx).would_write(key, (old store).value_of(key))
+          }
+      }
+    }
+  }
+
+  _ = tx.clear(keys)
+  _ = store.commit(tx)
+}
+
+// A clear by itself is refused just when an entry has come or gone, and never for an update.
+fn clears_despite_updates<K: Key + Ordered + Copy + Owned, V: Copy + Owned>(
+  earlier: Store<K, V>,
+  edit store: Store<K, V>,
+  keys: Range<K>,
+) {
+  claim fails == any key: K {
+    keys.has(key) and (earlier.value_of(key) is none) != ((old store).value_of(key) is none)
+  }
+
+  var tx = earlier.begin()
+  _ = tx.clear(keys)
+  _ = store.commit(tx)
+}
+
 // What it means to run alone. None of this uses a Transaction.
 
 // The changes that a body has made so far, each after those that it holds. A write of none removes
@@ -218,6 +284,7 @@ pub type Writes<K: Key + Ordered + Copy + Owned, V> =
   | write(Writes<K, V>, K, V?)
   | adjust(Writes<K, V>, K, fn(read V?) -> Verdict<V>)
   | adjust_range(Writes<K, V>, Range<K>, fn(K, V) -> Verdict<V>)
+  | clear(Writes<K, V>, Range<K>)
 
 spec data Run<K: Key + Ordered + Copy + Owned, V: Equal + Copy + Owned> {
   writes: Writes<K, V>,
@@ -245,6 +312,10 @@ spec fn run_alone<K: Key + Ordered + Copy + Owned, V: Equal + Copy + Owned>(
     :remove(key, rest) => run_alone(store, Writes<K, V>.write(writes, key, none), rest)
     :adjust(key, rule, rest) => run_alone(store, :adjust(writes, key, rule), rest)
     :adjust_range(keys, rule, rest) => run_alone(store, :adjust_range(writes, keys, rule), rest)
+    :clear(keys, count, rest) => {
+      if not has_count(store, writes, keys, count) { return none }
+      run_alone(store, :clear(writes, keys), rest)
+    }
     :attempt(branch, ending, rest) => {
       run = run_alone(store, writes, branch)
       if run?.ending != ending { return none }
@@ -304,7 +375,10 @@ spec fn Writes.earlier<K: Key + Ordered + Copy + Owned, V: Equal + Copy + Owned>
 ) -> Writes<K, V>? {
   match self {
     :nothing => none
-    :write(earlier, _, _) | :adjust(earlier, _, _) | :adjust_range(earlier, _, _) => earlier
+    :write(earlier, _, _)
+      | :adjust(earlier, _, _)
+      | :adjust_range(earlier, _, _)
+      | :clear(earlier, _) => earlier
   }
 }
 
@@ -321,7 +395,24 @@ spec fn Writes.last_verdict<K: Key + Ordered + Copy + Owned, V: Equal + Copy + O
       Adjustment<K, V>.key(target, rule).answer(key, held)
     :adjust_range(_, keys, rule) if keys.has(key) and held is not none =>
       Adjustment<K, V>.range(keys, rule).answer(key, held)
+    :clear(_, keys) if keys.has(key) and held is not none => :remove
     else => :leave
+  }
+}
+
+// Whether the keys that have an entry in the range, listed once each, come to this many.
+spec fn has_count<K: Key + Ordered + Copy + Owned, V: Equal + Copy + Owned>(
+  store: Store<K, V>,
+  writes: Writes<K, V>,
+  keys: Range<K>,
+  count: Int,
+) -> Bool {
+  opaque
+
+  any found: List<K> {
+    found.size == count and is_ascending(found) and every key: K {
+      found.has(key) == (keys.has(key) and value_after(store, writes, key) is not none)
+    }
   }
 }
 
@@ -398,7 +489,7 @@ pub type Event<K: Key + Ordered + Copy + Owned, V: Copy + Owned> =
 //
 // `tx` may have begun many commits ago, and other transactions do anything after its wait. Unless
 // it has been turned back or named by then, each key that it read still has the value that it began
-// with.
+// with, and its clears would find the same entries.
 fn misses_no_change<K: Key + Ordered + Copy + Owned, V: Copy + Owned>(
   edit store: Store<K, V>,
   take tx: Transaction<K, V>,
@@ -411,7 +502,7 @@ fn misses_no_change<K: Key + Ordered + Copy + Owned, V: Copy + Owned>(
 
   waiter = store.wait(tx) catch _ { return proof_only(true) }
   for event in take events {
-    invariant store.is_waiting(waiter)
+    invariant store.is_waiting(waiter) and store.has_counts_of(waiter, sleeper)
     invariant every key: K {
       if sleeper.has_read(key) { store.awaits(waiter, key) }
     }
@@ -420,8 +511,10 @@ fn misses_no_change<K: Key + Ordered + Copy + Owned, V: Copy + Owned>(
 
     match take event {
       :commit(other) => {
+        spec before = store
         wakeups = store.commit(other) catch _ { continue }
         if wakeups.any(wakeup => wakeup.waiter == waiter) { return proof_only(true) }
+        proof stays_fresh(before, store, waiter, sleeper)
       }
       :wait(other) => _ = store.wait(other) catch _ { continue }
       :cancel(other) => if other != waiter { _ = store.cancel(other) }
@@ -430,9 +523,31 @@ fn misses_no_change<K: Key + Ordered + Copy + Owned, V: Copy + Owned>(
 
   proof_only(
     store.is_waiting(waiter) and every key: K {
-      if sleeper.has_read(key) { identical(store.value_of(key), sleeper.began_with(key)) }
+      not sleeper.would_miscount(key, store.value_of(key))
+        and if sleeper.has_read(key) { identical(store.value_of(key), sleeper.began_with(key)) }
     }
   )
+}
+
+// A commit compares a key's values before and after itself, and not with the one that the waiter
+// began with. That's enough, since the waiter's clears couldn't tell the two earlier ones apart.
+proof fn stays_fresh<K: Key + Ordered + Copy + Owned, V: Copy + Owned>(
+  before: Store<K, V>,
+  after: Store<K, V>,
+  waiter: Waiter,
+  sleeper: Transaction<K, V>,
+) {
+  require before.began(sleeper), not before.is_stale(sleeper), before.has_counts_of(waiter, sleeper)
+  require every key: K {
+    not after.has_disturbed(before, waiter, key)
+      and (before.awaits(waiter, key) or not sleeper.has_read(key))
+      and (after.differs_at(before, key) or identical(after.value_of(key), before.value_of(key)))
+  }
+
+  claim not after.is_stale(sleeper)
+
+  prove every key: K { not sleeper.would_miscount(key, before.value_of(key)) }
+  prove every key: K { not sleeper.would_miscount(key, after.value_of(key)) }
 }
 
 // A store never gives out the same waiter twice, and a waiter that has gone stays gone.
@@ -507,6 +622,18 @@ pub fn branch_law_for_numbers(
   _ = leaves_no_writes(store, edit open, writes, history, alternative) catch _ { 0 }
 }
 
+pub fn clearing_laws_for_numbers(
+  earlier: Store<Int, Int>,
+  edit store: Store<Int, Int>,
+  take tx: Transaction<Int, Int>,
+  keys: Range<Int>,
+) {
+  proved require store.began(tx)
+
+  clears_just_its_range(edit store, tx, keys) catch _ {}
+  clears_despite_updates(earlier, edit store, keys) catch _ {}
+}
+
 pub fn laws_for_texts(
   history: History<Text, Text>,
   scans: [Scan<Text, Text>; 2],
@@ -536,4 +663,16 @@ pub fn branch_law_for_texts(
   alternative: History<Text, Text>?,
 ) {
   _ = leaves_no_writes(store, edit open, writes, history, alternative) catch _ { 0 }
+}
+
+pub fn clearing_laws_for_texts(
+  earlier: Store<Text, Text>,
+  edit store: Store<Text, Text>,
+  take tx: Transaction<Text, Text>,
+  keys: Range<Text>,
+) {
+  proved require store.began(tx)
+
+  clears_just_its_range(edit store, tx, keys) catch _ {}
+  clears_despite_updates(earlier, edit store, keys) catch _ {}
 }

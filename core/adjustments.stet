@@ -49,6 +49,16 @@ pub fn Adjustment.verdict(self, key: K, value: Frozen<V>?) -> Verdict<V> {
 
 // The keys that the rule could be run for, whatever a snapshot holds.
 pub fn Adjustment.span(self) -> Range<K> {
+  claim every key: K {
+    every value: V? {
+      if result.has(key) {
+        value is none or @applies_to(key, value)
+      } else {
+        not @applies_to(key, value)
+      }
+    }
+  }
+
   match self {
     :key(key, _) => Range { start: :including(key), end: :including(key) }
     :range(keys, _) => keys
@@ -57,6 +67,8 @@ pub fn Adjustment.span(self) -> Range<K> {
 
 // What the rule leaves in one of those keys.
 pub fn Adjustment.apply(self, key: K, value: Frozen<V>?) -> Frozen<V>? {
+  claim if @span().has(key) { identical(result?.value, @value_after(key, value?.value)) }
+
   as_write(@verdict(key, value)) else value
 }
 

@@ -4,17 +4,29 @@
 // leaves a checkpoint of those. When a commit touches a key, the key is followed through the
 // checkpoints, to see whether any clear would now count it differently.
 
-import ./adjustments { Adjustment, Adjustments }
+import ./adjustments { Adjustment, Adjustments, value_after }
 import ./draft { Draft }
-import ./range { Range, merged }
+import ./range { Range, is_in_any, merged }
 import ./snapshot { Snapshot }
 import ./tree { Tree }
+import ./waiters { is_ascending }
 
 pub type Counts<K: Key + Ordered + Copy + Owned, V: Copy + Owned> {
   checkpoints: List<Checkpoint<K, V>>,
   ranges: List<Range<K>>,  // All that were cleared.
   has_rules: Bool,         // Whether any checkpoint has an adjustment.
 }
+  claim every at, checkpoint in @checkpoints {
+    if checkpoint.previous is some(previous) {
+      previous < at and @checkpoints[previous].leads_to(checkpoint.writes, checkpoint.adjustments)
+    }
+  }
+  claim every checkpoint in @checkpoints {
+    every key: K {
+      if checkpoint.covers(key) { is_in_any(key, @ranges) }
+    }
+  }
+  claim @has_rules or every checkpoint in @checkpoints { checkpoint.adjustments.size == 0 }
 
 data Checkpoint<K: Key + Ordered + Copy + Owned, V: Copy + Owned> {
   cleared: Range<K>?,
@@ -38,6 +50,25 @@ pub fn Counts.is_empty(self) -> Bool { @checkpoints.is_empty() }
 
 // Leaves a checkpoint of a draft, with the range that it's about to clear, if any.
 pub fn Counts.record(edit self, edit draft: Draft<K, V>, take cleared: Range<K>?) {
+  proved require @leads_to(draft)
+  claim @leads_to(draft) and @extends(old self) and draft.has_same_changes(old draft)
+  claim every key: K {
+    @covers(key) == ((old self).covers(key) or (old cleared is some(range) and range.has(key)))
+  }
+
+  claim every key: K {
+    every first: V? {
+      every second: V? {
+        @tells_apart(key, first, second)
+          == ((old self).tells_apart(key, first, second)
+            or (old cleared is some(range)
+              and range.has(key)
+              and (draft.would_leave(key, first) is none)
+                != (draft.would_leave(key, second) is none)))
+      }
+    }
+  }
+
   previous = draft.checkpoint
   draft.set_checkpoint(@checkpoints.size)
   if cleared is some(range) { @ranges.push(range) }
@@ -52,12 +83,22 @@ pub fn Counts.record(edit self, edit draft: Draft<K, V>, take cleared: Range<K>?
 
 // The same counts, with ranges that overlap or meet joined into one.
 pub fn Counts.joined(take self) -> Counts<K, V> {
+  claim identical(result.checkpoints, old @checkpoints)
+
   @ranges = merged(@ranges)
   self
 }
 
 // Returns a key that a clear would count differently, had it begun with `after` and not `before`.
 pub fn Counts.miscount(self, before: Snapshot<K, V>, after: Snapshot<K, V>) -> Miscount<K>? {
+  claim if result is some(found) {
+    after.differs_at(before, found.key) and @is_explained(found, before, after)
+  } else {
+    every key: K {
+      if after.differs_at(before, key) { not @miscounts(key, before, after) }
+    }
+  }
+
   if @is_empty() { return none }
 
   // A range's first change usually settles it, however many keys have been added.
@@ -76,14 +117,35 @@ pub fn Counts.miscount_from(
   before: Snapshot<K, V>,
   after: Snapshot<K, V>,
 ) -> Miscount<K>? {
+  proved require is_ascending(touched)
+  claim if result is some(found) {
+    touched.has(found.key) and @is_explained(found, before, after)
+  } else {
+    every key in touched { not @miscounts(key, before, after) }
+  }
+
+  inside = keys_inside(@ranges, touched)
+  if inside.is_empty() { return none }
+  @miscount_among(inside, before, after)
+}
+
+fn keys_inside<K: Key + Ordered + Copy + Owned>(ranges: [Range<K>], keys: [K]) -> List<K> {
+  proved require is_ascending(keys)
+  claim every key: K {
+    result.has(key) == (keys.has(key) and is_in_any(key, ranges))
+  }
+
   var inside = List<K>()
-  for range in @ranges {
-    rest = touched[touched.partition_point(key => not range.starts_by(key))..]
+  for at, range in ranges {
+    invariant every key: K {
+      inside.has(key) == (keys.has(key) and is_in_any(key, ranges[..at]))
+    }
+
+    rest = keys[keys.partition_point(key => not range.starts_by(key))..]
     inside.extend(rest[..rest.partition_point(key => range.extends_to(key))])
   }
 
-  if inside.is_empty() { return none }
-  @miscount_among(inside, before, after)
+  inside
 }
 
 fn Counts.miscount_among(
@@ -92,23 +154,68 @@ fn Counts.miscount_among(
   before: Snapshot<K, V>,
   after: Snapshot<K, V>,
 ) -> Miscount<K>? {
+  claim if result is some(found) {
+    keys.has(found.key) and @is_explained(found, before, after)
+  } else {
+    every key in keys { not @miscounts(key, before, after) }
+  }
+
   var at_start = Suspects<K, V> { keys: Tree.new() }
-  for key in keys {
+  for at, key in keys {
+    invariant every each: K {
+      if at_start.keys.lookup(each) is some(start) {
+        keys.has(each)
+          and identical(start.before, before.value_of(each))
+          and identical(start.after, after.value_of(each))
+      } else {
+        not (keys[..at].has(each) and @miscounts(each, before, after))
+      }
+    }
+
     versions = Versions { before: before.get(key), after: after.get(key) }
     if @has_rules or versions.count_differently() { at_start.keys.put(key, versions) }
   }
 
   if at_start.keys.is_empty() { return none }
+  @replay(at_start)
+}
+
+// Follows the suspects through every checkpoint, until a clear tells one's versions apart.
+fn Counts.replay(self, at_start: Suspects<K, V>) -> Miscount<K>? {
+  claim if result is some(found) {
+    any checkpoint in @checkpoints {
+      checkpoint.cleared == found.cleared and checkpoint.convicts(found.key, at_start)
+    }
+  } else {
+    every checkpoint in @checkpoints {
+      every key: K { not checkpoint.convicts(key, at_start) }
+    }
+  }
 
   var at_checkpoints = List<Suspects<K, V>>()
-  for checkpoint in @checkpoints {
+  for at, checkpoint in @checkpoints {
+    invariant at_checkpoints.size == at
+    invariant every i in 0..at {
+      at_checkpoints[i].follows(at_start, @checkpoints[i].adjustments.all(), @checkpoints[i].writes)
+    }
+
+    invariant every i in 0..at {
+      every key: K { not @checkpoints[i].convicts(key, at_start) }
+    }
+
     var suspects = at_start, done = 0
     if checkpoint.previous is some(previous) {
       suspects = at_checkpoints[previous]
       done = @checkpoints[previous].adjustments.size
     }
 
-    for adjustment in checkpoint.adjustments.after(done) {
+    for step, adjustment in checkpoint.adjustments.after(done) {
+      invariant suspects.follows(
+        at_start,
+        checkpoint.adjustments.all()[..done + step],
+        checkpoint.writes,
+      )
+
       suspects.adjust(adjustment, checkpoint.writes)
     }
 
@@ -128,7 +235,18 @@ fn Versions.count_differently(self) -> Bool { (@before is none) != (@after is no
 
 // Runs a rule on both versions of its keys. A key that has been written is no longer a suspect.
 fn Suspects.adjust(edit self, adjustment: Adjustment<K, V>, writes: Tree<K, Frozen<V>?>) {
-  for suspect in @keys.scan(adjustment.span()) {
+  claim every key: K { @has_adjusted(old self, key, adjustment, writes) }
+
+  suspects = @keys.scan(adjustment.span())
+  for at, suspect in suspects {
+    invariant every each: K {
+      if suspects[at..].any(later => later.key == each) {
+        identical(@keys.lookup(each), (old @keys).lookup(each))
+      } else {
+        @has_adjusted(old self, each, adjustment, writes)
+      }
+    }
+
     key = suspect.key
     if writes.has(key) {
       @keys.remove(key)
@@ -147,6 +265,19 @@ fn Suspects.adjust(edit self, adjustment: Adjustment<K, V>, writes: Tree<K, Froz
 
 // Returns a key that a clear would find in just one of its versions.
 fn Suspects.clear(edit self, range: Range<K>, writes: Tree<K, Frozen<V>?>) -> K? {
+  claim if result is some(key) {
+    range.has(key) and (old self).is_split(key, writes)
+  } else {
+    every key: K {
+      if range.has(key) { not (old self).is_split(key, writes) }
+    }
+  }
+
+  claim every key: K {
+    identical(@keys.lookup(key), (old @keys).lookup(key))
+      or (writes.holds(key) and not @keys.holds(key))
+  }
+
   for suspect in @keys.scan(range) {
     if writes.has(suspect.key) {
       @keys.remove(suspect.key)
@@ -156,4 +287,125 @@ fn Suspects.clear(edit self, range: Range<K>, writes: Tree<K, Frozen<V>?>) -> K?
   }
 
   none
+}
+
+// The claims above are written in terms of these definitions.
+
+pub spec fn Counts.covers(self, key: K) -> Bool { is_in_any(key, @ranges) }
+
+// Whether some clear finds an entry if the store's key holds one of these, but not the other.
+pub spec fn Counts.tells_apart(self, key: K, first: V?, second: V?) -> Bool {
+  opaque
+
+  any checkpoint in @checkpoints { checkpoint.tells_apart(key, first, second) }
+}
+
+pub spec fn Counts.is_like(self, other: Counts<K, V>) -> Bool {
+  every key: K {
+    every first: V? {
+      every second: V? {
+        @tells_apart(key, first, second) == other.tells_apart(key, first, second)
+      }
+    }
+  }
+}
+
+pub spec fn Counts.miscounts(self, key: K, before: Snapshot<K, V>, after: Snapshot<K, V>) -> Bool {
+  @tells_apart(key, before.value_of(key)?.value, after.value_of(key)?.value)
+}
+
+spec fn Counts.is_explained(
+  self,
+  found: Miscount<K>,
+  before: Snapshot<K, V>,
+  after: Snapshot<K, V>,
+) -> Bool {
+  @miscounts(found.key, before, after) and found.cleared.has(found.key) and every key: K {
+    if found.cleared.has(key) { @covers(key) }
+  }
+}
+
+// Whether the draft carries on from the checkpoint that it names.
+pub spec fn Counts.leads_to(self, draft: Draft<K, V>) -> Bool {
+  if draft.checkpoint is some(at) {
+    at < @checkpoints.size and @checkpoints[at].leads_to(draft.writes, draft.adjustments)
+  }
+}
+
+spec fn Counts.extends(self, earlier: Counts<K, V>) -> Bool {
+  earlier.checkpoints.size <= @checkpoints.size
+    and every at, checkpoint in earlier.checkpoints { identical(@checkpoints[at], checkpoint) }
+}
+
+spec fn Checkpoint.leads_to(
+  self,
+  writes: Tree<K, Frozen<V>?>,
+  adjustments: Adjustments<K, V>,
+) -> Bool {
+  @adjustments.size <= adjustments.size
+    and identical(@adjustments.all(), adjustments.all()[..@adjustments.size])
+    and every key: K {
+      if @writes.holds(key) { writes.holds(key) }
+    }
+}
+
+spec fn Checkpoint.covers(self, key: K) -> Bool { @cleared is some(range) and range.has(key) }
+
+spec fn Checkpoint.tells_apart(self, key: K, first: V?, second: V?) -> Bool {
+  all = @adjustments.all()
+  @covers(key)
+    and not @writes.holds(key)
+    and (value_after(all, key, first) is none) != (value_after(all, key, second) is none)
+}
+
+spec fn Checkpoint.convicts(self, key: K, at_start: Suspects<K, V>) -> Bool {
+  at_start.keys.lookup(key) is some(start)
+    and @tells_apart(key, start.before?.value, start.after?.value)
+}
+
+// Whether these are what the adjustments make of the first suspects. One is only let go if it has
+// been written, or its versions have become the same.
+spec fn Suspects.follows(
+  self,
+  at_start: Suspects<K, V>,
+  done: [Adjustment<K, V>],
+  writes: Tree<K, Frozen<V>?>,
+) -> Bool {
+  every key: K {
+    if at_start.keys.lookup(key) is some(start) {
+      writes.holds(key)
+        or @stands_for(
+          key,
+          value_after(done, key, start.before?.value),
+          value_after(done, key, start.after?.value),
+        )
+    } else {
+      not @keys.holds(key)
+    }
+  }
+}
+
+spec fn Suspects.has_adjusted(
+  self,
+  earlier: Suspects<K, V>,
+  key: K,
+  adjustment: Adjustment<K, V>,
+  writes: Tree<K, Frozen<V>?>,
+) -> Bool {
+  was = earlier.keys.lookup(key) else return not @keys.holds(key)
+  writes.holds(key)
+    or @stands_for(
+      key,
+      adjustment.value_after(key, was.before?.value),
+      adjustment.value_after(key, was.after?.value),
+    )
+}
+
+spec fn Suspects.stands_for(self, key: K, before: V?, after: V?) -> Bool {
+  versions = @keys.lookup(key) else return identical(before, after)
+  identical(versions.before?.value, before) and identical(versions.after?.value, after)
+}
+
+spec fn Suspects.is_split(self, key: K, writes: Tree<K, Frozen<V>?>) -> Bool {
+  not writes.holds(key) and @keys.lookup(key) is some(versions) and versions.count_differently()
 }

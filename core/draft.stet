@@ -36,13 +36,25 @@ pub fn Draft.write(edit self, key: K, take value: Frozen<V>?) {
 
 // Removes each entry in the range, and returns how many there were.
 pub fn Draft.clear(edit self, range: Range<K>) -> Size {
+  claim identical(@base, old @base) and identical(@adjustments, old @adjustments)
+  claim @checkpoint == old @checkpoint
+  claim (old @view).has_count(range, result)
+  claim every key: K {
+    @has_removed_if(range.has(key) and (old @view).value_of(key) is not none, key, old self)
+  }
+
   keys = @view.keys_in(range)
-  for key in keys { @write(key, none) }
+  for at, key in keys {
+    invariant every each: K { @has_removed_if(keys[..at].has(each), each, old self) }
+
+    @write(key, none)
+  }
+
   keys.size
 }
 
 pub fn Draft.adjust(edit self, take adjustment: Adjustment<K, V>) {
-  claim identical(@base, old @base)
+  claim identical(@base, old @base) and @checkpoint == old @checkpoint
   claim identical(@adjustments.all(), (old @adjustments).all() + [old adjustment])
   claim every key: K { @writes.holds(key) == (old @writes).holds(key) }
   claim every key: K {
@@ -187,6 +199,19 @@ pub spec fn Draft.would_leave(self, key: K, current: V?) -> V? {
 // Whether a commit would set or remove a key that holds `current`.
 pub spec fn Draft.would_write(self, key: K, current: V?) -> Bool {
   @writes.holds(key) or is_changed(@adjustments.all(), key, current)
+}
+
+// Whether they're the same but for their checkpoints.
+pub spec fn Draft.has_same_changes(self, other: Draft<K, V>) -> Bool {
+  identical(@base, other.base)
+    and identical(@view, other.view)
+    and identical(@writes, other.writes)
+    and identical(@adjustments, other.adjustments)
+}
+
+spec fn Draft.has_removed_if(self, is_due: Bool, key: K, before: Draft<K, V>) -> Bool {
+  if is_due { return @writes.lookup(key) is some(none) }
+  identical(@writes.lookup(key), before.writes.lookup(key))
 }
 
 // Whether `writes_for` has got this far with a key.

@@ -3,7 +3,7 @@
 // Each write stamps its key with a number that no earlier write had. So comparing a key's stamps in
 // two snapshots tells whether it was touched in between, and values never have to be compared.
 
-import ./range { Order, Range, precedes }
+import ./range { Order, Range, is_in_any, precedes }
 import ./tree { Entry, Tree, is_in_order }
 import ./waiters { is_ascending }
 
@@ -121,8 +121,16 @@ pub fn Snapshot.first_change_since(self, earlier: Snapshot<K, V>, range: Range<K
 
 // Returns the keys in these ranges that have been touched since an earlier snapshot.
 pub fn Snapshot.touched_since(self, earlier: Snapshot<K, V>, ranges: [Range<K>]) -> List<K> {
+  claim every key: K {
+    result.has(key) == (is_in_any(key, ranges) and @differs_at(earlier, key))
+  }
+
   var touched = List<K>()
-  for range in ranges {
+  for at, range in ranges {
+    invariant every key: K {
+      touched.has(key) == (is_in_any(key, ranges[..at]) and @differs_at(earlier, key))
+    }
+
     touched.append(earlier.keys_in(range).filter(key => @change_since(earlier, key) is not none))
     touched.append(@keys_in(range).filter(key => not earlier.rows.has(key)))
   }
@@ -151,6 +159,15 @@ pub spec fn Snapshot.is_scan(
         any entry in entries { entry.key == key }
       }
     }
+}
+
+// Whether the keys that have an entry in the range, listed once each, come to this many.
+pub spec fn Snapshot.has_count(self, range: Range<K>, count: Int) -> Bool {
+  any keys: List<K> {
+    keys.size == count and is_ascending(keys) and every key: K {
+      keys.has(key) == (range.has(key) and @value_of(key) is not none)
+    }
+  }
 }
 
 // Whether a scan that returned these entries got as far as this key.

@@ -38,6 +38,7 @@ pub type Waiters<K: Key + Ordered + Copy + Owned, V: Copy + Owned> {
       not @scanners.has(waiter)
     }
   }
+  claim every waiter, _ in @counters { @reads.has(waiter) }
   claim every method {
     every waiter: Waiter {
       if (old self).has_given(waiter) { @has_given(waiter) }
@@ -56,9 +57,13 @@ pub fn Waiters.add(edit self, take seen: Reads<K>, take counts: Counts<K, V>, ta
   claim not (old self).has(result) and identical(@reads_of(result), some(old seen))
   claim @has_given(result) and not (old self).has_given(result)
   claim result.is_tagged(tag)
-  claim every other: Waiter {
-    other == result or identical(@reads_of(other), (old self).reads_of(other))
+  claim if (old counts).is_empty() {
+    not @counters.has(result)
+  } else {
+    identical(@counters.get(result), some(old counts))
   }
+
+  claim every other: Waiter { other == result or @keeps(old self, other) }
 
   waiter = Waiter { id: @next_id, tag }
   @next_id += 1
@@ -83,9 +88,7 @@ pub fn Waiters.add(edit self, take seen: Reads<K>, take counts: Counts<K, V>, ta
 // Returns false if the waiter had already gone.
 pub fn Waiters.remove(edit self, waiter: Waiter) -> Bool {
   claim result == (old self).has(waiter) and not @has(waiter)
-  claim every other: Waiter {
-    other == waiter or identical(@reads_of(other), (old self).reads_of(other))
-  }
+  claim every other: Waiter { other == waiter or @keeps(old self, other) }
 
   seen = @reads.swap_remove(waiter) else return false
   for key in seen.keys {
@@ -117,26 +120,23 @@ pub fn Waiters.wake(
   proved require is_ascending(touched)
   claim is_oldest_first(result)
   claim every wakeup in result {
-    touched.has(wakeup.key) and (old self).awaits(wakeup.waiter, wakeup.key)
+    touched.has(wakeup.key) and (old self).is_due(wakeup.waiter, wakeup.key, before, after)
   }
 
   claim every waiter: Waiter {
     every key in touched {
-      if (old self).awaits(waiter, key) { is_named(waiter, result) }
+      if (old self).is_due(waiter, key, before, after) { is_named(waiter, result) }
     }
   }
 
   claim every waiter: Waiter {
-    if is_named(waiter, result) {
-      not @has(waiter)
-    } else {
-      identical(@reads_of(waiter), (old self).reads_of(waiter))
-    }
+    if is_named(waiter, result) { not @has(waiter) } else { @keeps(old self, waiter) }
   }
 
   var affected = @find_affected(touched)
   if not touched.is_empty() { @add_miscounted(edit affected, touched, before, after) }
 
+  prove every waiter, _ in affected { @has(waiter) }
   var wakeups = affected.map((waiter, key) => Wakeup { waiter, key })
   wakeups.sort_by(wakeup => wakeup.waiter.id)
   for wakeup in wakeups { _ = @remove(wakeup.waiter) }
@@ -192,7 +192,26 @@ fn Waiters.add_miscounted(
   before: Snapshot<K, V>,
   after: Snapshot<K, V>,
 ) {
+  proved require is_ascending(touched)
+  claim every waiter, key in affected {
+    (old affected).get(waiter) == key
+      or (touched.has(key) and @miscounts(waiter, key, before, after))
+  }
+
+  claim every waiter, _ in old affected { affected.has(waiter) }
+  claim every waiter: Waiter {
+    every key in touched {
+      if @miscounts(waiter, key, before, after) { affected.has(waiter) }
+    }
+  }
+
   for waiter, counts in @counters {
+    invariant every other: Waiter {
+      every key in touched {
+        if @miscounts(other, key, before, after) { affected.has(other) or _rest.has(other) }
+      }
+    }
+
     if affected.has(waiter) { continue }
     if counts.miscount_from(touched, before, after) is some(found) { affected[waiter] = found.key }
   }
@@ -228,6 +247,36 @@ pub spec fn Waiters.reads_of(self, waiter: Waiter) -> Reads<K>? { @reads.get(wai
 
 pub spec fn Waiters.awaits(self, waiter: Waiter, key: K) -> Bool {
   @reads_of(waiter) is some(seen) and seen.covers(key)
+}
+
+pub spec fn Waiters.tells_apart(self, waiter: Waiter, key: K, first: V?, second: V?) -> Bool {
+  @counters.get(waiter) is some(counts) and counts.tells_apart(key, first, second)
+}
+
+spec fn Waiters.miscounts(
+  self,
+  waiter: Waiter,
+  key: K,
+  before: Snapshot<K, V>,
+  after: Snapshot<K, V>,
+) -> Bool {
+  @tells_apart(waiter, key, before.value_of(key)?.value, after.value_of(key)?.value)
+}
+
+// Whether a commit that touches this key has to wake the waiter.
+pub spec fn Waiters.is_due(
+  self,
+  waiter: Waiter,
+  key: K,
+  before: Snapshot<K, V>,
+  after: Snapshot<K, V>,
+) -> Bool {
+  @awaits(waiter, key) or @miscounts(waiter, key, before, after)
+}
+
+pub spec fn Waiters.keeps(self, earlier: Waiters<K, V>, waiter: Waiter) -> Bool {
+  identical(@reads_of(waiter), earlier.reads_of(waiter))
+    and identical(@counters.get(waiter), earlier.counters.get(waiter))
 }
 
 pub spec fn is_named<K: Key + Ordered + Copy + Owned>(
