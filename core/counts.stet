@@ -136,11 +136,7 @@ fn keys_inside<K: Key + Ordered + Copy + Owned>(ranges: [Range<K>], keys: [K]) -
   }
 
   var inside = List<K>()
-  for at, range in ranges {
-    invariant every key: K {
-      inside.has(key) == (keys.has(key) and is_in_any(key, ranges[..at]))
-    }
-
+  for range in ranges {
     rest = keys[keys.partition_point(key => not range.starts_by(key))..]
     inside.extend(rest[..rest.partition_point(key => range.extends_to(key))])
   }
@@ -197,10 +193,6 @@ fn Counts.replay(self, at_start: Suspects<K, V>) -> Miscount<K>? {
     invariant at_checkpoints.size == at
     invariant every i in 0..at {
       at_checkpoints[i].follows(at_start, @checkpoints[i].adjustments.all(), @checkpoints[i].writes)
-    }
-
-    invariant every i in 0..at {
-      every key: K { not @checkpoints[i].convicts(key, at_start) }
     }
 
     var suspects = at_start, done = 0

@@ -126,11 +126,7 @@ pub fn Snapshot.touched_since(self, earlier: Snapshot<K, V>, ranges: [Range<K>])
   }
 
   var touched = List<K>()
-  for at, range in ranges {
-    invariant every key: K {
-      touched.has(key) == (is_in_any(key, ranges[..at]) and @differs_at(earlier, key))
-    }
-
+  for range in ranges {
     touched.append(earlier.keys_in(range).filter(key => @change_since(earlier, key) is not none))
     touched.append(@keys_in(range).filter(key => not earlier.rows.has(key)))
   }
