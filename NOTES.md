@@ -26,7 +26,7 @@
 - A key that was absent when a transaction began, and has been added and removed again, causes no refusal. A key that's overwritten counts as touched, even if it gets an equal value.
 - A store accepts another store's transaction if its reads hold there, as README.md defines. If they don't, the conflict may name a key that only the other store wrote. Importers have to grant `Random` for this.
 - Writing a key doesn't read it, so two transactions that only write it both commit, and the later one wins.
-- A `get` of a key that the transaction has already put, removed or cleared an entry from isn't a read, even if it has adjusted the key since. A `get` of one that it has only adjusted is a read, whatever the rule did.
+- A `get` of a key that the transaction has already put or removed, or whose entry it has cleared, isn't a read, even if it has adjusted the key since. A `get` of one that it has only adjusted is a read, whatever the rule did.
 - A transaction's puts, removes and adjustments take effect in the order that it made them. The commit applies each rule to what the key holds then, or to the entries that are in the range then. Waiting drops them.
 - A rule that sets or removes a key touches it as a put or a remove does, even if a later rule leaves it alone. A key that's absent both before and after a commit isn't touched, whatever its rules did in between.
 - A rule is run as soon as it's given, on what the transaction sees, and again at commit. It isn't run at commit for a key that the transaction has put, removed or cleared, except to check a clear's count. For that, rules that were given before a clear are run on the keys in cleared ranges that another commit has touched.

@@ -79,6 +79,28 @@ Puts, removes and adjustments take effect in the order that they were made. Late
 - If it panics in a `Store`'s commit, the store is unchanged, and the panic ends the work that called `commit`.
 - If it panics in a `SharedStore`'s commit, **the whole program ends** and the store goes with it, even inside `tasks.isolated`. Stet does that for any panic while shared state is being edited.
 
+## Clearing a range
+`clear` removes every entry in a range, and at once returns how many there were. It doesn't read or copy their values.
+```stet
+import local/optimistic { with_prefix }
+import local/optimistic/sharing { SharedStore, atomically }
+
+shared port Site = SharedStore<Text, Int>
+
+fn main() {
+  with Site = SharedStore<Text, Int>.new() {
+    atomically(Site, tx => for device in ["phone", "laptop"] { tx.put("logins/7/{device}", 1) })
+    atomically(Site, tx => tx.put("signed-out/7", tx.clear(with_prefix("logins/7/"))))
+    Console.print("{Site.get("signed-out/7") else 0}")  // 2
+  }
+}
+```
+It takes its place in order among the transaction's puts, removes and adjustments, and each entry goes just as by a `remove`.
+
+**The count is a read of which keys have an entry.** Other commits may update those entries, but one that adds or removes an entry in the range gets the transaction refused, or wakes it if it's waiting. That holds even if the count was ignored, or its branch was given up. The conflict has the cleared range in `scanned`. Keys that the transaction had already put or removed aren't read.
+
+If the transaction adjusted a key before clearing it, what matters is whether its rules leave an entry there. So after adding to a key, no change to it matters, but after "remove it if it has expired", an update that renews it does. To find out, the rules that were given before a clear are run again on any key in a cleared range that another commit has touched. That happens in `check`, `commit` and `wait`, and while the transaction waits, **in the other commit**. A panic there is like one in the transaction's own commit.
+
 ## Driving a store yourself
 A `Store` is a plain value that never waits, for a program with its own scheduler.
 ```stet
@@ -127,6 +149,7 @@ Waiters and wakeups can be compared, kept in a Set or used as a Map's keys. Two 
 | `tx.scan(range, limit, order)` | Returns the entries in a range. The last two are optional. It reads even the keys there that the transaction has written. |
 | `tx.put(key, value)`, `tx.remove(key)` | Buffer a write, which the transaction's later reads see. |
 | `tx.adjust(key, rule)`, `tx.adjust_range(range, rule)` | Buffer a rule, which the commit applies to what's there then. |
+| `tx.clear(range)` | Buffers a remove of each entry in a range, and returns how many there were. |
 | `tx.attempt(branch)` | Runs a branch, and undoes its writes and adjustments if it fails. Its reads still count. The branch mustn't assign another transaction to `tx`. |
 | `tx.or_else(first, second)` | Attempts `first`, and then `second` if that fails with `Wait`. |
 | `store.commit(tx)` | Makes the writes and adjustments, and returns a `Wakeup { waiter, key }` for each waiter to run again, or fails with a `Conflict { key, change, scanned }`. |
@@ -146,15 +169,18 @@ demo/main.stet is a longer example.
 
 Adjusting a key costs one to three puts, however often it's repeated, and a range costs about as much as scanning and putting its entries. Each adjustment is kept in memory until its transaction ends. A `SharedStore` does nothing else while a commit runs its rules, so keep them quick.
 
+Clearing a large range costs about as much as scanning it and removing its entries, and clearing very short ones up to half as much again. If other commits have updated all of the entries, it's up to twice as much. Each clear keeps the transaction's earlier writes and adjustments in memory until the transaction or its wait ends. If a waiter adjusted and then cleared, a commit to a key in its cleared ranges goes through its clears and those adjustments.
+
 With a million Int keys, bench/main.stet measured about 1.2 µs for a transaction that reads one key, and 10 µs for one that reads and writes two. Each waiter on a range added under 10 ns to that. Adjusting two keys took about a quarter longer than reading and writing them.
 
 ## What's proved
 These are proved of a `Store` with Int keys and values, and of one with Text keys and values, for transactions that it began. They're about calls that return, so they don't rule out a panic.
-- A transaction that commits got the same answers, and leaves the same values, as if it had run alone at that moment (proved.stet). That includes its scans, its adjustments of keys and ranges by any rules, each made once and in order, and branches inside branches to any depth, whether they return, wait or fail in another way. A branch keeps its writes and adjustments only if it returns, and `or_else` goes by its second branch only if the first waits. The proof is of a body that only calls its transaction's methods, and doesn't assign another transaction to it.
+- A transaction that commits got the same answers, and leaves the same values, as if it had run alone at that moment (proved.stet). That includes its scans, its clears and their counts, its adjustments of keys and ranges by any rules, each made once and in order, and branches inside branches to any depth, whether they return, wait or fail in another way. A branch keeps its writes and adjustments only if it returns, and `or_else` goes by its second branch only if the first waits. The proof is of a body that only calls its transaction's methods, and doesn't assign another transaction to it.
 - A commit makes the transaction's writes and adjustments, and no others. A refused one changes nothing.
-- A transaction is refused exactly when a key that it read has been touched since it began. The conflict names such a key, and says rightly whether it was added, overwritten or removed. A key is touched by a commit that puts it, removes it, or has a rule set or remove it, unless it was absent before and is absent now. A key that the rules left alone isn't touched.
+- A transaction is refused exactly when a key has been touched since it began, and it read that key by a get or a scan, or one of its clears would now count it differently. The conflict names such a key, and says rightly whether it was added, overwritten or removed. A key is touched by a commit that puts it, removes or clears it, or has a rule set or remove it, unless it was absent before and is absent now. A key that the rules left alone isn't touched.
 - Adjusting reads nothing, and a transaction that only adjusts is never refused (proved.stet).
-- A commit names exactly the waiters that read a key which it touched, once each and oldest first. Until a waiter is named or canceled, each key that it read still has the value that it began with (proved.stet).
+- A clear removes each entry in its range, and does nothing to any other key. If it's the transaction's last call, the commit leaves the range empty. A transaction that's just one clear is refused exactly when an entry has come or gone there (proved.stet).
+- A commit names exactly the waiters that read a key which it touched, or whose clears would now count one differently, once each and oldest first. Until a waiter is named or canceled, each key that it read still has the value that it began with, and its clears would find the same entries (proved.stet).
 - A store never gives out the same waiter twice, and one that has been named or canceled stays gone (proved.stet).
 - A transaction's `get` and `scan` return what the store held at `begin`, with the transaction's own writes and adjustments on top.
 
@@ -168,8 +194,8 @@ The proofs take `Range.has` as the meaning of a range, and the tests check that 
 - The rest of `sharing`: retrying, giving up, sleeping, waking and canceling, under simulated orders of tasks and on real cores.
 - That `attempt` and `or_else` read nothing but what their branches read, and that `or_else` doesn't even call its second branch unless the first waits.
 - That a branch which replaces its transaction can't get stale writes committed.
-- What a rule's panic does to a `SharedStore`, and that the commit doesn't run a rule which a put or a remove replaced. Nothing checks that a `Store` is unchanged by one, since no test can reach it afterward.
-- The costs. test/costs.stet fails if a call is ten times as slow in a store, a transaction or a crowd of waiters that's at least a hundred times as large, if adjusting takes ten times as long as putting, if a commit takes ten times as long as its transaction's calls, or if keys and waiters that have gone keep their memory. It doesn't notice a smaller slowdown, and nothing checks the benchmark's figures.
+- What a rule's panic does to a `SharedStore`, and that the commit doesn't run a rule which a put or a remove replaced, or run one on a value that had been cleared. A panic in a rule that's run to check a count isn't tested. Nothing checks that a `Store` is unchanged by one, since no test can reach it afterward.
+- The costs. test/costs.stet fails if a call is ten times as slow in a store, a transaction or a crowd of waiters that's at least a hundred times as large, if adjusting takes ten times as long as putting, if clearing takes ten times as long as scanning and removing, or for a large value as for a small one, if a commit takes ten times as long as its transaction's calls, or if keys and waiters that have gone keep their memory. It doesn't notice a smaller slowdown, and nothing checks the benchmark's figures.
 - `with_prefix`, and the words of a conflict.
 
 tests/model.tests also compares interleaved transactions with a plain model that runs them one at a time.
