@@ -169,7 +169,7 @@ demo/main.stet is a longer example.
 
 Adjusting a key costs one to three puts, however often it's repeated, and a range costs about as much as scanning and putting its entries. Each adjustment is kept in memory until its transaction ends. A `SharedStore` does nothing else while a commit runs its rules, so keep them quick.
 
-Clearing a large range costs about as much as scanning it and removing its entries, and clearing very short ones up to half as much again. If other commits have updated all of the entries, it's up to twice as much. Each clear keeps the transaction's earlier writes and adjustments in memory until the transaction or its wait ends. If a waiter adjusted and then cleared, a commit to a key in its cleared ranges goes through its clears and those adjustments.
+Clearing a large range costs about as much as scanning it and removing its entries, and clearing very short ones up to about half as much again. If other commits have updated all of the entries, it's up to about twice as much. A clear can keep the transaction's earlier writes and adjustments in memory until the transaction or its wait ends, and takes up to about 1 KB itself if its range holds a key that was already written. If a waiter adjusted and then cleared, a commit to a key in its cleared ranges goes through its clears and those adjustments.
 
 With a million Int keys, bench/main.stet measured about 1.2 µs for a transaction that reads one key, and 10 µs for one that reads and writes two. Each waiter on a range added under 10 ns to that. Adjusting two keys took about a quarter longer than reading and writing them.
 
@@ -195,7 +195,7 @@ The proofs take `Range.has` as the meaning of a range, and the tests check that 
 - That `attempt` and `or_else` read nothing but what their branches read, and that `or_else` doesn't even call its second branch unless the first waits.
 - That a branch which replaces its transaction can't get stale writes committed.
 - What a rule's panic does to a `SharedStore`, and that the commit doesn't run a rule which a put or a remove replaced, or run one on a value that had been cleared. A panic in a rule that's run to check a count isn't tested. Nothing checks that a `Store` is unchanged by one, since no test can reach it afterward.
-- The costs. test/costs.stet fails if a call is ten times as slow in a store, a transaction or a crowd of waiters that's at least a hundred times as large, if adjusting takes ten times as long as putting, if clearing takes ten times as long as scanning and removing, or for a large value as for a small one, if a commit takes ten times as long as its transaction's calls, or if keys and waiters that have gone keep their memory. It doesn't notice a smaller slowdown, and nothing checks the benchmark's figures.
+- The costs. test/costs.stet fails if a call is ten times as slow in a store, a transaction or a crowd of waiters that's at least a hundred times as large, if adjusting takes ten times as long as putting, if clearing takes ten times as long as scanning and removing, or for a large value as for a small one, if a commit takes ten times as long as its transaction's calls, if many short clears take several times the memory of their store, or if keys and waiters that have gone keep their memory. It doesn't notice a smaller slowdown, and nothing checks the benchmark's figures.
 - `with_prefix`, and the words of a conflict.
 
 tests/model.tests also compares interleaved transactions with a plain model that runs them one at a time.

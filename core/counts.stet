@@ -30,9 +30,9 @@ pub type Counts<K: Key + Ordered + Copy + Owned, V: Copy + Owned> {
 
 data Checkpoint<K: Key + Ordered + Copy + Owned, V: Copy + Owned> {
   cleared: Range<K>?,
-  writes: Tree<K, Frozen<V>?>,
+  writes: Tree<K, Frozen<V>?>,  // At least those that this clear and its new adjustments cover.
   adjustments: Adjustments<K, V>,
-  previous: Size?,  // The one that this carries on from, which skips branches that were given up.
+  previous: Size?,  // The one before this, skipping branches that were given up.
 }
 
 // A key that a clear would count differently, and that clear's range.
@@ -70,15 +70,23 @@ pub fn Counts.record(edit self, edit draft: Draft<K, V>, take cleared: Range<K>?
   }
 
   previous = draft.checkpoint
+  writes = @writes_to_keep(draft, cleared)
   draft.set_checkpoint(@checkpoints.size)
   if cleared is some(range) { @ranges.push(range) }
   if draft.adjustments.size > 0 { @has_rules = true }
-  @checkpoints.push(Checkpoint {
-    cleared,
-    writes: draft.writes,
-    adjustments: draft.adjustments,
-    previous,
-  })
+  @checkpoints.push(Checkpoint { cleared, writes, adjustments: draft.adjustments, previous })
+}
+
+// Each version of the writes that's kept holds on to a path through their tree. So a checkpoint
+// shares the previous one's, unless its range or its new adjustments cover a written key.
+fn Counts.writes_to_keep(self, draft: Draft<K, V>, cleared: Range<K>?) -> Tree<K, Frozen<V>?> {
+  proved require @leads_to(draft)
+
+  previous = @checkpoints[draft.checkpoint else return draft.writes]
+  if cleared is some(range) and draft.writes.has_any(range) { return draft.writes }
+  adjustments = draft.adjustments.after(previous.adjustments.size)
+  if adjustments.any(each => draft.writes.has_any(each.span())) { return draft.writes }
+  previous.writes
 }
 
 // The same counts, with ranges that overlap or meet joined into one.

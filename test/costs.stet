@@ -423,6 +423,12 @@ fn churn() {
   }
 }
 
+fn clear_one_by_one() {
+  var store = store_of(50_000), tx = store.begin()
+  for key in 0..50_000 { _ = tx.clear(Range<Int>.between(key, key + 1)) }
+  commit(edit store, tx)
+}
+
 fn main() {
   small = store_of(few)
   large = store_of(many)
@@ -439,4 +445,5 @@ fn main() {
   check_waiters(small)
   check_long_waiters(large)
   tasks.isolated(limits: tasks.Limits { memory: 1 << 20 }, churn)
+  tasks.isolated(limits: tasks.Limits { memory: 36 << 20 }, clear_one_by_one)
 }

@@ -168,6 +168,7 @@ test "checking a count doesn't run a rule on a value that had been replaced or c
   tx.adjust(1, add(_, 1))
   expect tx.clear(digits) == 2
   tx.adjust(2, add(_, 1))
+  if each(false, true) { expect tx.clear(Range<Int>.between(20, 30)) == 0 }
   expect tx.clear(digits) == 1
 
   // Adding to these would overflow.
