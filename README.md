@@ -174,28 +174,35 @@ Clearing a large range costs about as much as scanning it and removing its entri
 With a million Int keys, bench/main.stet measured about 1.2 µs for a transaction that reads one key, and 10 µs for one that reads and writes two. Each waiter on a range added under 10 ns to that. Adjusting two keys took about a quarter longer than reading and writing them.
 
 ## What's proved
-These are proved of a `Store` with Int keys and values, and of one with Text keys and values, for transactions that it began. They're about calls that return, so they don't rule out a panic.
-- A transaction that commits got the same answers, and leaves the same values, as if it had run alone at that moment (proved.stet). That includes its scans, its clears and their counts, its adjustments of keys and ranges by any rules, each made once and in order, and branches inside branches to any depth, whether they return, wait or fail in another way. A branch keeps its writes and adjustments only if it returns, and `or_else` goes by its second branch only if the first waits. The proof is of a body that only calls its transaction's methods, and doesn't assign another transaction to it.
-- A commit makes the transaction's writes and adjustments, and no others. A refused one changes nothing.
-- A transaction is refused exactly when a key has been touched since it began, and it read that key by a get or a scan, or one of its clears would now count it differently. The conflict names such a key, and says rightly whether it was added, overwritten or removed. A key is touched by a commit that puts it, removes or clears it, or has a rule set or remove it, unless it was absent before and is absent now. A key that the rules left alone isn't touched.
-- Adjusting reads nothing, and a transaction that only adjusts is never refused (proved.stet).
-- A clear removes each entry in its range, and does nothing to any other key. If it's the transaction's last call, the commit leaves the range empty. A transaction that's just one clear is refused exactly when an entry has come or gone there (proved.stet).
-- A commit names exactly the waiters that read a key which it touched, or whose clears would now count one differently, once each and oldest first. Until a waiter is named or canceled, each key that it read still has the value that it began with, and its clears would find the same entries (proved.stet).
-- A store never gives out the same waiter twice, and one that has been named or canceled stays gone (proved.stet).
-- A transaction's `get` and `scan` return what the store held at `begin`, with the transaction's own writes and adjustments on top.
+These are proved of a `Store<Int, Int>` and a `Store<Text, Text>`, for transactions that the store began. The laws that span several calls are in proved.stet.
+- **Reads see one moment.** `get` and `scan` return what the store held at `begin`, with the transaction's own changes on top.
+- **A transaction commits as if it had run alone at that moment.** Its gets, scans and clears got the same answers, and it leaves the same values. Each adjustment is made once and in order, whatever its rule.
+- **A branch keeps its changes only if it returns,** however deeply it's nested. `or_else` uses its second branch's changes and result only if the first waits.
+- **A commit makes the transaction's changes, and no others.** A refused one changes nothing.
+- **A transaction is refused exactly when something that it read has been touched since it began.** That's a key that it read by a get or a scan, or one that its clears would now count differently. The conflict names such a key, and says rightly whether it was added, overwritten or removed.
+- **Adjusting reads nothing,** so a transaction that only adjusts is never refused.
+- **A clear removes each entry in its range, and does nothing to any other key.** If it's the transaction's last call, the commit leaves the range empty. A transaction that's just one clear is refused exactly when the range now has different keys from those it had at `begin`.
+- **A commit names exactly the waiters that read something which it touched,** in that same sense. It names them once each, oldest first. Until a waiter is named or canceled, each key that it read has the value that it began with, and its clears would find the same keys.
+- **A store never gives out the same waiter twice,** and one that has been named or canceled stays gone, unless you put the store back to an earlier copy.
 
-In a `SharedStore` of those types, each waiter has an alarm for its task to sleep on, and no alarm outlives its waiter. A commit or a wait only takes an alarm away if it has rung it, or found that its task was stopped. That ringing wakes the task, and how a stopped one is told, are only tested.
+A key is touched when a commit puts, removes or clears it, or a rule sets or removes it. A key that was absent before and is absent now doesn't count as touched.
 
-The proofs take `Range.has` as the meaning of a range, and the tests check that against a separate definition.
+The proofs leave these out:
+- **Other types.** The same code runs for them, but is only tested. That includes the `<Text, Int>` and `<Int, Text>` of the examples above.
+- **Nearly all of `sharing`.** A `SharedStore` holds a `Store`, but it's only tested that `atomically` commits through it and that a sleeping task wakes. What's proved is that it keeps track of each sleeping task until it has signaled it, or the task has been canceled or stopped.
+- **Panics and time.** The proofs are about calls that return, however long they take.
+- **Needless refusals and wakeups after a branch.** It's proved that what a branch read still counts, but only tested that `attempt` and `or_else` read nothing more.
+- **A body that assigns another transaction to `tx`.** The proofs are of one that only calls its methods.
+- **Which keys a range has.** The proofs take `Range.has` as the meaning of a range. That and `with_prefix` are only tested.
 
-## What's only tested
+## What else is only tested
 - That a store which didn't begin a transaction accepts it only if it could have run there alone, and that waiters from different stores differ, so that a store ignores another's. It's proved that each commit marks its writes with a fresh random number, and each wait its waiter, but two of them could draw the same one, with odds of 1 in 2^63. In a test with generated inputs, `Random` repeats far more often, so give it a `FakeRandom` if the test mixes stores.
 - That an importer can compare waiters, wakeups and the package's other values, and can't make up a waiter. test/importer.sh checks that from a project of its own, where it runs all of tests/ again.
-- The rest of `sharing`: retrying, giving up, sleeping, waking and canceling, under simulated orders of tasks and on real cores.
-- That `attempt` and `or_else` read nothing but what their branches read, and that `or_else` doesn't even call its second branch unless the first waits.
+- In `sharing`: committing, retrying, giving up, sleeping, waking and canceling, under simulated orders of tasks and on real cores.
+- That `or_else` doesn't even call its second branch unless the first waits.
 - That a branch which replaces its transaction can't get stale writes committed.
 - What a rule's panic does to a `SharedStore`, and that the commit doesn't run a rule which a put or a remove replaced, or run one on a value that had been cleared. A panic in a rule that's run to check a count isn't tested. Nothing checks that a `Store` is unchanged by one, since no test can reach it afterward.
 - The costs. test/costs.stet fails if a call is ten times as slow in a store, a transaction or a crowd of waiters that's at least a hundred times as large, if adjusting takes ten times as long as putting, if clearing takes ten times as long as scanning and removing, or for a large value as for a small one, if a commit takes ten times as long as its transaction's calls, if many short clears take several times the memory of their store, or if keys and waiters that have gone keep their memory. It doesn't notice a smaller slowdown, and nothing checks the benchmark's figures.
-- `with_prefix`, and the words of a conflict.
+- The words of a conflict.
 
 tests/model.tests also compares interleaved transactions with a plain model that runs them one at a time.
