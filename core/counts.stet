@@ -3,13 +3,18 @@
 // That depends on the writes and adjustments before each clear as well as on the store, so each
 // leaves a checkpoint of those. When a commit touches a key, the key is followed through the
 // checkpoints, to see whether any clear would now count it differently.
+//
+// A rule may have been given an earlier clear's count. So it's only run once each clear before it
+// has been checked against all of the keys that were touched.
 
 import ./adjustments { Adjustment, Adjustments, value_after }
 import ./draft { Draft }
-import ./range { Range, is_in_any, merged }
+import ./range { Part, Range, divided, is_in_any, merged }
 import ./snapshot { Snapshot }
 import ./tree { Tree }
 import ./waiters { is_ascending }
+
+const growth = 16  // How many times as large each sample of the touched keys is as the last.
 
 pub type Counts<K: Key + Ordered + Copy + Owned, V: Copy + Owned> {
   checkpoints: List<Checkpoint<K, V>>,
@@ -109,13 +114,57 @@ pub fn Counts.miscount(self, before: Snapshot<K, V>, after: Snapshot<K, V>) -> M
 
   if @is_empty() { return none }
 
-  // A range's first change usually settles it, however many keys have been added.
   ranges = merged(@ranges)
   firsts = ranges.filter_map(range => after.first_change_since(before, range)?.0)
   if firsts.is_empty() { return none }
+  if @miscount_in_samples(firsts, before, after) is some(found) { return found }
 
-  @miscount_among(firsts, before, after)
-    else @miscount_among(after.touched_since(before, ranges), before, after)
+  @miscount_among(ranges.flat_map(range => after.touched_since(before, range)), before, after)
+}
+
+// A few keys usually settle it, however many have been touched. This tries each range's first, and
+// then more and more of the earliest clears' too, while they're a small share of the whole.
+fn Counts.miscount_in_samples(
+  self,
+  firsts: [K],
+  before: Snapshot<K, V>,
+  after: Snapshot<K, V>,
+) -> Miscount<K>? {
+  claim if result is some(found) {
+    (firsts.has(found.key) or after.differs_at(before, found.key))
+      and @is_explained(found, before, after)
+  }
+
+  parts = divided(@checkpoints.map(checkpoint => checkpoint.cleared))
+  var count = 0
+  loop {
+    touched = touched_in(parts, count * growth + 1, before, after)
+    if touched.size <= count * growth { return none }
+
+    sample = firsts + touched[..count].map(each => each.0)
+    unfinished = touched[count].1
+    if @miscount_among(sample, before, after, unfinished) is some(found) { return found }
+    count = max(count, 1) * growth
+  }
+}
+
+// The first `limit` keys that were touched, going through the parts in order, each with its owner.
+fn touched_in<K: Key + Ordered + Copy + Owned, V: Copy + Owned>(
+  parts: [Part<K>],
+  limit: Size,
+  before: Snapshot<K, V>,
+  after: Snapshot<K, V>,
+) -> List<(K, Size)> {
+  claim every (key, _) in result { after.differs_at(before, key) }
+
+  var touched = List<(K, Size)>()
+  for part in parts {
+    if touched.size >= limit { break }
+    keys = after.touched_since(before, part.keys, limit - touched.size)
+    for key in take keys { touched.push((key, part.owner)) }
+  }
+
+  touched
 }
 
 // Likewise, for one commit that touched these keys.
@@ -152,15 +201,18 @@ fn keys_inside<K: Key + Ordered + Copy + Owned>(ranges: [Range<K>], keys: [K]) -
   inside
 }
 
+// If these aren't all of the touched keys, `unfinished` is the first checkpoint whose clear may
+// have others. No later checkpoint's rules are run, so a miscount that depends on one is missed.
 fn Counts.miscount_among(
   self,
   keys: [K],
   before: Snapshot<K, V>,
   after: Snapshot<K, V>,
+  unfinished: Size? = none,
 ) -> Miscount<K>? {
   claim if result is some(found) {
     keys.has(found.key) and @is_explained(found, before, after)
-  } else {
+  } else if unfinished is none {
     every key in keys { not @miscounts(key, before, after) }
   }
 
@@ -181,16 +233,16 @@ fn Counts.miscount_among(
   }
 
   if at_start.keys.is_empty() { return none }
-  @replay(at_start)
+  @replay(at_start, unfinished)
 }
 
 // Follows the suspects through every checkpoint, until a clear tells one's versions apart.
-fn Counts.replay(self, at_start: Suspects<K, V>) -> Miscount<K>? {
+fn Counts.replay(self, at_start: Suspects<K, V>, unfinished: Size?) -> Miscount<K>? {
   claim if result is some(found) {
     any checkpoint in @checkpoints {
       checkpoint.cleared == found.cleared and checkpoint.convicts(found.key, at_start)
     }
-  } else {
+  } else if unfinished is none {
     every checkpoint in @checkpoints {
       every key: K { not checkpoint.convicts(key, at_start) }
     }
@@ -216,7 +268,11 @@ fn Counts.replay(self, at_start: Suspects<K, V>) -> Miscount<K>? {
         checkpoint.writes,
       )
 
-      suspects.adjust(adjustment, checkpoint.writes)
+      if unfinished is some(last) and at > last {
+        suspects.let_go(adjustment.span())
+      } else {
+        suspects.adjust(adjustment, checkpoint.writes)
+      }
     }
 
     if checkpoint.cleared is some(cleared) {
@@ -261,6 +317,18 @@ fn Suspects.adjust(edit self, adjustment: Adjustment<K, V>, writes: Tree<K, Froz
       @keys.put(key, Versions { before, after })
     }
   }
+}
+
+fn Suspects.let_go(edit self, range: Range<K>) {
+  claim every key: K {
+    if range.has(key) {
+      not @keys.holds(key)
+    } else {
+      identical(@keys.lookup(key), (old @keys).lookup(key))
+    }
+  }
+
+  for suspect in @keys.scan(range) { @keys.remove(suspect.key) }
 }
 
 // Returns a key that a clear would find in just one of its versions.

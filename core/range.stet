@@ -102,6 +102,58 @@ pub fn merged<K: Key + Ordered + Copy + Owned>(ranges: [Range<K>]) -> List<Range
   joined
 }
 
+// Some keys that the range at this index has, and no earlier one does.
+pub data Part<K: Key + Ordered + Copy + Owned> { owner: Size, keys: Range<K> }
+
+// Where a range starts, or where the keys that are past its end start.
+data Edge<K> { start: Bound<K>, owner: Size, is_end: Bool }
+
+// Divides the ranges' keys into parts that don't overlap, in the order of their owners.
+pub fn divided<K: Key + Ordered + Copy + Owned>(ranges: [Range<K>?]) -> List<Part<K>> {
+  var edges = List<Edge<K>>()
+  for owner, each in ranges {
+    range = each else continue
+    edges.push(Edge { start: range.start, owner, is_end: false })
+    if range.end is not :open {
+      edges.push(Edge { start: flipped(range.end), owner, is_end: true })
+    }
+  }
+
+  edges.sort_with((a, b) => starts_earlier(a.start, b.start))
+
+  var parts = List<Part<K>>(), started = Heap<Size>(), has_ended = List.filled(ranges.size, false)
+  for at, edge in edges {
+    if edge.is_end {
+      has_ended[edge.owner] = true
+    } else {
+      started.push(edge.owner, (a, b) => a < b)
+    }
+
+    while started.peek() is some(first) and has_ended[first] { started.pop((a, b) => a < b) }
+
+    owner = started.peek() else continue
+    var keys = Range<K> { start: edge.start }
+    if edges.get(at + 1) is some(next) {
+      if not starts_earlier(edge.start, next.start) { continue }
+      keys.end = flipped(next.start)
+    }
+
+    parts.push(Part { owner, keys })
+  }
+
+  parts.sort_by(part => part.owner)
+  parts
+}
+
+// The bound that meets this one from the other side.
+fn flipped<K: Key + Ordered + Copy + Owned>(bound: Bound<K>) -> Bound<K> {
+  match bound {
+    :open => :open
+    :including(key) => :excluding(key)
+    :excluding(key) => :including(key)
+  }
+}
+
 // Whether a range with this start would begin inside this range, or just where it ends.
 fn Range.reaches(self, start: Bound<K>) -> Bool {
   not starts_earlier(start, @start) and match (start, @end) {

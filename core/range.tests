@@ -56,3 +56,30 @@ test merged_text {
   [Range { start: :excluding(3) }, Range.between(1, 3)] => "[1, 3) (3, ..)"
   [Range { start: :excluding(3) }, Range { end: :including(3) }] => "(.., ..)"
 }
+
+type Digit = Int where 0 <= it <= 5
+
+// The bounds are even, so that there's a key between any two.
+fn doubled(bound: Bound<Digit>) -> Bound<Int> {
+  match bound {
+    :open => :open
+    :including(digit) => :including(2 * digit)
+    :excluding(digit) => :excluding(2 * digit)
+  }
+}
+
+test "each key is in one part, of the first range that has it" (
+  bounds: List<(Bound<Digit>, Bound<Digit>)>,
+) {
+  ranges = bounds.map(((start, end)) => Range<Int> { start: doubled(start), end: doubled(end) })
+  parts = divided(ranges.map(range => some(range)))
+  expect parts.map(part => part.owner).is_sorted()
+  for key in -1..=11 {
+    owners = parts.filter(part => part.keys.has(key)).map(part => part.owner)
+    if ranges.find_where(range => range.has(key)) is some(first) {
+      expect owners == [first]
+    } else {
+      expect owners.is_empty()
+    }
+  }
+}

@@ -3,7 +3,7 @@
 // Each write stamps its key with a number that no earlier write had. So comparing a key's stamps in
 // two snapshots tells whether it was touched in between, and values never have to be compared.
 
-import ./range { Order, Range, is_in_any, precedes }
+import ./range { Order, Range, precedes }
 import ./tree { Entry, Tree, is_in_order }
 import ./waiters { is_ascending }
 
@@ -119,16 +119,35 @@ pub fn Snapshot.first_change_since(self, earlier: Snapshot<K, V>, range: Range<K
   ((try after.get(before.size)).key, :added)
 }
 
-// Returns the keys in these ranges that have been touched since an earlier snapshot.
-pub fn Snapshot.touched_since(self, earlier: Snapshot<K, V>, ranges: [Range<K>]) -> List<K> {
-  claim every key: K {
-    result.has(key) == (is_in_any(key, ranges) and @differs_at(earlier, key))
+// Returns the first `limit` keys in the range that have been touched since an earlier snapshot, or
+// all of them if there are fewer. It doesn't look at the keys that were added past those.
+pub fn Snapshot.touched_since(
+  self,
+  earlier: Snapshot<K, V>,
+  range: Range<K>,
+  limit: Size = Size.largest(),
+) -> List<K> {
+  claim result.size <= limit
+  claim every key in result { range.has(key) and @differs_at(earlier, key) }
+  claim result.size == limit or every key: K {
+    if range.has(key) and @differs_at(earlier, key) { result.has(key) }
   }
 
-  var touched = List<K>()
-  for range in ranges {
-    touched.append(earlier.keys_in(range).filter(key => @change_since(earlier, key) is not none))
-    touched.append(@keys_in(range).filter(key => not earlier.rows.has(key)))
+  before = earlier.rows.scan(range)
+  after = @rows.scan(range, min(before.size + limit, Size.largest()))
+  var touched = List<K>(), was = 0, now = 0
+  while touched.size < limit and (was < before.size or now < after.size) {
+    if now == after.size or (was < before.size and before[was].key < after[now].key) {
+      touched.push(before[was].key)
+      was += 1
+    } else if was == before.size or after[now].key < before[was].key {
+      touched.push(after[now].key)
+      now += 1
+    } else {
+      if before[was].value.stamp != after[now].value.stamp { touched.push(after[now].key) }
+      was += 1
+      now += 1
+    }
   }
 
   touched

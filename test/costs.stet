@@ -343,6 +343,25 @@ fn check_refusal(job: Str, look: fn(edit Tx)) {
   )
 }
 
+fn adjust_and_clear(edit tx: Tx, keys: Range<Int>) {
+  tx.adjust_range(keys, add_to_entry(_, _, 1))
+  _ = tx.clear(keys)
+}
+
+fn check_refused_clears() {
+  check_refusal("a clear", tx => _ = tx.clear(Range {}))
+  check_refusal("a clear that follows a rule", tx => adjust_and_clear(edit tx, Range {}))
+
+  // The rule can't be run until the first clear has passed, though one of its keys was touched.
+  for key in [0, 400] {
+    check_refusal("a clear that follows one of key {key} and a rule", tx => {
+      tx.remove(key)
+      _ = tx.clear(Range<Int>.between(key, key + 1))
+      adjust_and_clear(edit tx, Range {})
+    })
+  }
+}
+
 fn check_waiters(small: Numbers) {
   var crowded = copy small
   for n in 0..50_000 { _ = wait_on(edit crowded, tx => _ = tx.get(-1 - n)) }
@@ -441,7 +460,7 @@ fn main() {
     () => (time_clearing_value(1), time_clearing_value(1 << 23)),
   )
   check_refusal("a scan", tx => _ = tx.scan(Range {}))
-  check_refusal("a clear", tx => _ = tx.clear(Range {}))
+  check_refused_clears()
   check_waiters(small)
   check_long_waiters(large)
   tasks.isolated(limits: tasks.Limits { memory: 1 << 20 }, churn)

@@ -177,6 +177,20 @@ test "checking a count doesn't run a rule on a value that had been replaced or c
   expect contents(store).is_empty()
 }
 
+test "a range's first change gets a clear refused before a rule is run on the others" {
+  var store = store_of([(2, 20)]), tx = store.begin()
+  for key in 1..=2 { tx.adjust(key, add(_, -1)) }
+  tx.adjust_range(digits, drop_zero)
+  expect tx.clear(digits) == 2
+
+  _ = commit(edit store, other => {
+    other.put(1, 1)
+    other.put(2, Int.min_value())  // Subtracting from this would overflow.
+  })
+
+  expect store.commit(tx) fails Conflict { key: 1, change: :added, .. }
+}
+
 test "a transaction that waits clears nothing, and is woken when an entry comes or goes" {
   var store = store_of([(1, 10), (2, 20)]), tx = store.begin()
   expect tx.clear(digits) == 2

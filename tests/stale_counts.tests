@@ -1,6 +1,6 @@
 // A rule that's safe when its transaction runs alone is safe when its count is out of date too.
 
-import optimistic { Store, Transaction, Verdict, with_prefix }
+import optimistic { Conflict, Store, Transaction, Verdict, with_prefix }
 import optimistic/sharing { SharedStore, atomically }
 
 type Tx = Transaction<Text, u64>
@@ -74,4 +74,32 @@ test "the retry loop runs a body again if its count was stale"
 
   expect runs == 2 and told == 1
   expect atomically(Site, tx => tx.scan(with_prefix(""))).is_empty()
+}
+
+fn subtract_from_entry(_key: Str, value: u64, amount: u64) -> Verdict<u64> { :set(value - amount) }
+
+// A check tries some of the touched keys first, and the one that matters may be anywhere.
+test "a stale count is refused among many updates, wherever its key is" {
+  login_count = each(12, 20)
+  gone = "7/logins/{each(0..login_count)}"
+  logins = List.filled_by(login_count, n => "7/logins/{n}")
+  counters = List.filled_by(300, n => "7/counts/{n}")
+  var store = Store<Text, u64>.new(), fill = store.begin()
+  for key in logins + counters { fill.put(key, u64(login_count)) }
+  _ = store.commit(fill)
+
+  var tx = store.begin(), other = store.begin()
+  told = tx.clear(with_prefix("7/logins/"))
+  tx.adjust_range(with_prefix("7/counts/"), subtract_from_entry(_, _, u64(told)))
+  _ = tx.clear(with_prefix("7/"))
+  other.adjust_range(with_prefix("7/"), subtract_from_entry(_, _, 1))
+  other.remove(gone)
+  _ = store.commit(other)
+
+  store.check(tx) catch Conflict(conflict) {
+    expect conflict.key == gone
+    return
+  }
+
+  panic("a stale count was accepted")
 }
