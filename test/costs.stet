@@ -3,7 +3,7 @@
 // Each check compares two timings, so the machine's speed doesn't matter. They should be about
 // equal, and the sizes are such that a step which took linear time would set them 100 times apart.
 
-import optimistic { Order, Range, Store, Transaction, Verdict, Wait, Waiter }
+import optimistic { Order, Range, Store, Transaction, Verdict, Wait, Waiter, Wakeup }
 import tasks
 import unix
 
@@ -427,6 +427,39 @@ fn check_long_waiters(large: Numbers) {
   })
 }
 
+fn expect_count(edit tx: Tx, low: Int, high: Int, count: Int) {
+  told = tx.clear(Range<Int>.between(low, high))
+  if told != count { panic("a clear found {told} entries, and not {count}") }
+}
+
+fn remove_listed(key: Int, _value: Int, listed: Set<Int>) -> Verdict<Int> {
+  if listed.has(key) { :remove } else { :leave }
+}
+
+// Times updates beside a waiter whose rule was given this many ids, and looks up just one.
+fn time_beside_rule(id_count: Int) -> Duration {
+  var store = store_of(10)
+  waiter = wait_on(edit store, tx => {
+    ids = Set.of(List.filled_by(id_count, n => 100 + n))
+    tx.adjust_range(Range<Int>.between(0, 10), remove_listed(_, _, ids))
+    expect_count(edit tx, 0, 10, 10)
+  })
+
+  cost = time(
+    () => for value in 0..1000 {
+      var tx = store.begin()
+      tx.put(1, value)
+      commit(edit store, tx)
+    }
+  )
+
+  var tx = store.begin()
+  tx.remove(1)
+  wakeups = store.commit(tx) catch conflict { panic("no job has a conflict, but {conflict}") }
+  if wakeups != [Wakeup { waiter, key: 1 }] { panic("the waiter wasn't named for key 1") }
+  cost
+}
+
 // Keys, transactions and waiters come and go, while the store never holds more than one of each.
 fn churn() {
   var store = Numbers.new()
@@ -463,6 +496,10 @@ fn main() {
   check_refused_clears()
   check_waiters(small)
   check_long_waiters(large)
+  expect_alike(
+    "updating beside a waiter whose rule has a large argument",
+    () => (time_beside_rule(10), time_beside_rule(1_000_000)),
+  )
   tasks.isolated(limits: tasks.Limits { memory: 1 << 20 }, churn)
   tasks.isolated(limits: tasks.Limits { memory: 36 << 20 }, clear_one_by_one)
 }
