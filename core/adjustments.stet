@@ -7,7 +7,8 @@ import ./waiters { is_ascending }
 // What a rule does to a key.
 pub type Verdict<V> = set(V) | remove | leave
 
-pub type Adjustment<K: Key + Ordered + Copy + Owned, V: Copy + Owned> =
+// A rule holds its arguments, which may be large, so this is unique to keep it from being copied.
+pub unique type Adjustment<K: Key + Ordered + Copy + Owned, V: Copy + Owned> =
   | key(K, fn(read V?) -> Verdict<V>)
   | range(Range<K>, fn(K, V) -> Verdict<V>)
 
