@@ -20,9 +20,9 @@ pub type Adjustments<K: Key + Ordered + Copy + Owned, V: Copy + Owned> {
 }
   claim @size == @all().size
 
-type Link<K: Key + Ordered + Copy + Owned, V: Copy + Owned> {
+pub type Link<K: Key + Ordered + Copy + Owned, V: Copy + Owned> {
   earlier: Adjustments<K, V>,
-  adjustment: Adjustment<K, V>,
+  pub readonly adjustment: Adjustment<K, V>,
 }
 
 // The keys that the rule has to be run for.
@@ -96,17 +96,20 @@ pub fn Adjustments.push(edit self, take adjustment: Adjustment<K, V>) {
   @latest = Frozen.of(Link { earlier, adjustment })
 }
 
-// All but the first `count`, oldest first.
-pub fn Adjustments.after(self, count: Int) -> List<Adjustment<K, V>> {
+// Shares all but the first `count`, oldest first.
+pub fn Adjustments.after(self, count: Int) -> List<Frozen<Link<K, V>>> {
   proved require 0 <= count <= @size
-  claim identical(result, @all()[count..])
+  claim result.size == @size - count
+  claim every at, link in result { identical(link.adjustment, @all()[count + at]) }
 
-  var found = List<Adjustment<K, V>>(), rest = copy self
+  var found = List<Frozen<Link<K, V>>>(), rest = copy self
   while rest.size > count and rest.latest is some(link) {
-    invariant identical(rest.all() + found.reversed(), @all())
+    invariant count <= rest.size == @size - found.size
+    invariant identical(rest.all(), @all()[..rest.size])
+    invariant every at, each in found { identical(each.adjustment, @all()[@size - 1 - at]) }
     decreases rest.all().size
 
-    found.push(link.adjustment)
+    found.push(link)
     rest = link.earlier
   }
 

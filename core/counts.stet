@@ -89,8 +89,8 @@ fn Counts.writes_to_keep(self, draft: Draft<K, V>, cleared: Range<K>?) -> Tree<K
 
   previous = @checkpoints[draft.checkpoint else return draft.writes]
   if cleared is some(range) and draft.writes.has_any(range) { return draft.writes }
-  adjustments = draft.adjustments.after(previous.adjustments.size)
-  if adjustments.any(each => draft.writes.has_any(each.span())) { return draft.writes }
+  links = draft.adjustments.after(previous.adjustments.size)
+  if links.any(link => draft.writes.has_any(link.adjustment.span())) { return draft.writes }
   previous.writes
 }
 
@@ -261,7 +261,7 @@ fn Counts.replay(self, at_start: Suspects<K, V>, unfinished: Size?) -> Miscount<
       done = @checkpoints[previous].adjustments.size
     }
 
-    for step, adjustment in checkpoint.adjustments.after(done) {
+    for step, link in checkpoint.adjustments.after(done) {
       invariant suspects.follows(
         at_start,
         checkpoint.adjustments.all()[..done + step],
@@ -269,9 +269,9 @@ fn Counts.replay(self, at_start: Suspects<K, V>, unfinished: Size?) -> Miscount<
       )
 
       if unfinished is some(last) and at > last {
-        suspects.let_go(adjustment.span())
+        suspects.let_go(link.adjustment.span())
       } else {
-        suspects.adjust(adjustment, checkpoint.writes)
+        suspects.adjust(link.adjustment, checkpoint.writes)
       }
     }
 

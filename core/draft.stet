@@ -105,11 +105,11 @@ fn Draft.writes_for(self, target: Snapshot<K, V>) -> Tree<K, Frozen<V>?> {
   }
 
   var writes = @writes, adjusted = target
-  all = @adjustments.after(0)
-  for done, adjustment in all {
+  spec all = @adjustments.all()
+  for done, link in @adjustments.after(0) {
     invariant every each: K { @has_replayed(all[..done], each, target, adjusted, writes) }
 
-    keys = adjustment.keys_in(adjusted)
+    keys = link.adjustment.keys_in(adjusted)
     for at, key in keys {
       invariant every each: K {
         @has_replayed(
@@ -127,7 +127,7 @@ fn Draft.writes_for(self, target: Snapshot<K, V>) -> Tree<K, Frozen<V>?> {
         continue
       }
 
-      value = as_write(adjustment.verdict(key, adjusted.get(key))) else continue
+      value = as_write(link.adjustment.verdict(key, adjusted.get(key))) else continue
       _ = adjusted.write(key, value, tag: 0)
       writes.put(key, value)
     }
