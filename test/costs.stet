@@ -460,6 +460,148 @@ fn time_beside_rule(id_count: Int) -> Duration {
   cost
 }
 
+fn give_up(edit tx: Tx, calls: fn(edit Tx)) {
+  tx.attempt(branch => {
+    calls(edit branch)
+    fail Wait {}
+  }) catch Wait {}
+}
+
+fn put_all(edit tx: Tx, count: Int, value: Int) {
+  for key in 0..count { tx.put(key, value) }
+}
+
+fn remove_all(edit tx: Tx, count: Int) {
+  for key in 0..count { tx.remove(key) }
+}
+
+fn ones(count: Int) -> Numbers {
+  var store = Numbers.new(), tx = store.begin()
+  put_all(edit tx, count, 1)
+  commit(edit store, tx)
+  store
+}
+
+// The other transaction commits first, and the two commits should take about as long as the calls.
+fn check_commits(
+  job: Str,
+  start: Numbers,
+  calls: fn(edit Tx),
+  other_calls: fn(edit Tx),
+  left: [(Int, Int)],
+) {
+  expect_alike("committing after {job}", () => {
+    var store = copy start, tx = store.begin(), other = store.begin()
+    baseline = time(() => calls(edit tx)) + time(() => other_calls(edit other))
+    began = cpu_time()
+    commit(edit store, other)
+    commit(edit store, tx)
+    cost = cpu_time() - began
+
+    var reader = store.begin()
+    if reader.scan(Range {}).map(entry => (entry.key, entry.value)) != left {
+      panic("{job} left the wrong entries")
+    }
+
+    (baseline, cost)
+  })
+}
+
+const branch_count = 32_000
+
+fn remove_and_try_clearing(edit tx: Tx, key: Int) {
+  tx.remove(key)
+  give_up(edit tx, branch => expect_count(edit branch, 0, key + 1, 0))
+}
+
+fn check_given_up_clears() {
+  start = ones(branch_count)
+  check_commits(
+    "trying to clear keys that were removed",
+    start,
+    tx => for key in 0..branch_count { remove_and_try_clearing(edit tx, key) },
+    other => remove_all(edit other, branch_count),
+    [],
+  )
+
+  check_commits(
+    "trying that between adjustments",
+    start,
+    tx => for key in 0..branch_count {
+      tx.remove(key)
+      tx.adjust(-1, add(_, 1))
+      give_up(edit tx, branch => expect_count(edit branch, 0, key + 1, 0))
+    },
+    other => put_all(edit other, branch_count, 2),
+    [(-1, branch_count)],
+  )
+
+  check_commits(
+    "trying to clear a range again",
+    start,
+    tx => {
+      tx.adjust(-1, add(_, tx.clear(Range<Int>.between(0, branch_count))))
+      for _ in 0..branch_count {
+        give_up(edit tx, branch => expect_count(edit branch, 0, branch_count, 0))
+      }
+    },
+    other => put_all(edit other, branch_count, 2),
+    [(-1, branch_count)],
+  )
+
+  expect_alike("committing beside a waiter that tried to clear keys that it had removed", () => {
+    var store = copy start, tx = store.begin(), other = store.begin()
+    baseline = time(() => {
+      for key in 0..branch_count { remove_and_try_clearing(edit tx, key) }
+      remove_all(edit other, branch_count)
+    })
+
+    began = cpu_time()
+    waiter = store.wait(tx) catch conflict { panic("no job has a conflict, but {conflict}") }
+    wakeups = store.commit(other) catch conflict { panic("no job has a conflict, but {conflict}") }
+    if not wakeups.is_empty() or not store.is_waiting(waiter) { panic("the waiter was woken") }
+    (baseline, cpu_time() - began)
+  })
+}
+
+fn add_often(edit tx: Tx) {
+  for _ in 0..100_000 { tx.adjust(1, add(_, 1)) }
+}
+
+// allow(may-not-terminate): each branch is one nearer to the innermost.
+fn clear_in_branches(edit tx: Tx, depth: Int) {
+  if depth == 0 { return expect_count(edit tx, 0, 10, 10) }
+  give_up(edit tx, branch => clear_in_branches(edit branch, depth - 1))
+}
+
+fn ones_but_for_key_1(value: Int) -> List<(Int, Int)> {
+  List.filled_by(10, key => (key, if key == 1 { value } else { 1 }))
+}
+
+fn check_nested_branches() {
+  check_commits(
+    "adjusting, and giving up nested branches",
+    ones(10),
+    tx => {
+      add_often(edit tx)
+      clear_in_branches(edit tx, 1000)
+    },
+    other => other.put(1, 5),
+    ones_but_for_key_1(100_005),
+  )
+
+  check_commits(
+    "adjusting in the outermost of those",
+    ones(10),
+    tx => give_up(edit tx, branch => {
+      add_often(edit branch)
+      clear_in_branches(edit branch, 999)
+    }),
+    other => other.put(1, 5),
+    ones_but_for_key_1(5),
+  )
+}
+
 // Keys, transactions and waiters come and go, while the store never holds more than one of each.
 fn churn() {
   var store = Numbers.new()
@@ -494,6 +636,8 @@ fn main() {
   )
   check_refusal("a scan", tx => _ = tx.scan(Range {}))
   check_refused_clears()
+  check_given_up_clears()
+  check_nested_branches()
   check_waiters(small)
   check_long_waiters(large)
   expect_alike(
