@@ -3,7 +3,8 @@
 // Each check compares two timings, so the machine's speed doesn't matter. They should be about
 // equal, and the sizes are such that a step which took linear time would set them 100 times apart.
 
-import optimistic { Order, Range, Store, Transaction, Verdict, Wait, Waiter, Wakeup }
+import optimistic { Change, Order, Range, Store, Transaction, Verdict, Wait, Waiter, Wakeup }
+import random
 import tasks
 import unix
 
@@ -602,6 +603,107 @@ fn check_nested_branches() {
   )
 }
 
+const step_count = 1000
+
+// A call in the step that's about one key. It's quick, since the keys before that one have gone.
+type Call = put | remove | adjust | adjust_total | adjust_all | clear | clear_all
+
+fn Call.make(self, edit tx: Tx, key: Int) {
+  all = Range<Int>.between(-1, key + 1)
+  match self {
+    :put => tx.put(key, 3)
+    :remove => tx.remove(key)
+    :adjust => tx.adjust(key, add(_, 1))
+    :adjust_total => tx.adjust(-1, add(_, 1))
+    :adjust_all => tx.adjust_range(all, add_to_entry(_, _, 1))
+    :clear => _ = tx.clear(Range<Int>.between(key, key + 1))
+    :clear_all => _ = tx.clear(all)
+  }
+}
+
+// Whether each step's branch holds the later steps' branches, and if so, when it makes its calls.
+type Nesting = apart | going_in | coming_out | innermost
+
+// Each step makes some calls and disposes of its key, and has a branch that's given up.
+data Plan {
+  calls: List<Call>,
+  branch_calls: List<Call>,
+  nesting: Nesting,
+  branches_last: Bool,  // Whether the steps all come before the first branch.
+}
+
+fn Plan.draw(edit rng: random.Rng) -> Plan {
+  Plan {
+    calls: draw_calls(edit rng) + [if rng.below(2) == 0 { Call.remove } else { :clear }],
+    branch_calls: draw_calls(edit rng) + [Call.clear_all] + draw_calls(edit rng),
+    nesting: Nesting.all[rng.below(Nesting.all.size)],
+    branches_last: rng.below(2) == 0,
+  }
+}
+
+fn draw_calls(edit rng: random.Rng) -> List<Call> {
+  List.filled_by(rng.below(3), _ => Call.all[rng.below(Call.all.size)])
+}
+
+fn Plan.follow(self, edit tx: Tx) {
+  if @branches_last {
+    for key in 0..step_count { make_all(edit tx, @calls, key) }
+  }
+
+  @take_steps(edit tx, 0)
+}
+
+// allow(may-not-terminate): each call is one step nearer to the last.
+fn Plan.take_steps(self, edit tx: Tx, step: Int) {
+  if step == step_count { return }
+  if not @branches_last { make_all(edit tx, @calls, step) }
+
+  key = if @branches_last { step_count - 1 } else { step }
+  give_up(edit tx, branch => {
+    if @nesting is :apart | :going_in { make_all(edit branch, @branch_calls, key) }
+    if @nesting is not :apart { @take_steps(edit branch, step + 1) }
+    if @nesting is :coming_out or (@nesting is :innermost and step == step_count - 1) {
+      make_all(edit branch, @branch_calls, key)
+    }
+  })
+
+  if @nesting is :apart { @take_steps(edit tx, step + 1) }
+}
+
+fn make_all(edit tx: Tx, calls: [Call], key: Int) {
+  for call in calls { call.make(edit tx, key) }
+}
+
+// However a transaction arranges its branches, checking it takes about as long as the calls did,
+// whether that's in its own commit or, once it waits, in another's.
+fn check_drawn_plans() {
+  var rng = random.new(1)
+  for _ in 0..100 {
+    plan = Plan.draw(edit rng)
+    change = Change.all[rng.below(Change.all.size)]
+    start = ones(if change is :added { 0 } else { step_count })
+    expect_alike("checking {plan}, with each key {change.name}", () => {
+      var store = copy start, tx = store.begin(), sleeper = store.begin(), other = store.begin()
+      plan.follow(edit sleeper)
+      _ = store.wait(sleeper) catch conflict { panic("no job has a conflict, but {conflict}") }
+      calls = time(() => {
+        plan.follow(edit tx)
+        other.put(-1, 2)
+        if change is :removed {
+          remove_all(edit other, step_count)
+        } else {
+          put_all(edit other, step_count, 2)
+        }
+      })
+
+      began = cpu_time()
+      commit(edit store, other)
+      waking = cpu_time() - began
+      (calls, max(waking, time(() => store.check(tx) catch _ {})))
+    })
+  }
+}
+
 // Keys, transactions and waiters come and go, while the store never holds more than one of each.
 fn churn() {
   var store = Numbers.new()
@@ -638,6 +740,7 @@ fn main() {
   check_refused_clears()
   check_given_up_clears()
   check_nested_branches()
+  check_drawn_plans()
   check_waiters(small)
   check_long_waiters(large)
   expect_alike(
