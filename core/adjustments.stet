@@ -12,19 +12,6 @@ pub unique type Adjustment<K: Key + Ordered + Copy + Owned, V: Copy + Owned> =
   | key(K, fn(read V?) -> Verdict<V>)
   | range(Range<K>, fn(K, V) -> Verdict<V>)
 
-// A transaction's adjustments. Each links to those before it, so that a branch can copy them all in
-// constant time.
-pub type Adjustments<K: Key + Ordered + Copy + Owned, V: Copy + Owned> {
-  latest: Frozen<Link<K, V>>?,
-  pub readonly size: Int,
-}
-  claim @size == @all().size
-
-pub type Link<K: Key + Ordered + Copy + Owned, V: Copy + Owned> {
-  earlier: Adjustments<K, V>,
-  pub readonly adjustment: Adjustment<K, V>,
-}
-
 // The keys that the rule has to be run for.
 pub fn Adjustment.keys_in(self, snapshot: Snapshot<K, V>) -> List<K> {
   claim is_ascending(result)
@@ -82,47 +69,7 @@ pub fn as_write<V: Copy + Owned>(take verdict: Verdict<V>) -> Frozen<V>?? {
   }
 }
 
-pub fn Adjustments.new() -> Adjustments<K, V> {
-  claim result.all().is_empty()
-
-  Adjustments { latest: none, size: 0 }
-}
-
-pub fn Adjustments.push(edit self, take adjustment: Adjustment<K, V>) {
-  claim identical(@all(), (old self).all() + [old adjustment])
-
-  earlier = replace(edit self, Adjustments.new())
-  @size = earlier.size + 1
-  @latest = Frozen.of(Link { earlier, adjustment })
-}
-
-// Shares all but the first `count`, oldest first.
-pub fn Adjustments.after(self, count: Int) -> List<Frozen<Link<K, V>>> {
-  proved require 0 <= count <= @size
-  claim result.size == @size - count
-  claim every at, link in result { identical(link.adjustment, @all()[count + at]) }
-
-  var found = List<Frozen<Link<K, V>>>(), rest = copy self
-  while rest.size > count and rest.latest is some(link) {
-    invariant count <= rest.size == @size - found.size
-    invariant identical(rest.all(), @all()[..rest.size])
-    invariant every at, each in found { identical(each.adjustment, @all()[@size - 1 - at]) }
-    decreases rest.all().size
-
-    found.push(link)
-    rest = link.earlier
-  }
-
-  found.reverse()
-  found
-}
-
 // The claims above are written in terms of these definitions.
-
-pub spec fn Adjustments.all(self) -> List<Adjustment<K, V>> {
-  link = @latest else return []
-  link.earlier.all() + [link.adjustment]
-}
 
 pub spec fn Adjustment.applies_to(self, key: K, value: V?) -> Bool {
   match self {

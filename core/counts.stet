@@ -7,10 +7,11 @@
 // A rule may have been given an earlier clear's count. So it's only run once each clear before it
 // has been checked against all of the keys that were touched.
 
-import ./adjustments { Adjustment, Adjustments, value_after }
+import ./adjustments { Adjustment, value_after }
 import ./draft { Draft }
 import ./range { Part, Range, divided, is_in_any, merged }
 import ./snapshot { Snapshot }
+import ./trail { Trail }
 import ./tree { Tree }
 import ./waiters { is_ascending }
 
@@ -36,7 +37,7 @@ pub type Counts<K: Key + Ordered + Copy + Owned, V: Copy + Owned> {
 data Checkpoint<K: Key + Ordered + Copy + Owned, V: Copy + Owned> {
   cleared: Range<K>?,
   writes: Tree<K, Frozen<V>?>,  // At least those that this clear and its new adjustments cover.
-  adjustments: Adjustments<K, V>,
+  adjustments: Trail<Adjustment<K, V>>,
   previous: Size?,  // The one before this, skipping branches that were given up.
 }
 
@@ -90,7 +91,7 @@ fn Counts.writes_to_keep(self, draft: Draft<K, V>, cleared: Range<K>?) -> Tree<K
   previous = @checkpoints[draft.checkpoint else return draft.writes]
   if cleared is some(range) and draft.writes.has_any(range) { return draft.writes }
   links = draft.adjustments.after(previous.adjustments.size)
-  if links.any(link => draft.writes.has_any(link.adjustment.span())) { return draft.writes }
+  if links.any(link => draft.writes.has_any(link.item.span())) { return draft.writes }
   previous.writes
 }
 
@@ -269,9 +270,9 @@ fn Counts.replay(self, at_start: Suspects<K, V>, unfinished: Size?) -> Miscount<
       )
 
       if unfinished is some(last) and at > last {
-        suspects.let_go(link.adjustment.span())
+        suspects.let_go(link.item.span())
       } else {
-        suspects.adjust(link.adjustment, checkpoint.writes)
+        suspects.adjust(link.item, checkpoint.writes)
       }
     }
 
@@ -408,7 +409,7 @@ spec fn Counts.extends(self, earlier: Counts<K, V>) -> Bool {
 spec fn Checkpoint.leads_to(
   self,
   writes: Tree<K, Frozen<V>?>,
-  adjustments: Adjustments<K, V>,
+  adjustments: Trail<Adjustment<K, V>>,
 ) -> Bool {
   @adjustments.size <= adjustments.size
     and identical(@adjustments.all(), adjustments.all()[..@adjustments.size])

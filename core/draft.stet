@@ -1,9 +1,10 @@
 // A transaction's writes and adjustments, on top of the snapshot that it began with. A copy takes
 // constant time.
 
-import ./adjustments { Adjustment, Adjustments, as_write, is_changed, value_after }
+import ./adjustments { Adjustment, as_write, is_changed, value_after }
 import ./range { Range }
 import ./snapshot { Snapshot }
+import ./trail { Trail }
 import ./tree { Tree }
 import ./waiters { is_ascending }
 
@@ -16,7 +17,7 @@ pub type Draft<K: Key + Ordered + Copy + Owned, V: Copy + Owned> {
   pub readonly base: Snapshot<K, V>,
   pub readonly view: Snapshot<K, V>,
   pub readonly writes: Tree<K, Frozen<V>?>,
-  pub readonly adjustments: Adjustments<K, V>,
+  pub readonly adjustments: Trail<Adjustment<K, V>>,
   pub readonly checkpoint: Size? = none,  // Its latest, in its transaction's Counts.
 }
   claim every key: K {
@@ -24,7 +25,7 @@ pub type Draft<K: Key + Ordered + Copy + Owned, V: Copy + Owned> {
   }
 
 pub fn Draft.new(base: Snapshot<K, V>) -> Draft<K, V> {
-  Draft { base, view: base, writes: Tree.new(), adjustments: Adjustments.new() }
+  Draft { base, view: base, writes: Tree.new(), adjustments: Trail.new() }
 }
 
 pub fn Draft.set_checkpoint(edit self, at: Size) { @checkpoint = at }
@@ -109,7 +110,7 @@ fn Draft.writes_for(self, target: Snapshot<K, V>) -> Tree<K, Frozen<V>?> {
   for done, link in @adjustments.after(0) {
     invariant every each: K { @has_replayed(all[..done], each, target, adjusted, writes) }
 
-    keys = link.adjustment.keys_in(adjusted)
+    keys = link.item.keys_in(adjusted)
     for at, key in keys {
       invariant every each: K {
         @has_replayed(
@@ -127,7 +128,7 @@ fn Draft.writes_for(self, target: Snapshot<K, V>) -> Tree<K, Frozen<V>?> {
         continue
       }
 
-      value = as_write(link.adjustment.verdict(key, adjusted.get(key))) else continue
+      value = as_write(link.item.verdict(key, adjusted.get(key))) else continue
       _ = adjusted.write(key, value, tag: 0)
       writes.put(key, value)
     }
