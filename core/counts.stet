@@ -24,7 +24,9 @@ pub type Counts<K: Key + Ordered + Copy + Owned, V: Copy + Owned> {
 }
   claim every at, checkpoint in @checkpoints {
     if checkpoint.previous is some(previous) {
-      previous < at and @checkpoints[previous].leads_to(checkpoint.writes, checkpoint.adjustments)
+      previous < at and checkpoint.carries_on_from(@checkpoints[previous])
+    } else {
+      checkpoint.adds_to([])
     }
   }
   claim every checkpoint in @checkpoints {
@@ -36,9 +38,11 @@ pub type Counts<K: Key + Ordered + Copy + Owned, V: Copy + Owned> {
 
 data Checkpoint<K: Key + Ordered + Copy + Owned, V: Copy + Owned> {
   cleared: Range<K>?,
-  writes: Tree<K, Frozen<V>?>,  // At least those that this clear and its new adjustments cover.
+  previous: Size?,         // The one before this, skipping branches that were given up.
+  newly_written: List<K>,  // Since that one, in ascending order.
+  written_count: Int,
+  written: ProofOnly<List<K>>,
   adjustments: Trail<Adjustment<K, V>>,
-  previous: Size?,  // The one before this, skipping branches that were given up.
 }
 
 // A key that a clear would count differently, and that clear's range.
@@ -76,23 +80,21 @@ pub fn Counts.record(edit self, edit draft: Draft<K, V>, take cleared: Range<K>?
   }
 
   previous = draft.checkpoint
-  writes = @writes_to_keep(draft, cleared)
+  known = if previous is some(at) { @checkpoints[at].written_count } else { 0 }
+  var newly_written = draft.written.after(known).map(link => link.item)
+  newly_written.sort()
+
   draft.set_checkpoint(@checkpoints.size)
   if cleared is some(range) { @ranges.push(range) }
   if draft.adjustments.size > 0 { @has_rules = true }
-  @checkpoints.push(Checkpoint { cleared, writes, adjustments: draft.adjustments, previous })
-}
-
-// Each version of the writes that's kept holds on to a path through their tree. So a checkpoint
-// shares the previous one's, unless its range or its new adjustments cover a written key.
-fn Counts.writes_to_keep(self, draft: Draft<K, V>, cleared: Range<K>?) -> Tree<K, Frozen<V>?> {
-  proved require @leads_to(draft)
-
-  previous = @checkpoints[draft.checkpoint else return draft.writes]
-  if cleared is some(range) and draft.writes.has_any(range) { return draft.writes }
-  links = draft.adjustments.after(previous.adjustments.size)
-  if links.any(link => draft.writes.has_any(link.item.span())) { return draft.writes }
-  previous.writes
+  @checkpoints.push(Checkpoint {
+    cleared,
+    previous,
+    newly_written,
+    written_count: draft.written.size,
+    written: proof_only(draft.written.all()),
+    adjustments: draft.adjustments,
+  })
 }
 
 // The same counts, with ranges that overlap or meet joined into one.
@@ -253,7 +255,11 @@ fn Counts.replay(self, at_start: Suspects<K, V>, unfinished: Size?) -> Miscount<
   for at, checkpoint in @checkpoints {
     invariant at_checkpoints.size == at
     invariant every i in 0..at {
-      at_checkpoints[i].follows(at_start, @checkpoints[i].adjustments.all(), @checkpoints[i].writes)
+      at_checkpoints[i].follows(
+        at_start,
+        @checkpoints[i].adjustments.all(),
+        @checkpoints[i].written,
+      )
     }
 
     var suspects = at_start, done = 0
@@ -262,24 +268,23 @@ fn Counts.replay(self, at_start: Suspects<K, V>, unfinished: Size?) -> Miscount<
       done = @checkpoints[previous].adjustments.size
     }
 
+    suspects.dismiss(checkpoint.newly_written)
     for step, link in checkpoint.adjustments.after(done) {
       invariant suspects.follows(
         at_start,
         checkpoint.adjustments.all()[..done + step],
-        checkpoint.writes,
+        checkpoint.written,
       )
 
       if unfinished is some(last) and at > last {
         suspects.let_go(link.item.span())
       } else {
-        suspects.adjust(link.item, checkpoint.writes)
+        suspects.adjust(link.item)
       }
     }
 
-    if checkpoint.cleared is some(cleared) {
-      if suspects.clear(cleared, checkpoint.writes) is some(key) {
-        return Miscount { key, cleared }
-      }
+    if checkpoint.cleared is some(cleared) and suspects.split_in(cleared) is some(key) {
+      return Miscount { key, cleared }
     }
 
     at_checkpoints.push(suspects)
@@ -290,9 +295,33 @@ fn Counts.replay(self, at_start: Suspects<K, V>, unfinished: Size?) -> Miscount<
 
 fn Versions.count_differently(self) -> Bool { (@before is none) != (@after is none) }
 
-// Runs a rule on both versions of its keys. A key that has been written is no longer a suspect.
-fn Suspects.adjust(edit self, adjustment: Adjustment<K, V>, writes: Tree<K, Frozen<V>?>) {
-  claim every key: K { @has_adjusted(old self, key, adjustment, writes) }
+// A key that has been written is no longer a suspect. This goes through whichever are fewer.
+fn Suspects.dismiss(edit self, written: [K]) {
+  proved require written.is_sorted()
+  claim every key: K {
+    if written.has(key) {
+      not @keys.holds(key)
+    } else {
+      identical(@keys.lookup(key), (old @keys).lookup(key))
+    }
+  }
+
+  suspects = @keys.scan(Range {}, limit: written.size)
+  if suspects.size == written.size {
+    for key in written {
+      if @keys.has(key) { @keys.remove(key) }
+    }
+  } else {
+    for suspect in suspects {
+      at = written.partition_point(key => key < suspect.key)
+      if at < written.size and written[at] == suspect.key { @keys.remove(suspect.key) }
+    }
+  }
+}
+
+// Runs a rule on both versions of its keys.
+fn Suspects.adjust(edit self, adjustment: Adjustment<K, V>) {
+  claim every key: K { @has_adjusted(old self, key, adjustment) }
 
   suspects = @keys.scan(adjustment.span())
   for at, suspect in suspects {
@@ -300,16 +329,11 @@ fn Suspects.adjust(edit self, adjustment: Adjustment<K, V>, writes: Tree<K, Froz
       if suspects[at..].any(later => later.key == each) {
         identical(@keys.lookup(each), (old @keys).lookup(each))
       } else {
-        @has_adjusted(old self, each, adjustment, writes)
+        @has_adjusted(old self, each, adjustment)
       }
     }
 
     key = suspect.key
-    if writes.has(key) {
-      @keys.remove(key)
-      continue
-    }
-
     before = adjustment.apply(key, suspect.value.before)
     after = adjustment.apply(key, suspect.value.after)
     if before is none and after is none {
@@ -333,29 +357,16 @@ fn Suspects.let_go(edit self, range: Range<K>) {
 }
 
 // Returns a key that a clear would find in just one of its versions.
-fn Suspects.clear(edit self, range: Range<K>, writes: Tree<K, Frozen<V>?>) -> K? {
+fn Suspects.split_in(self, range: Range<K>) -> K? {
   claim if result is some(key) {
-    range.has(key) and (old self).is_split(key, writes)
+    range.has(key) and @is_split(key)
   } else {
     every key: K {
-      if range.has(key) { not (old self).is_split(key, writes) }
+      if range.has(key) { not @is_split(key) }
     }
   }
 
-  claim every key: K {
-    identical(@keys.lookup(key), (old @keys).lookup(key))
-      or (writes.holds(key) and not @keys.holds(key))
-  }
-
-  for suspect in @keys.scan(range) {
-    if writes.has(suspect.key) {
-      @keys.remove(suspect.key)
-    } else if suspect.value.count_differently() {
-      return suspect.key
-    }
-  }
-
-  none
+  @keys.scan(range).first_where(suspect => suspect.value.count_differently())?.key
 }
 
 // The claims above are written in terms of these definitions.
@@ -396,9 +407,7 @@ spec fn Counts.is_explained(
 
 // Whether the draft carries on from the checkpoint that it names.
 pub spec fn Counts.leads_to(self, draft: Draft<K, V>) -> Bool {
-  if draft.checkpoint is some(at) {
-    at < @checkpoints.size and @checkpoints[at].leads_to(draft.writes, draft.adjustments)
-  }
+  if draft.checkpoint is some(at) { at < @checkpoints.size and @checkpoints[at].leads_to(draft) }
 }
 
 spec fn Counts.extends(self, earlier: Counts<K, V>) -> Bool {
@@ -406,16 +415,18 @@ spec fn Counts.extends(self, earlier: Counts<K, V>) -> Bool {
     and every at, checkpoint in earlier.checkpoints { identical(@checkpoints[at], checkpoint) }
 }
 
-spec fn Checkpoint.leads_to(
-  self,
-  writes: Tree<K, Frozen<V>?>,
-  adjustments: Trail<Adjustment<K, V>>,
-) -> Bool {
-  @adjustments.size <= adjustments.size
-    and identical(@adjustments.all(), adjustments.all()[..@adjustments.size])
-    and every key: K {
-      if @writes.holds(key) { writes.holds(key) }
-    }
+spec fn Checkpoint.leads_to(self, draft: Draft<K, V>) -> Bool {
+  draft.written.extends(@written) and draft.adjustments.extends(@adjustments.all())
+}
+
+spec fn Checkpoint.carries_on_from(self, previous: Checkpoint<K, V>) -> Bool {
+  @adds_to(previous.written) and @adjustments.extends(previous.adjustments.all())
+}
+
+spec fn Checkpoint.adds_to(self, earlier: [K]) -> Bool {
+  @written_count == @written.size and @newly_written.is_sorted() and every key: K {
+    @written.has(key) == (earlier.has(key) or @newly_written.has(key))
+  }
 }
 
 spec fn Checkpoint.covers(self, key: K) -> Bool { @cleared is some(range) and range.has(key) }
@@ -423,7 +434,7 @@ spec fn Checkpoint.covers(self, key: K) -> Bool { @cleared is some(range) and ra
 spec fn Checkpoint.tells_apart(self, key: K, first: V?, second: V?) -> Bool {
   all = @adjustments.all()
   @covers(key)
-    and not @writes.holds(key)
+    and not @written.has(key)
     and (value_after(all, key, first) is none) != (value_after(all, key, second) is none)
 }
 
@@ -432,22 +443,21 @@ spec fn Checkpoint.convicts(self, key: K, at_start: Suspects<K, V>) -> Bool {
     and @tells_apart(key, start.before?.value, start.after?.value)
 }
 
-// Whether these are what the adjustments make of the first suspects. One is only let go if it has
-// been written, or its versions have become the same.
+// Whether these are what the adjustments make of the first suspects, less those that have been
+// written. Another is only missing if its versions have become the same.
 spec fn Suspects.follows(
   self,
   at_start: Suspects<K, V>,
   done: [Adjustment<K, V>],
-  writes: Tree<K, Frozen<V>?>,
+  written: [K],
 ) -> Bool {
   every key: K {
-    if at_start.keys.lookup(key) is some(start) {
-      writes.holds(key)
-        or @stands_for(
-          key,
-          value_after(done, key, start.before?.value),
-          value_after(done, key, start.after?.value),
-        )
+    if at_start.keys.lookup(key) is some(start) and not written.has(key) {
+      @stands_for(
+        key,
+        value_after(done, key, start.before?.value),
+        value_after(done, key, start.after?.value),
+      )
     } else {
       not @keys.holds(key)
     }
@@ -459,15 +469,13 @@ spec fn Suspects.has_adjusted(
   earlier: Suspects<K, V>,
   key: K,
   adjustment: Adjustment<K, V>,
-  writes: Tree<K, Frozen<V>?>,
 ) -> Bool {
   was = earlier.keys.lookup(key) else return not @keys.holds(key)
-  writes.holds(key)
-    or @stands_for(
-      key,
-      adjustment.value_after(key, was.before?.value),
-      adjustment.value_after(key, was.after?.value),
-    )
+  @stands_for(
+    key,
+    adjustment.value_after(key, was.before?.value),
+    adjustment.value_after(key, was.after?.value),
+  )
 }
 
 spec fn Suspects.stands_for(self, key: K, before: V?, after: V?) -> Bool {
@@ -475,6 +483,6 @@ spec fn Suspects.stands_for(self, key: K, before: V?, after: V?) -> Bool {
   identical(versions.before?.value, before) and identical(versions.after?.value, after)
 }
 
-spec fn Suspects.is_split(self, key: K, writes: Tree<K, Frozen<V>?>) -> Bool {
-  not writes.holds(key) and @keys.lookup(key) is some(versions) and versions.count_differently()
+spec fn Suspects.is_split(self, key: K) -> Bool {
+  @keys.lookup(key) is some(versions) and versions.count_differently()
 }

@@ -47,3 +47,7 @@ pub spec fn Trail.all(self) -> List<T> {
   link = @latest else return []
   link.earlier.all() + [link.item]
 }
+
+pub spec fn Trail.extends(self, start: [T]) -> Bool {
+  start.size <= @size and identical(start, @all()[..start.size])
+}

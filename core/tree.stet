@@ -41,12 +41,6 @@ pub fn Tree.has(self, key: K) -> Bool {
   @get(key) is not none
 }
 
-pub fn Tree.has_any(self, range: Range<K>) -> Bool {
-  claim result == any key: K { range.has(key) and @holds(key) }
-
-  not @scan(range, limit: 1).is_empty()
-}
-
 // allow(deep-input): a tree is balanced, so even 2^40 keys are under 60 levels deep.
 pub fn Tree.put(edit self, take key: K, take value: T) {
   claim every other: K {
