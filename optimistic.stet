@@ -71,7 +71,10 @@ pub unique type Transaction<K: Key + Ordered + Copy + Owned, V: Copy + Owned> {
   before_branches: List<Draft<K, V>> = [],
 }
   claim @counts.leads_to(@draft)
-  claim every earlier in @before_branches { @counts.leads_to(earlier) }
+  claim every earlier in @before_branches { earlier.leads_to(@draft) }
+  claim every j in 0..@before_branches.size {
+    every i in 0..j { @before_branches[i].leads_to(@before_branches[j]) }
+  }
 
 // The range of the texts that start with `prefix`.
 pub fn with_prefix(prefix: Str) -> Range<Text> { range.with_prefix(prefix) }
@@ -363,7 +366,8 @@ pub fn Transaction.clear(edit self, keys: Range<K>) -> Size {
     }
   }
 
-  @counts.record(edit @draft, keys)
+  @counts.record_branches(@before_branches, @draft)
+  @counts.record(@draft, keys)
   @draft.clear(keys)
 }
 
@@ -405,15 +409,14 @@ fn Transaction.leave_branch(edit self, depth: Int) -> Draft<K, V> {
   @before_branches.remove(depth - 1)
 }
 
-// If the branch cleared, this leaves a checkpoint for later clears to carry on from. Otherwise each
-// branch that's given up would have the same earlier adjustments replayed for it.
 fn Transaction.go_back_to(edit self, take earlier: Draft<K, V>) {
-  proved require @counts.leads_to(earlier)
-  claim @draft.has_same_changes(old earlier)
+  proved require earlier.leads_to(@draft)
+  proved require every outer in @before_branches { outer.leads_to(earlier) }
+  claim identical(@draft, old earlier)
   claim identical(@reads, old @reads) and @is_in_same_branches(old self)
   claim @counts.is_like(old @counts)
 
-  if earlier.checkpoint != @draft.checkpoint { @counts.record(edit earlier, none) }
+  @counts.go_back_to(earlier, @draft)
   @draft = earlier
 }
 
@@ -494,7 +497,7 @@ pub spec fn Transaction.has_same_start(self, other: Transaction<K, V>) -> Bool {
 }
 
 pub spec fn Transaction.has_same_draft(self, other: Transaction<K, V>) -> Bool {
-  @draft.has_same_changes(other.draft)
+  identical(@draft, other.draft)
 }
 
 pub spec fn Transaction.is_in_same_branches(self, other: Transaction<K, V>) -> Bool {

@@ -19,9 +19,11 @@ const growth = 16  // How many times as large each sample of the touched keys is
 
 pub type Counts<K: Key + Ordered + Copy + Owned, V: Copy + Owned> {
   checkpoints: List<Checkpoint<K, V>>,
+  latest: Size?,           // The one that the draft carries on from.
   ranges: List<Range<K>>,  // All that were cleared.
   has_rules: Bool,         // Whether any checkpoint has an adjustment.
 }
+  claim if @latest is some(at) { at < @checkpoints.size }
   claim every at, checkpoint in @checkpoints {
     if checkpoint.previous is some(previous) {
       previous < at and checkpoint.carries_on_from(@checkpoints[previous])
@@ -36,6 +38,7 @@ pub type Counts<K: Key + Ordered + Copy + Owned, V: Copy + Owned> {
   }
   claim @has_rules or every checkpoint in @checkpoints { checkpoint.adjustments.size == 0 }
 
+// A draft as a clear found it, or as a branch around that clear did.
 data Checkpoint<K: Key + Ordered + Copy + Owned, V: Copy + Owned> {
   cleared: Range<K>?,
   previous: Size?,         // The one before this, skipping branches that were given up.
@@ -43,6 +46,7 @@ data Checkpoint<K: Key + Ordered + Copy + Owned, V: Copy + Owned> {
   written_count: Int,
   written: ProofOnly<List<K>>,
   adjustments: Trail<Adjustment<K, V>>,
+  is_fork: Bool = false,  // Whether it's the previous one of several.
 }
 
 // A key that a clear would count differently, and that clear's range.
@@ -54,14 +58,51 @@ data Versions<V: Copy + Owned> { before: Frozen<V>?, after: Frozen<V>? }
 // The touched keys that could still be counted differently.
 type Suspects<K: Key + Ordered + Copy + Owned, V: Copy + Owned> { keys: Tree<K, Versions<V>> }
 
-pub fn Counts.new() -> Counts<K, V> { Counts { checkpoints: [], ranges: [], has_rules: false } }
+pub fn Counts.new() -> Counts<K, V> {
+  Counts { checkpoints: [], latest: none, ranges: [], has_rules: false }
+}
 
 pub fn Counts.is_empty(self) -> Bool { @checkpoints.is_empty() }
 
+// Leaves a checkpoint at the start of each running branch that lacks one. What came before a branch
+// is then followed just once, however many are given up there and however deeply they're nested.
+pub fn Counts.record_branches(edit self, starts: [Draft<K, V>], draft: Draft<K, V>) {
+  proved require @leads_to(draft), every start in starts { start.leads_to(draft) }
+  claim @leads_to(draft) and @is_like(old self)
+  claim every key: K { @covers(key) == (old self).covers(key) }
+
+  first = (starts.find_last_where(start => not @is_behind(start)) else -1) + 1
+  for start in starts[first..] {
+    if @is_behind(start) { @record(start, none) }
+  }
+}
+
+// Whether this draft came after the latest checkpoint, and has changes that it lacks.
+fn Counts.is_behind(self, draft: Draft<K, V>) -> Bool {
+  latest = @checkpoints[@latest else return draft.written.size + draft.adjustments.size > 0]
+  latest.fits_in(draft)
+    and (latest.written_count < draft.written.size
+      or latest.adjustments.size < draft.adjustments.size)
+}
+
+fn Checkpoint.fits_in(self, draft: Draft<K, V>) -> Bool {
+  @written_count <= draft.written.size and @adjustments.size <= draft.adjustments.size
+}
+
+// Carries on from the start of a branch that's been given up. Its checkpoints still count.
+pub fn Counts.go_back_to(edit self, start: Draft<K, V>, draft: Draft<K, V>) {
+  proved require @leads_to(draft), start.leads_to(draft)
+  claim @leads_to(start) and identical(@checkpoints, old @checkpoints)
+
+  while @latest is some(at) and not @checkpoints[at].fits_in(start) {
+    @latest = @checkpoints[at].previous
+  }
+}
+
 // Leaves a checkpoint of a draft, with the range that it's about to clear, if any.
-pub fn Counts.record(edit self, edit draft: Draft<K, V>, take cleared: Range<K>?) {
+pub fn Counts.record(edit self, draft: Draft<K, V>, take cleared: Range<K>?) {
   proved require @leads_to(draft)
-  claim @leads_to(draft) and @extends(old self) and draft.has_same_changes(old draft)
+  claim @leads_to(draft)
   claim every key: K {
     @covers(key) == ((old self).covers(key) or (old cleared is some(range) and range.has(key)))
   }
@@ -79,12 +120,16 @@ pub fn Counts.record(edit self, edit draft: Draft<K, V>, take cleared: Range<K>?
     }
   }
 
-  previous = draft.checkpoint
-  known = if previous is some(at) { @checkpoints[at].written_count } else { 0 }
+  previous = replace(edit @latest, @checkpoints.size)
+  var known = 0
+  if previous is some(at) {
+    known = @checkpoints[at].written_count
+    if at < @checkpoints.size - 1 { @checkpoints[at].is_fork = true }
+  }
+
   var newly_written = draft.written.after(known).map(link => link.item)
   newly_written.sort()
 
-  draft.set_checkpoint(@checkpoints.size)
   if cleared is some(range) { @ranges.push(range) }
   if draft.adjustments.size > 0 { @has_rules = true }
   @checkpoints.push(Checkpoint {
@@ -251,43 +296,35 @@ fn Counts.replay(self, at_start: Suspects<K, V>, unfinished: Size?) -> Miscount<
     }
   }
 
-  var at_checkpoints = List<Suspects<K, V>>()
+  // The suspects as each checkpoint leaves them, and how many adjustments they've been through.
+  var at_checkpoints = List<(Suspects<K, V>, Int)>()
   for at, checkpoint in @checkpoints {
-    invariant at_checkpoints.size == at
-    invariant every i in 0..at {
-      at_checkpoints[i].follows(
-        at_start,
-        @checkpoints[i].adjustments.all(),
-        @checkpoints[i].written,
-      )
-    }
-
-    var suspects = at_start, done = 0
-    if checkpoint.previous is some(previous) {
-      suspects = at_checkpoints[previous]
-      done = @checkpoints[previous].adjustments.size
+    var (suspects, done) = if checkpoint.previous is some(previous) {
+      at_checkpoints[previous]
+    } else {
+      (at_start, 0)
     }
 
     suspects.dismiss(checkpoint.newly_written)
-    for step, link in checkpoint.adjustments.after(done) {
-      invariant suspects.follows(
-        at_start,
-        checkpoint.adjustments.all()[..done + step],
-        checkpoint.written,
-      )
 
-      if unfinished is some(last) and at > last {
-        suspects.let_go(link.item.span())
-      } else {
-        suspects.adjust(link.item)
+    // Otherwise the rules are left to the next checkpoint, by when more keys may have been written.
+    if checkpoint.cleared is not none or checkpoint.is_fork {
+      for link in checkpoint.adjustments.after(done) {
+        if unfinished is some(last) and at > last {
+          suspects.let_go(link.item.span())
+        } else {
+          suspects.adjust(link.item)
+        }
       }
+
+      done = checkpoint.adjustments.size
     }
 
     if checkpoint.cleared is some(cleared) and suspects.split_in(cleared) is some(key) {
       return Miscount { key, cleared }
     }
 
-    at_checkpoints.push(suspects)
+    at_checkpoints.push((suspects, done))
   }
 
   none
@@ -405,14 +442,9 @@ spec fn Counts.is_explained(
   }
 }
 
-// Whether the draft carries on from the checkpoint that it names.
+// Whether the draft carries on from the latest checkpoint.
 pub spec fn Counts.leads_to(self, draft: Draft<K, V>) -> Bool {
-  if draft.checkpoint is some(at) { at < @checkpoints.size and @checkpoints[at].leads_to(draft) }
-}
-
-spec fn Counts.extends(self, earlier: Counts<K, V>) -> Bool {
-  earlier.checkpoints.size <= @checkpoints.size
-    and every at, checkpoint in earlier.checkpoints { identical(@checkpoints[at], checkpoint) }
+  if @latest is some(at) { at < @checkpoints.size and @checkpoints[at].leads_to(draft) }
 }
 
 spec fn Checkpoint.leads_to(self, draft: Draft<K, V>) -> Bool {

@@ -17,7 +17,7 @@ fn miscounts(key: Int, value: Int?) -> Bool {
   draft.write(3, none)
   draft.write(4, Frozen.of(1))
   draft.adjust(:range(Range<Int>.between(5, 8), drop_zero))
-  counts.record(edit draft, Range<Int>.between(1, 10))
+  counts.record(draft, Range<Int>.between(1, 10))
 
   _ = after.write(key, value.map(held => Frozen.of(held)), tag: 0)
   found = counts.miscount(before, after) else return false

@@ -20,7 +20,6 @@ pub type Draft<K: Key + Ordered + Copy + Owned, V: Copy + Owned> {
   // The keys of those writes, in the order that each was first made.
   pub readonly written: Trail<K>,
   pub readonly adjustments: Trail<Adjustment<K, V>>,
-  pub readonly checkpoint: Size? = none,  // Its latest, in its transaction's Counts.
 }
   claim every key: K {
     identical(@view.value_of(key)?.value, @would_leave(key, @base.value_of(key)?.value))
@@ -31,8 +30,6 @@ pub fn Draft.new(base: Snapshot<K, V>) -> Draft<K, V> {
   Draft { base, view: base, writes: Tree.new(), written: Trail.new(), adjustments: Trail.new() }
 }
 
-pub fn Draft.set_checkpoint(edit self, at: Size) { @checkpoint = at }
-
 pub fn Draft.write(edit self, key: K, take value: Frozen<V>?) {
   _ = @view.write(key, value, tag: 0)  // Nothing compares the view's stamps.
   if not @writes.has(key) { @written.push(key) }
@@ -42,7 +39,7 @@ pub fn Draft.write(edit self, key: K, take value: Frozen<V>?) {
 // Removes each entry in the range, and returns how many there were.
 pub fn Draft.clear(edit self, range: Range<K>) -> Size {
   claim identical(@base, old @base) and identical(@adjustments, old @adjustments)
-  claim @checkpoint == old @checkpoint and @written.extends((old @written).all())
+  claim @written.extends((old @written).all())
   claim (old @view).has_count(range, result)
   claim every key: K {
     @has_removed_if(range.has(key) and (old @view).value_of(key) is not none, key, old self)
@@ -59,8 +56,7 @@ pub fn Draft.clear(edit self, range: Range<K>) -> Size {
 }
 
 pub fn Draft.adjust(edit self, take adjustment: Adjustment<K, V>) {
-  claim identical(@base, old @base) and @checkpoint == old @checkpoint
-  claim identical(@written, old @written)
+  claim identical(@base, old @base) and identical(@written, old @written)
   claim identical(@adjustments.all(), (old @adjustments).all() + [old adjustment])
   claim every key: K { @writes.holds(key) == (old @writes).holds(key) }
   claim every key: K {
@@ -207,13 +203,9 @@ pub spec fn Draft.would_write(self, key: K, current: V?) -> Bool {
   @writes.holds(key) or is_changed(@adjustments.all(), key, current)
 }
 
-// Whether they're the same but for their checkpoints.
-pub spec fn Draft.has_same_changes(self, other: Draft<K, V>) -> Bool {
-  identical(@base, other.base)
-    and identical(@view, other.view)
-    and identical(@writes, other.writes)
-    and identical(@written, other.written)
-    and identical(@adjustments, other.adjustments)
+// Whether more writes and adjustments could have made that one of this.
+pub spec fn Draft.leads_to(self, later: Draft<K, V>) -> Bool {
+  later.written.extends(@written.all()) and later.adjustments.extends(@adjustments.all())
 }
 
 spec fn Draft.has_removed_if(self, is_due: Bool, key: K, before: Draft<K, V>) -> Bool {

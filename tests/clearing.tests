@@ -177,6 +177,20 @@ test "checking a count doesn't run a rule on a value that had been replaced or c
   expect contents(store).is_empty()
 }
 
+test "nor does it run a rule on a value that a branch replaced before it cleared" {
+  var store = store_of([(1, 10)]), tx = store.begin()
+  tx.adjust(1, add(_, 1))
+  tx.attempt(branch => {
+    branch.put(1, 0)
+    if each(false, true) { clear_and_give_up(edit branch, 1) }
+    expect branch.clear(digits) == 1
+  })
+
+  _ = commit(edit store, other => other.put(1, Int.max_value()))
+  _ = store.commit(tx)
+  expect contents(store).is_empty()
+}
+
 test "a range's first change gets a clear refused before a rule is run on the others" {
   var store = store_of([(2, 20)]), tx = store.begin()
   for key in 1..=2 { tx.adjust(key, add(_, -1)) }
