@@ -32,8 +32,7 @@ pub fn Draft.new(base: Snapshot<K, V>) -> Draft<K, V> {
 
 pub fn Draft.write(edit self, key: K, take value: Frozen<V>?) {
   _ = @view.write(key, value, tag: 0)  // Nothing compares the view's stamps.
-  if not @writes.has(key) { @written.push(key) }
-  @writes.put(key, value)
+  if @writes.put(key, value) { @written.push(key) }
 }
 
 // Removes each entry in the range, and returns how many there were.

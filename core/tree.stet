@@ -41,8 +41,10 @@ pub fn Tree.has(self, key: K) -> Bool {
   @get(key) is not none
 }
 
+// Returns true if the key is new.
 // allow(deep-input): a tree is balanced, so even 2^40 keys are under 60 levels deep.
-pub fn Tree.put(edit self, take key: K, take value: T) {
+pub fn Tree.put(edit self, take key: K, take value: T) -> ignorable Bool {
+  claim result == not (old self).holds(old key)
   claim every other: K {
     identical(
       @lookup(other),
@@ -55,11 +57,12 @@ pub fn Tree.put(edit self, take key: K, take value: T) {
 
   var (left, entry, right) = @take_parts() else {
     self = joined(Tree.new(), Entry { key, value }, Tree.new())
-    return
+    return true
   }
 
-  if key == entry.key {
+  is_new = if key == entry.key {
     entry.value = value
+    false
   } else if key < entry.key {
     left.put(key, value)
   } else {
@@ -67,6 +70,7 @@ pub fn Tree.put(edit self, take key: K, take value: T) {
   }
 
   self = balanced(left, entry, right)
+  is_new
 }
 
 // allow(deep-input): a tree is balanced, so even 2^40 keys are under 60 levels deep.
