@@ -16,6 +16,8 @@ pub data Stamp { count: Int, tag: Int }
 
 data Row<V: Copy + Owned> { stamp: Stamp, value: Frozen<V> }
 
+const batch_size = 256  // How many of a range's rows are compared at a time.
+
 pub type Snapshot<K: Key + Ordered + Copy + Owned, V: Copy + Owned> {
   rows: Tree<K, Row<V>>,
   write_count: Int,
@@ -103,24 +105,12 @@ pub fn Snapshot.first_change_since(self, earlier: Snapshot<K, V>, range: Range<K
     }
   }
 
-  before = earlier.rows.scan(range)
-  after = @rows.scan(range, before.size + 1)
-  for at, was in before {
-    invariant at <= after.size and every i in 0..at {
-      before[i].key == after[i].key and before[i].value.stamp == after[i].value.stamp
-    }
-
-    now = after.get(at) else return (was.key, :removed)
-    if was.key < now.key { return (was.key, :removed) }
-    if now.key < was.key { return (now.key, :added) }
-    if now.value.stamp != was.value.stamp { return (now.key, :overwritten) }
-  }
-
-  ((try after.get(before.size)).key, :added)
+  key = try @touched_since(earlier, range, limit: 1).pop()
+  (key, @change_since(earlier, key) else panic("a touched key has changed"))
 }
 
 // Returns the first `limit` keys in the range that have been touched since an earlier snapshot, or
-// all of them if there are fewer. It doesn't look at the keys that were added past those.
+// all of them if there are fewer. It hardly looks past those.
 pub fn Snapshot.touched_since(
   self,
   earlier: Snapshot<K, V>,
@@ -133,9 +123,31 @@ pub fn Snapshot.touched_since(
     if range.has(key) and @differs_at(earlier, key) { result.has(key) }
   }
 
-  before = earlier.rows.scan(range)
+  var touched = List<K>(), rest = copy range
+  loop {
+    before = earlier.rows.scan(rest, batch_size)
+    if before.size < batch_size {
+      @add_touched(before, rest, limit, edit touched)
+      return touched
+    }
+
+    last = before[batch_size - 1].key
+    @add_touched(before, rest.up_to(last, :ascending), limit, edit touched)
+    if touched.size == limit { return touched }
+    rest.start = :excluding(last)
+  }
+}
+
+// Compares a range with the rows that it had before, until `limit` touched keys have been found.
+fn Snapshot.add_touched(
+  self,
+  before: [Entry<K, Row<V>>],
+  range: Range<K>,
+  limit: Size,
+  edit touched: List<K>,
+) {
   after = @rows.scan(range, min(before.size + limit, Size.largest()))
-  var touched = List<K>(), was = 0, now = 0
+  var was = 0, now = 0
   while touched.size < limit and (was < before.size or now < after.size) {
     if now == after.size or (was < before.size and before[was].key < after[now].key) {
       touched.push(before[was].key)
@@ -149,8 +161,6 @@ pub fn Snapshot.touched_since(
       now += 1
     }
   }
-
-  touched
 }
 
 // The claims above are written in terms of these definitions.
