@@ -99,7 +99,7 @@ It takes its place in order among the transaction's puts, removes and adjustment
 
 **The count is a read of which keys have an entry.** Other commits may update those entries, but one that adds or removes an entry in the range gets the transaction refused, or wakes it if it's waiting. That holds even if the count was ignored, or its branch was given up. The conflict has the cleared range in `scanned`. Keys that the transaction had already put or removed aren't read.
 
-If the transaction adjusted a key before clearing it, what matters is whether its rules leave an entry there. So after adding to a key, no change to it matters, but after "remove it if it has expired", an update that renews it does. To find out, the rules that were given before a clear are run again on any key in a cleared range that another commit has touched. That happens in `check`, `commit` and `wait`, and while the transaction waits, **in the other commit**. A panic there is like one in the transaction's own commit.
+If the transaction adjusted a key before clearing it, what matters is whether its rules leave an entry there. So after adding to a key, no change to it matters, but after "remove it if it has expired", an update that renews it does. To find out, the rules that were given before a clear are run again on any key in a cleared range that another commit has touched. That happens in `check`, `commit` and `wait`, and while the transaction waits, **in the other commit**. **The rules of a branch that was given up are still run for this,** if it went on to clear. A panic there is like one in the transaction's own commit.
 
 ## Driving a store yourself
 A `Store` is a plain value that never waits, for a program with its own scheduler.
@@ -201,7 +201,7 @@ The proofs leave these out:
 - In `sharing`: committing, retrying, giving up, sleeping, waking and canceling, under simulated orders of tasks and on real cores.
 - That `or_else` doesn't even call its second branch unless the first waits.
 - That a branch which replaces its transaction can't get stale writes committed.
-- What a rule's panic does to a `SharedStore`, and that the commit doesn't run a rule which a put or a remove replaced, or run one on a value that had been cleared. A panic in a rule that's run to check a count isn't tested. Nothing checks that a `Store` is unchanged by one, since no test can reach it afterward.
+- What a rule's panic does to a `SharedStore`, and that the commit doesn't run a rule which a put or a remove replaced, or run one on a value that had been cleared. That a rule which is run to check a count can panic in the other commit, or after its branch was given up. Nothing checks that a `Store` is unchanged by a panic, since no test can reach it afterward.
 - The costs. test/costs.stet fails if a call is ten times as slow in a store, a transaction or a crowd of waiters that's at least a hundred times as large, if adjusting takes ten times as long as putting, if clearing takes ten times as long as scanning and removing, or for a large value as for a small one, if a commit takes ten times as long as its transaction's calls, if many short clears take several times the memory of their store, or if keys and waiters that have gone keep their memory. It doesn't notice a smaller slowdown, and nothing checks the benchmark's figures.
 - The words of a conflict.
 
