@@ -28,7 +28,9 @@ pub type Counts<K: Key + Ordered + Copy + Owned, V: Copy + Owned> {
     if checkpoint.previous is some(previous) {
       previous < at and checkpoint.carries_on_from(@checkpoints[previous])
     } else {
-      checkpoint.adds_to([])
+      every key: K {
+        checkpoint.has_written(key) == checkpoint.newly_written.has(key)
+      }
     }
   }
   claim every checkpoint in @checkpoints {
@@ -39,15 +41,16 @@ pub type Counts<K: Key + Ordered + Copy + Owned, V: Copy + Owned> {
   claim @has_rules or every checkpoint in @checkpoints { checkpoint.adjustments.size == 0 }
 
 // A draft as a clear found it, or as a branch around that clear did.
-data Checkpoint<K: Key + Ordered + Copy + Owned, V: Copy + Owned> {
+type Checkpoint<K: Key + Ordered + Copy + Owned, V: Copy + Owned> {
   cleared: Range<K>?,
   previous: Size?,         // The one before this, skipping branches that were given up.
   newly_written: List<K>,  // Since that one, in ascending order.
   written_count: Int,
-  written: ProofOnly<List<K>>,
+  written: ProofOnly<Trail<K>>,
   adjustments: Trail<Adjustment<K, V>>,
   is_fork: Bool = false,  // Whether it's the previous one of several.
 }
+  claim @written_count == @written.size and @newly_written.is_sorted()
 
 // A key that a clear would count differently, and that clear's range.
 pub data Miscount<K: Key + Ordered + Copy + Owned> { key: K, cleared: Range<K> }
@@ -95,6 +98,8 @@ pub fn Counts.go_back_to(edit self, start: Draft<K, V>, draft: Draft<K, V>) {
   claim @leads_to(start) and identical(@checkpoints, old @checkpoints)
 
   while @latest is some(at) and not @checkpoints[at].fits_in(start) {
+    invariant identical(@checkpoints, old @checkpoints) and @leads_to(draft)
+
     @latest = @checkpoints[at].previous
   }
 }
@@ -120,26 +125,26 @@ pub fn Counts.record(edit self, draft: Draft<K, V>, take cleared: Range<K>?) {
     }
   }
 
-  previous = replace(edit @latest, @checkpoints.size)
-  var known = 0
+  previous = @latest
+  known = if previous is some(at) { @checkpoints[at].written_count } else { 0 }
+  checkpoint = Checkpoint {
+    cleared,
+    previous,
+    newly_written: draft.written_after(known),
+    written_count: draft.written.size,
+    written: proof_only(draft.written),
+    adjustments: draft.adjustments,
+  }
+
   if previous is some(at) {
-    known = @checkpoints[at].written_count
+    prove checkpoint.carries_on_from(@checkpoints[at])
     if at < @checkpoints.size - 1 { @checkpoints[at].is_fork = true }
   }
 
-  var newly_written = draft.written.after(known).map(link => link.item)
-  newly_written.sort()
-
   if cleared is some(range) { @ranges.push(range) }
   if draft.adjustments.size > 0 { @has_rules = true }
-  @checkpoints.push(Checkpoint {
-    cleared,
-    previous,
-    newly_written,
-    written_count: draft.written.size,
-    written: proof_only(draft.written.all()),
-    adjustments: draft.adjustments,
-  })
+  @latest = @checkpoints.size
+  @checkpoints.push(checkpoint)
 }
 
 // The same counts, with ranges that overlap or meet joined into one.
@@ -168,6 +173,40 @@ pub fn Counts.miscount(self, before: Snapshot<K, V>, after: Snapshot<K, V>) -> M
   if @miscount_in_samples(firsts, before, after) is some(found) { return found }
 
   @miscount_among(ranges.flat_map(range => after.touched_since(before, range)), before, after)
+}
+
+// Likewise, for one commit that touched these keys.
+pub fn Counts.miscount_from(
+  self,
+  touched: [K],
+  before: Snapshot<K, V>,
+  after: Snapshot<K, V>,
+) -> Miscount<K>? {
+  proved require is_ascending(touched)
+  claim if result is some(found) {
+    touched.has(found.key) and @is_explained(found, before, after)
+  } else {
+    every key in touched { not @miscounts(key, before, after) }
+  }
+
+  inside = keys_inside(@ranges, touched)
+  if inside.is_empty() { return none }
+  @miscount_among(inside, before, after)
+}
+
+fn keys_inside<K: Key + Ordered + Copy + Owned>(ranges: [Range<K>], keys: [K]) -> List<K> {
+  proved require is_ascending(keys)
+  claim every key: K {
+    result.has(key) == (keys.has(key) and is_in_any(key, ranges))
+  }
+
+  var inside = List<K>()
+  for range in ranges {
+    rest = keys[keys.partition_point(key => not range.starts_by(key))..]
+    inside.extend(rest[..rest.partition_point(key => range.extends_to(key))])
+  }
+
+  inside
 }
 
 // A few keys usually settle it, however many have been touched. This tries each range's first, and
@@ -213,40 +252,6 @@ fn touched_in<K: Key + Ordered + Copy + Owned, V: Copy + Owned>(
   }
 
   touched
-}
-
-// Likewise, for one commit that touched these keys.
-pub fn Counts.miscount_from(
-  self,
-  touched: [K],
-  before: Snapshot<K, V>,
-  after: Snapshot<K, V>,
-) -> Miscount<K>? {
-  proved require is_ascending(touched)
-  claim if result is some(found) {
-    touched.has(found.key) and @is_explained(found, before, after)
-  } else {
-    every key in touched { not @miscounts(key, before, after) }
-  }
-
-  inside = keys_inside(@ranges, touched)
-  if inside.is_empty() { return none }
-  @miscount_among(inside, before, after)
-}
-
-fn keys_inside<K: Key + Ordered + Copy + Owned>(ranges: [Range<K>], keys: [K]) -> List<K> {
-  proved require is_ascending(keys)
-  claim every key: K {
-    result.has(key) == (keys.has(key) and is_in_any(key, ranges))
-  }
-
-  var inside = List<K>()
-  for range in ranges {
-    rest = keys[keys.partition_point(key => not range.starts_by(key))..]
-    inside.extend(rest[..rest.partition_point(key => range.extends_to(key))])
-  }
-
-  inside
 }
 
 // If these aren't all of the touched keys, `unfinished` is the first checkpoint whose clear may
@@ -299,6 +304,16 @@ fn Counts.replay(self, at_start: Suspects<K, V>, unfinished: Size?) -> Miscount<
   // The suspects as each checkpoint leaves them, and how many adjustments they've been through.
   var at_checkpoints = List<(Suspects<K, V>, Int)>()
   for at, checkpoint in @checkpoints {
+    invariant at_checkpoints.size == at
+    invariant every i in 0..at {
+      at_checkpoints[i].0.follows(
+        at_start,
+        @checkpoints[i],
+        at_checkpoints[i].1,
+        unfinished is none,
+      )
+    }
+
     var (suspects, done) = if checkpoint.previous is some(previous) {
       at_checkpoints[previous]
     } else {
@@ -307,9 +322,12 @@ fn Counts.replay(self, at_start: Suspects<K, V>, unfinished: Size?) -> Miscount<
 
     suspects.dismiss(checkpoint.newly_written)
 
-    // Otherwise the rules are left to the next checkpoint, by when more keys may have been written.
+    // A branch's start leaves its rules to the next checkpoint if there's only one, so that they
+    // aren't run on a key that has been written by then.
     if checkpoint.cleared is not none or checkpoint.is_fork {
-      for link in checkpoint.adjustments.after(done) {
+      for step, link in checkpoint.adjustments.after(done) {
+        invariant suspects.follows(at_start, checkpoint, done + step, unfinished is none)
+
         if unfinished is some(last) and at > last {
           suspects.let_go(link.item.span())
         } else {
@@ -350,10 +368,17 @@ fn Suspects.dismiss(edit self, written: [K]) {
     }
   } else {
     for suspect in suspects {
-      at = written.partition_point(key => key < suspect.key)
-      if at < written.size and written[at] == suspect.key { @keys.remove(suspect.key) }
+      if is_among(suspect.key, written) { @keys.remove(suspect.key) }
     }
   }
+}
+
+fn is_among<K: Key + Ordered + Copy + Owned>(key: K, sorted: [K]) -> Bool {
+  proved require sorted.is_sorted()
+  claim result == sorted.has(key)
+
+  at = sorted.partition_point(each => each < key)
+  at < sorted.size and sorted[at] == key
 }
 
 // Runs a rule on both versions of its keys.
@@ -381,6 +406,7 @@ fn Suspects.adjust(edit self, adjustment: Adjustment<K, V>) {
   }
 }
 
+// Stops following the keys of a rule that can't safely be run.
 fn Suspects.let_go(edit self, range: Range<K>) {
   claim every key: K {
     if range.has(key) {
@@ -448,25 +474,25 @@ pub spec fn Counts.leads_to(self, draft: Draft<K, V>) -> Bool {
 }
 
 spec fn Checkpoint.leads_to(self, draft: Draft<K, V>) -> Bool {
-  draft.written.extends(@written) and draft.adjustments.extends(@adjustments.all())
+  draft.written.extends(@written) and draft.adjustments.extends(@adjustments)
 }
 
 spec fn Checkpoint.carries_on_from(self, previous: Checkpoint<K, V>) -> Bool {
-  @adds_to(previous.written) and @adjustments.extends(previous.adjustments.all())
+  @written.extends(previous.written)
+    and @adjustments.extends(previous.adjustments)
+    and every key: K {
+      @has_written(key) == (previous.has_written(key) or @newly_written.has(key))
+    }
 }
 
-spec fn Checkpoint.adds_to(self, earlier: [K]) -> Bool {
-  @written_count == @written.size and @newly_written.is_sorted() and every key: K {
-    @written.has(key) == (earlier.has(key) or @newly_written.has(key))
-  }
-}
+spec fn Checkpoint.has_written(self, key: K) -> Bool { @written.all().has(key) }
 
 spec fn Checkpoint.covers(self, key: K) -> Bool { @cleared is some(range) and range.has(key) }
 
 spec fn Checkpoint.tells_apart(self, key: K, first: V?, second: V?) -> Bool {
   all = @adjustments.all()
   @covers(key)
-    and not @written.has(key)
+    and not @has_written(key)
     and (value_after(all, key, first) is none) != (value_after(all, key, second) is none)
 }
 
@@ -475,21 +501,25 @@ spec fn Checkpoint.convicts(self, key: K, at_start: Suspects<K, V>) -> Bool {
     and @tells_apart(key, start.before?.value, start.after?.value)
 }
 
-// Whether these are what the adjustments make of the first suspects, less those that have been
-// written. Another is only missing if its versions have become the same.
+// Whether these are what a checkpoint's first adjustments make of the first suspects, less those
+// that have been written. If they're whole, another is only missing if its versions are the same.
 spec fn Suspects.follows(
   self,
   at_start: Suspects<K, V>,
-  done: [Adjustment<K, V>],
-  written: [K],
+  checkpoint: Checkpoint<K, V>,
+  count: Int,
+  are_whole: Bool,
 ) -> Bool {
-  every key: K {
-    if at_start.keys.lookup(key) is some(start) and not written.has(key) {
-      @stands_for(
-        key,
-        value_after(done, key, start.before?.value),
-        value_after(done, key, start.after?.value),
-      )
+  all = checkpoint.adjustments.all()
+  0 <= count <= all.size and every key: K {
+    if at_start.keys.lookup(key) is some(start) and not checkpoint.has_written(key) {
+      if are_whole or @keys.holds(key) {
+        @stands_for(
+          key,
+          value_after(all[..count], key, start.before?.value),
+          value_after(all[..count], key, start.after?.value),
+        )
+      }
     } else {
       not @keys.holds(key)
     }

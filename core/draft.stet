@@ -35,10 +35,23 @@ pub fn Draft.write(edit self, key: K, take value: Frozen<V>?) {
   if @writes.put(key, value) { @written.push(key) }
 }
 
+// The written keys but for the first `count`, in ascending order.
+pub fn Draft.written_after(self, count: Int) -> List<K> {
+  proved require 0 <= count <= @written.size
+  claim result.is_sorted()
+  claim every key: K {
+    @written.all().has(key) == (@written.all()[..count].has(key) or result.has(key))
+  }
+
+  var keys = @written.after(count).map(link => link.item)
+  keys.sort()
+  keys
+}
+
 // Removes each entry in the range, and returns how many there were.
 pub fn Draft.clear(edit self, range: Range<K>) -> Size {
   claim identical(@base, old @base) and identical(@adjustments, old @adjustments)
-  claim @written.extends((old @written).all())
+  claim @written.extends(old @written)
   claim (old @view).has_count(range, result)
   claim every key: K {
     @has_removed_if(range.has(key) and (old @view).value_of(key) is not none, key, old self)
@@ -204,7 +217,7 @@ pub spec fn Draft.would_write(self, key: K, current: V?) -> Bool {
 
 // Whether more writes and adjustments could have made that one of this.
 pub spec fn Draft.leads_to(self, later: Draft<K, V>) -> Bool {
-  later.written.extends(@written.all()) and later.adjustments.extends(@adjustments.all())
+  later.written.extends(@written) and later.adjustments.extends(@adjustments)
 }
 
 spec fn Draft.has_removed_if(self, is_due: Bool, key: K, before: Draft<K, V>) -> Bool {

@@ -125,14 +125,24 @@ pub fn Snapshot.touched_since(
 
   var touched = List<K>(), rest = copy range
   loop {
+    invariant touched.size <= limit and identical(rest.end, range.end)
+    invariant every key: K {
+      if rest.has(key) { range.has(key) }
+    }
+
+    invariant every key in touched { range.has(key) and @differs_at(earlier, key) }
+    invariant every key: K {
+      if range.has(key) and not rest.has(key) and @differs_at(earlier, key) { touched.has(key) }
+    }
+
     before = earlier.rows.scan(rest, batch_size)
     if before.size < batch_size {
-      @add_touched(before, rest, limit, edit touched)
+      @add_touched(earlier, before, rest, limit, edit touched)
       return touched
     }
 
     last = before[batch_size - 1].key
-    @add_touched(before, rest.up_to(last, :ascending), limit, edit touched)
+    @add_touched(earlier, before, rest.up_to(last, :ascending), limit, edit touched)
     if touched.size == limit { return touched }
     rest.start = :excluding(last)
   }
@@ -141,14 +151,41 @@ pub fn Snapshot.touched_since(
 // Compares a range with the rows that it had before, until `limit` touched keys have been found.
 fn Snapshot.add_touched(
   self,
+  earlier: Snapshot<K, V>,
   before: [Entry<K, Row<V>>],
   range: Range<K>,
   limit: Size,
   edit touched: List<K>,
 ) {
+  proved require touched.size <= limit, earlier.has_rows(before, range)
+  claim touched.size <= limit and every key in old touched { touched.has(key) }
+  claim every key in touched {
+    (old touched).has(key) or (range.has(key) and @differs_at(earlier, key))
+  }
+
+  claim touched.size == limit or every key: K {
+    if range.has(key) and @differs_at(earlier, key) { touched.has(key) }
+  }
+
   after = @rows.scan(range, min(before.size + limit, Size.largest()))
   var was = 0, now = 0
   while touched.size < limit and (was < before.size or now < after.size) {
+    invariant 0 <= was <= before.size and 0 <= now <= after.size and now <= was + touched.size
+    invariant touched.size <= limit and every key in old touched { touched.has(key) }
+    invariant every key in touched {
+      (old touched).has(key) or (range.has(key) and @differs_at(earlier, key))
+    }
+
+    invariant every i in 0..was {
+      (touched.has(before[i].key) or not @differs_at(earlier, before[i].key))
+        and (now == after.size or before[i].key < after[now].key)
+    }
+
+    invariant every i in 0..now {
+      (touched.has(after[i].key) or not @differs_at(earlier, after[i].key))
+        and (was == before.size or after[i].key < before[was].key)
+    }
+
     if now == after.size or (was < before.size and before[was].key < after[now].key) {
       touched.push(before[was].key)
       was += 1
@@ -166,6 +203,19 @@ fn Snapshot.add_touched(
 // The claims above are written in terms of these definitions.
 
 pub spec fn Snapshot.value_of(self, key: K) -> Frozen<V>? { @rows.lookup(key)?.value }
+
+// Whether these are all of the rows in a range, in order.
+spec fn Snapshot.has_rows(self, rows: [Entry<K, Row<V>>], range: Range<K>) -> Bool {
+  is_in_order(rows, :ascending)
+    and (every row in rows {
+      range.has(row.key) and identical(@rows.lookup(row.key), some(row.value))
+    })
+    and every key: K {
+      if range.has(key) and @rows.holds(key) {
+        any row in rows { row.key == key }
+      }
+    }
+}
 
 pub spec fn Snapshot.is_scan(
   self,

@@ -48,6 +48,6 @@ pub spec fn Trail.all(self) -> List<T> {
   link.earlier.all() + [link.item]
 }
 
-pub spec fn Trail.extends(self, start: [T]) -> Bool {
-  start.size <= @size and identical(start, @all()[..start.size])
+pub spec fn Trail.extends(self, start: Trail<T>) -> Bool {
+  start.size <= @size and identical(start.all(), @all()[..start.size])
 }
