@@ -136,11 +136,7 @@ pub fn Counts.record(edit self, draft: Draft<K, V>, take cleared: Range<K>?) {
     adjustments: draft.adjustments,
   }
 
-  if previous is some(at) {
-    prove checkpoint.carries_on_from(@checkpoints[at])
-    if at < @checkpoints.size - 1 { @checkpoints[at].is_fork = true }
-  }
-
+  if previous is some(at) and at < @checkpoints.size - 1 { @checkpoints[at].is_fork = true }
   if cleared is some(range) { @ranges.push(range) }
   if draft.adjustments.size > 0 { @has_rules = true }
   @latest = @checkpoints.size

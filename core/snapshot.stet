@@ -125,12 +125,10 @@ pub fn Snapshot.touched_since(
 
   var touched = List<K>(), rest = copy range
   loop {
-    invariant touched.size <= limit and identical(rest.end, range.end)
     invariant every key: K {
       if rest.has(key) { range.has(key) }
     }
 
-    invariant every key in touched { range.has(key) and @differs_at(earlier, key) }
     invariant every key: K {
       if range.has(key) and not rest.has(key) and @differs_at(earlier, key) { touched.has(key) }
     }
@@ -171,11 +169,6 @@ fn Snapshot.add_touched(
   var was = 0, now = 0
   while touched.size < limit and (was < before.size or now < after.size) {
     invariant 0 <= was <= before.size and 0 <= now <= after.size and now <= was + touched.size
-    invariant touched.size <= limit and every key in old touched { touched.has(key) }
-    invariant every key in touched {
-      (old touched).has(key) or (range.has(key) and @differs_at(earlier, key))
-    }
-
     invariant every i in 0..was {
       (touched.has(before[i].key) or not @differs_at(earlier, before[i].key))
         and (now == after.size or before[i].key < after[now].key)

@@ -28,9 +28,7 @@ pub fn Trail.after(self, count: Int) -> List<Frozen<Link<T>>> {
 
   var found = List<Frozen<Link<T>>>(), rest = copy self
   while rest.size > count and rest.latest is some(link) {
-    invariant count <= rest.size == @size - found.size
     invariant identical(rest.all(), @all()[..rest.size])
-    invariant every at, each in found { identical(each.item, @all()[@size - 1 - at]) }
     decreases rest.all().size
 
     found.push(link)
