@@ -1,8 +1,7 @@
 # Notes
 
 ## Open questions
-- The ticket for `clear` says that updates to the cleared entries don't get it refused. But if the transaction adjusted an entry before clearing it, with a rule such as "remove it if it has expired", an update can make the count wrong. Rule 1 outranks the ticket, so just those updates do refuse it. Is that wanted?
-- To wake a waiter for just those updates too (rule 4), the commit that makes one runs the rules that the waiter gave before it cleared. So a waiter's rule that panics does so in another's commit. Would you rather have it woken by every update to such a key?
+None.
 
 ## Rules that must always hold
 1. Committed transactions give the same results as running them one at a time, in commit order, whichever store began them.
@@ -20,6 +19,10 @@
 13. A copy of a store keeps the original's waiters. So each of the two can name the same waiter, and putting a store back to an earlier copy brings back waiters that had gone. Rules 7 and 9 don't cover that.
 14. Just after a clear commits, its range holds only what that transaction wrote there after clearing.
 15. A clear never touches a key outside its range.
+16. An update refuses a clear just when an earlier rule makes it change the count.
+17. A waiter that cleared is woken for just those updates, so its rules run in the other commit.
+18. A rule is only ever given a value that it would get if its transaction ran alone on a state that the store really held. So a rule that's safe there never panics in a check, a wait or anyone's commit.
+19. A branch that's given up adds about as much to a check as running its own calls again would, however many there are and however deeply they're nested.
 
 ## Other rules
 - A later commit is one that came after the transaction's `begin`, even if it came before the read.
@@ -30,6 +33,7 @@
 - A transaction's puts, removes and adjustments take effect in the order that it made them. The commit applies each rule to what the key holds then, or to the entries that are in the range then. Waiting drops them.
 - A rule that sets or removes a key touches it as a put or a remove does, even if a later rule leaves it alone. A key that's absent both before and after a commit isn't touched, whatever its rules did in between.
 - A rule is run as soon as it's given, on what the transaction sees, and again at commit. It isn't run at commit for a key that the transaction has put, removed or cleared, except to check a clear's count. For that, rules that were given before a clear are run on the keys in cleared ranges that another commit has touched.
+- If a transaction's count is out of date, and a rule that it gave before that clear would panic if it ran alone now, a check may refuse it or may panic.
 - A clear's count is a read of which keys in its range have an entry, as its transaction sees them, and not of their values. Another commit gets it refused, or wakes it, just when the clear would now find an entry where it found none, or none where it found one. That holds even if the total is the same, the count was ignored or its branch was given up.
 - So unlike a scan, a clear reads nothing of a key that its transaction had already put or removed, or that its rules give an entry either way.
 - A conflict over a clear has the cleared range in `scanned`, and is worded like a scan's.

@@ -34,6 +34,8 @@ fn main() {
   }
 }
 ```
+**Tasks that wait on the same key all run again at each change,** even if only one of them can go on. So n tasks that take turns with a lock run their bodies about n² / 2 times. Where there are thousands, give each a key of its own to wait on.
+
 To limit a wait, put the call inside `tasks.limit_waits`. It then fails with `Canceled`, and has written nothing.
 
 The loop promises no turn, and never holds other commits back, so a body whose keys keep changing can be refused forever. `atomically_or_give_up(Bank, 3, body)` stops at the third refused commit, and fails with that `Conflict`, having written nothing. The limit is 1 or more, and waits don't count.
@@ -99,7 +101,11 @@ It takes its place in order among the transaction's puts, removes and adjustment
 
 **The count is a read of which keys have an entry.** Other commits may update those entries, but one that adds or removes an entry in the range gets the transaction refused, or wakes it if it's waiting. That holds even if the count was ignored, or its branch was given up. The conflict has the cleared range in `scanned`. Keys that the transaction had already put or removed aren't read.
 
+**A steady flow of new entries can hold a clear off** for as long as it lasts, since each one gets it refused. If you don't need the count, use `adjust_range` with a rule that returns `:remove`, which is never refused.
+
 If the transaction adjusted a key before clearing it, what matters is whether its rules leave an entry there. So after adding to a key, no change to it matters, but after "remove it if it has expired", an update that renews it does. To find out, the rules that were given before a clear are run again on any key in a cleared range that another commit has touched. That happens in `check`, `commit` and `wait`, and while the transaction waits, **in the other commit**. **The rules of a branch that was given up are still run for this,** if it went on to clear. A panic there is like one in the transaction's own commit.
+
+A rule is only ever given a value that it would get if its transaction ran alone, on a state that the store really held. So it may rely on an earlier clear's count: if that's out of date, the transaction is refused or woken before the rule is run.
 
 ## Driving a store yourself
 A `Store` is a plain value that never waits, for a program with its own scheduler.
@@ -169,7 +175,9 @@ demo/main.stet is a longer example.
 
 Adjusting a key costs one to three puts, however often it's repeated, and a range costs about as much as scanning and putting its entries. Each adjustment is kept in memory until its transaction ends. A `SharedStore` does nothing else while a commit runs its rules, so keep them quick.
 
-Clearing a large range costs about as much as scanning it and removing its entries, and clearing very short ones up to about half as much again. If other commits have updated all of the entries, it's up to about twice as much. A clear can keep the transaction's earlier writes and adjustments in memory until the transaction or its wait ends, and takes up to about 1 KB itself if its range holds a key that was already written. If a waiter adjusted and then cleared, a commit to a key in its cleared ranges goes through its clears and those adjustments.
+Clearing a large range costs about as much as scanning it and removing its entries, and clearing very short ones up to about half as much again. If other commits have updated all of the entries, it's up to about twice as much. A clear keeps the transaction's earlier adjustments, and the keys that it had written, in memory until the transaction or its wait ends. It's refused without going through all of a flood of new entries, unless its earlier rules remove them.
+
+A branch that's given up adds about as much to a check as running its own calls again would, however many there are and however deeply they're nested. If a waiter adjusted and then cleared, a commit to a key in its cleared ranges goes through its clears and those adjustments. A rule's arguments aren't copied for that, so their size doesn't matter.
 
 With a million Int keys, bench/main.stet measured about 1.2 µs for a transaction that reads one key, and 10 µs for one that reads and writes two. Each waiter on a range added under 10 ns to that. Adjusting two keys took about a quarter longer than reading and writing them.
 
@@ -200,9 +208,10 @@ The proofs leave these out:
 - That an importer can compare waiters, wakeups and the package's other values, and can't make up a waiter. test/importer.sh checks that from a project of its own, where it runs all of tests/ again.
 - In `sharing`: committing, retrying, giving up, sleeping, waking and canceling, under simulated orders of tasks and on real cores.
 - That `or_else` doesn't even call its second branch unless the first waits.
+- That a rule is only given values that it would get if its transaction ran alone. tests/rule_inputs.tests draws transactions whose rules panic at any other.
 - That a branch which replaces its transaction can't get stale writes committed.
 - What a rule's panic does to a `SharedStore`, and that the commit doesn't run a rule which a put or a remove replaced, or run one on a value that had been cleared. That a rule which is run to check a count can panic in the other commit, or after its branch was given up. Nothing checks that a `Store` is unchanged by a panic, since no test can reach it afterward.
-- The costs. test/costs.stet fails if a call is ten times as slow in a store, a transaction or a crowd of waiters that's at least a hundred times as large, if adjusting takes ten times as long as putting, if clearing takes ten times as long as scanning and removing, or for a large value as for a small one, if a commit takes ten times as long as its transaction's calls, if many short clears take several times the memory of their store, or if keys and waiters that have gone keep their memory. It doesn't notice a smaller slowdown, and nothing checks the benchmark's figures.
+- The costs. test/costs.stet fails if a call is ten times as slow in a store, a transaction or a crowd of waiters that's at least a hundred times as large, if adjusting takes ten times as long as putting, if clearing takes ten times as long as scanning and removing, or for a large value as for a small one, if a commit or a check takes ten times as long as the calls before it, with branches that are given up in a hundred drawn arrangements, if a waiter's rule slows other commits tenfold by the size of its arguments, if many short clears take several times the memory of their store, or if keys and waiters that have gone keep their memory. It doesn't notice a smaller slowdown, and nothing checks the benchmark's figures.
 - The words of a conflict.
 
 tests/model.tests also compares interleaved transactions with a plain model that runs them one at a time.
