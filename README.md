@@ -211,7 +211,7 @@ The proofs leave these out:
 - That a rule is only given values that it would get if its transaction ran alone. tests/rule_inputs.tests draws transactions whose rules panic at any other.
 - That a branch which replaces its transaction can't get stale writes committed.
 - What a rule's panic does to a `SharedStore`, and that the commit doesn't run a rule which a put or a remove replaced, or run one on a value that had been cleared. That a rule which is run to check a count can panic in the other commit, or after its branch was given up. Nothing checks that a `Store` is unchanged by a panic, since no test can reach it afterward.
-- The costs. test/costs.stet fails if a call is ten times as slow in a store, a transaction or a crowd of waiters that's at least a hundred times as large, if adjusting takes ten times as long as putting, if clearing takes ten times as long as scanning and removing, or for a large value as for a small one, if a commit or a check takes ten times as long as the calls before it, with branches that are given up in a hundred drawn arrangements, if a waiter's rule slows other commits tenfold by the size of its arguments, if many short clears take several times the memory of their store, or if keys and waiters that have gone keep their memory. It doesn't notice a smaller slowdown, and nothing checks the benchmark's figures.
+- The costs. test/costs.stet fails if a call is ten times as slow in a store, a transaction or a crowd of waiters that's at least a hundred times as large, if adjusting takes ten times as long as putting, if clearing takes ten times as long as scanning and removing, or for a large value as for a small one, if a commit takes ten times as long as its transaction's calls, if a waiter's rule slows other commits tenfold by the size of its arguments, if many short clears take several times the memory of their store, or if keys and waiters that have gone keep their memory. test/branch_costs.stet fails if a check takes ten times as long as the calls before it, with branches given up in a hundred drawn arrangements. Neither notices a smaller slowdown, and nothing checks the benchmark's figures.
 - The words of a conflict.
 
 tests/model.tests also compares interleaved transactions with a plain model that runs them one at a time.

@@ -3,44 +3,15 @@
 // Each check compares two timings, so the machine's speed doesn't matter. They should be about
 // equal, and the sizes are such that a step which took linear time would set them 100 times apart.
 
-import optimistic { Change, Order, Range, Store, Transaction, Verdict, Wait, Waiter, Wakeup }
-import random
+import optimistic { Order, Range, Store, Verdict, Wait, Waiter, Wakeup }
 import tasks
-import unix
+import ../tests/programs/timing {
+  Numbers, Tx, add, add_to_entry, commit, cpu_time, expect_alike, expect_count, time,
+}
 
 const few = 500
 const many = 200_000
 const rounds = 2000
-const max_ratio = 10
-
-type Numbers = Store<Int, Int>
-type Tx = Transaction<Int, Int>
-
-// This leaves out the time that other programs take, such as the scripts that run beside this one.
-fn cpu_time() -> Duration { 1us * (unix.Process.read_clock(:thread) / 1000) }
-
-fn time(work: fn()) -> Duration {
-  start = cpu_time()
-  work()
-  cpu_time() - start
-}
-
-// `measure` returns a baseline and a cost. A busy machine can spoil one try, but seldom five.
-fn expect_alike(job: Str, measure: fn() -> (Duration, Duration)) {
-  var baseline = forever, cost = forever
-  for _ in 0..5 {
-    (next_baseline, next_cost) = measure()
-    baseline = min(baseline, next_baseline)
-    cost = min(cost, next_cost)
-  }
-
-  Console.print("{job}: {cost}, against {baseline}")
-  if cost > baseline * max_ratio { panic("{job} took {cost}, against {baseline}") }
-}
-
-fn commit(edit store: Numbers, take tx: Tx) {
-  _ = store.commit(tx) catch conflict { panic("no job has a conflict, but {conflict}") }
-}
 
 fn fill(edit store: Numbers, count: Int) {
   var tx = store.begin()
@@ -71,9 +42,6 @@ fn time_transactions(take store: Numbers, body: fn(edit Tx, Int)) -> Duration {
 }
 
 fn increment(edit tx: Tx, key: Int) { tx.put(key, (tx.get(key) else 0) + 1) }
-
-fn add(value: Int?, amount: Int) -> Verdict<Int> { :set((value else 0) + amount) }
-fn add_to_entry(_key: Int, value: Int, amount: Int) -> Verdict<Int> { :set(value + amount) }
 
 fn check_store_size(small: Numbers, large: Numbers, job: Str, body: fn(edit Tx, Int)) {
   expect_alike(
@@ -428,11 +396,6 @@ fn check_long_waiters(large: Numbers) {
   })
 }
 
-fn expect_count(edit tx: Tx, low: Int, high: Int, count: Int) {
-  told = tx.clear(Range<Int>.between(low, high))
-  if told != count { panic("a clear found {told} entries, and not {count}") }
-}
-
 fn remove_listed(key: Int, _value: Int, listed: Set<Int>) -> Verdict<Int> {
   if listed.has(key) { :remove } else { :leave }
 }
@@ -459,249 +422,6 @@ fn time_beside_rule(id_count: Int) -> Duration {
   wakeups = store.commit(tx) catch conflict { panic("no job has a conflict, but {conflict}") }
   if wakeups != [Wakeup { waiter, key: 1 }] { panic("the waiter wasn't named for key 1") }
   cost
-}
-
-fn give_up(edit tx: Tx, calls: fn(edit Tx)) {
-  tx.attempt(branch => {
-    calls(edit branch)
-    fail Wait {}
-  }) catch Wait {}
-}
-
-fn put_all(edit tx: Tx, count: Int, value: Int) {
-  for key in 0..count { tx.put(key, value) }
-}
-
-fn remove_all(edit tx: Tx, count: Int) {
-  for key in 0..count { tx.remove(key) }
-}
-
-fn ones(count: Int) -> Numbers {
-  var store = Numbers.new(), tx = store.begin()
-  put_all(edit tx, count, 1)
-  commit(edit store, tx)
-  store
-}
-
-// The other transaction commits first, and the two commits should take about as long as the calls.
-fn check_commits(
-  job: Str,
-  start: Numbers,
-  calls: fn(edit Tx),
-  other_calls: fn(edit Tx),
-  left: [(Int, Int)],
-) {
-  expect_alike("committing after {job}", () => {
-    var store = copy start, tx = store.begin(), other = store.begin()
-    baseline = time(() => calls(edit tx)) + time(() => other_calls(edit other))
-    began = cpu_time()
-    commit(edit store, other)
-    commit(edit store, tx)
-    cost = cpu_time() - began
-
-    var reader = store.begin()
-    if reader.scan(Range {}).map(entry => (entry.key, entry.value)) != left {
-      panic("{job} left the wrong entries")
-    }
-
-    (baseline, cost)
-  })
-}
-
-const branch_count = 32_000
-
-fn remove_and_try_clearing(edit tx: Tx, key: Int) {
-  tx.remove(key)
-  give_up(edit tx, branch => expect_count(edit branch, 0, key + 1, 0))
-}
-
-fn check_given_up_clears() {
-  start = ones(branch_count)
-  check_commits(
-    "trying to clear keys that were removed",
-    start,
-    tx => for key in 0..branch_count { remove_and_try_clearing(edit tx, key) },
-    other => remove_all(edit other, branch_count),
-    [],
-  )
-
-  check_commits(
-    "trying that between adjustments",
-    start,
-    tx => for key in 0..branch_count {
-      tx.remove(key)
-      tx.adjust(-1, add(_, 1))
-      give_up(edit tx, branch => expect_count(edit branch, 0, key + 1, 0))
-    },
-    other => put_all(edit other, branch_count, 2),
-    [(-1, branch_count)],
-  )
-
-  check_commits(
-    "trying to clear a range again",
-    start,
-    tx => {
-      tx.adjust(-1, add(_, tx.clear(Range<Int>.between(0, branch_count))))
-      for _ in 0..branch_count {
-        give_up(edit tx, branch => expect_count(edit branch, 0, branch_count, 0))
-      }
-    },
-    other => put_all(edit other, branch_count, 2),
-    [(-1, branch_count)],
-  )
-
-  expect_alike("committing beside a waiter that tried to clear keys that it had removed", () => {
-    var store = copy start, tx = store.begin(), other = store.begin()
-    baseline = time(() => {
-      for key in 0..branch_count { remove_and_try_clearing(edit tx, key) }
-      remove_all(edit other, branch_count)
-    })
-
-    began = cpu_time()
-    waiter = store.wait(tx) catch conflict { panic("no job has a conflict, but {conflict}") }
-    wakeups = store.commit(other) catch conflict { panic("no job has a conflict, but {conflict}") }
-    if not wakeups.is_empty() or not store.is_waiting(waiter) { panic("the waiter was woken") }
-    (baseline, cpu_time() - began)
-  })
-}
-
-fn add_often(edit tx: Tx) {
-  for _ in 0..100_000 { tx.adjust(1, add(_, 1)) }
-}
-
-// allow(may-not-terminate): each branch is one nearer to the innermost.
-fn clear_in_branches(edit tx: Tx, depth: Int) {
-  if depth == 0 { return expect_count(edit tx, 0, 10, 10) }
-  give_up(edit tx, branch => clear_in_branches(edit branch, depth - 1))
-}
-
-fn ones_but_for_key_1(value: Int) -> List<(Int, Int)> {
-  List.filled_by(10, key => (key, if key == 1 { value } else { 1 }))
-}
-
-fn check_nested_branches() {
-  check_commits(
-    "adjusting, and giving up nested branches",
-    ones(10),
-    tx => {
-      add_often(edit tx)
-      clear_in_branches(edit tx, 1000)
-    },
-    other => other.put(1, 5),
-    ones_but_for_key_1(100_005),
-  )
-
-  check_commits(
-    "adjusting in the outermost of those",
-    ones(10),
-    tx => give_up(edit tx, branch => {
-      add_often(edit branch)
-      clear_in_branches(edit branch, 999)
-    }),
-    other => other.put(1, 5),
-    ones_but_for_key_1(5),
-  )
-}
-
-const step_count = 1000
-
-// A call in the step that's about one key. It's quick, since the keys before that one have gone.
-type Call = put | remove | adjust | adjust_total | adjust_all | clear | clear_all
-
-fn Call.make(self, edit tx: Tx, key: Int) {
-  all = Range<Int>.between(-1, key + 1)
-  match self {
-    :put => tx.put(key, 3)
-    :remove => tx.remove(key)
-    :adjust => tx.adjust(key, add(_, 1))
-    :adjust_total => tx.adjust(-1, add(_, 1))
-    :adjust_all => tx.adjust_range(all, add_to_entry(_, _, 1))
-    :clear => _ = tx.clear(Range<Int>.between(key, key + 1))
-    :clear_all => _ = tx.clear(all)
-  }
-}
-
-// Whether each step's branch holds the later steps' branches, and if so, when it makes its calls.
-type Nesting = apart | going_in | coming_out | innermost
-
-// Each step makes some calls and disposes of its key, and has a branch that's given up.
-data Plan {
-  calls: List<Call>,
-  branch_calls: List<Call>,
-  nesting: Nesting,
-  branches_last: Bool,  // Whether the steps all come before the first branch.
-}
-
-fn Plan.draw(edit rng: random.Rng) -> Plan {
-  Plan {
-    calls: draw_calls(edit rng) + [if rng.below(2) == 0 { Call.remove } else { :clear }],
-    branch_calls: draw_calls(edit rng) + [Call.clear_all] + draw_calls(edit rng),
-    nesting: Nesting.all[rng.below(Nesting.all.size)],
-    branches_last: rng.below(2) == 0,
-  }
-}
-
-fn draw_calls(edit rng: random.Rng) -> List<Call> {
-  List.filled_by(rng.below(3), _ => Call.all[rng.below(Call.all.size)])
-}
-
-fn Plan.follow(self, edit tx: Tx) {
-  if @branches_last {
-    for key in 0..step_count { make_all(edit tx, @calls, key) }
-  }
-
-  @take_steps(edit tx, 0)
-}
-
-// allow(may-not-terminate): each call is one step nearer to the last.
-fn Plan.take_steps(self, edit tx: Tx, step: Int) {
-  if step == step_count { return }
-  if not @branches_last { make_all(edit tx, @calls, step) }
-
-  key = if @branches_last { step_count - 1 } else { step }
-  give_up(edit tx, branch => {
-    if @nesting is :apart | :going_in { make_all(edit branch, @branch_calls, key) }
-    if @nesting is not :apart { @take_steps(edit branch, step + 1) }
-    if @nesting is :coming_out or (@nesting is :innermost and step == step_count - 1) {
-      make_all(edit branch, @branch_calls, key)
-    }
-  })
-
-  if @nesting is :apart { @take_steps(edit tx, step + 1) }
-}
-
-fn make_all(edit tx: Tx, calls: [Call], key: Int) {
-  for call in calls { call.make(edit tx, key) }
-}
-
-// However a transaction arranges its branches, checking it takes about as long as the calls did,
-// whether that's in its own commit or, once it waits, in another's.
-fn check_drawn_plans() {
-  var rng = random.new(1)
-  for _ in 0..100 {
-    plan = Plan.draw(edit rng)
-    change = Change.all[rng.below(Change.all.size)]
-    start = ones(if change is :added { 0 } else { step_count })
-    expect_alike("checking {plan}, with each key {change.name}", () => {
-      var store = copy start, tx = store.begin(), sleeper = store.begin(), other = store.begin()
-      plan.follow(edit sleeper)
-      _ = store.wait(sleeper) catch conflict { panic("no job has a conflict, but {conflict}") }
-      calls = time(() => {
-        plan.follow(edit tx)
-        other.put(-1, 2)
-        if change is :removed {
-          remove_all(edit other, step_count)
-        } else {
-          put_all(edit other, step_count, 2)
-        }
-      })
-
-      began = cpu_time()
-      commit(edit store, other)
-      waking = cpu_time() - began
-      (calls, max(waking, time(() => store.check(tx) catch _ {})))
-    })
-  }
 }
 
 // Keys, transactions and waiters come and go, while the store never holds more than one of each.
@@ -738,9 +458,6 @@ fn main() {
   )
   check_refusal("a scan", tx => _ = tx.scan(Range {}))
   check_refused_clears()
-  check_given_up_clears()
-  check_nested_branches()
-  check_drawn_plans()
   check_waiters(small)
   check_long_waiters(large)
   expect_alike(
