@@ -1,17 +1,6 @@
-type Bank = Store<Text, Int>
+import ./tests/helpers { commit, commit_puts, store_of }
 
-fn bank(balances: [(Text, Int)]) -> Bank {
-  var store = Bank.new()
-  for (name, balance) in balances { _ = store.set(name, balance) }
-  store
-}
-
-// Commits one write in a transaction of its own. A value of none removes the key.
-fn Store.set(edit self, key: K, take value: V?) -> List<Wakeup<K>> {
-  var tx = @begin()
-  if value is some(kept) { tx.put(key, kept) } else { tx.remove(key) }
-  @commit(tx) catch _ { panic("a transaction that reads nothing can't be refused") }
-}
+fn bank(balances: [(Text, Int)]) -> Store<Text, Int> { store_of(balances) }
 
 test "writes stay private until they're committed" {
   var store = bank([("ann", 10), ("bo", 5)]), tx = store.begin()
@@ -48,7 +37,7 @@ test "two doctors can't each go off call because the other is on" {
 test "finding no key is a read, even in a transaction that writes nothing" {
   var store = bank([]), tx = store.begin()
   expect tx.get("ann") is none
-  _ = store.set("ann", 1)
+  commit_puts(edit store, [("ann", 1)])
   expect store.commit(tx) fails Conflict { key: "ann", change: :added, .. }
 }
 
@@ -56,7 +45,7 @@ test "writes to the same key don't conflict, and the last commit wins" {
   var store = bank([("ann", 10)]), tx = store.begin()
   tx.put("ann", 1)
   expect tx.get("ann") == 1
-  _ = store.set("ann", 2)
+  commit_puts(edit store, [("ann", 2)])
   _ = store.commit(tx)
   expect store.get("ann") == 1
 }
@@ -73,15 +62,15 @@ test "a transaction that's going to be refused still sees one consistent state" 
 test "a key that's absent again, or was never there, doesn't cause a refusal" {
   var store = bank([]), tx = store.begin()
   expect tx.get("ann") is none and tx.get("bo") is none
-  _ = store.set("ann", 1)
-  _ = store.set("ann", none)
-  _ = store.set("bo", none)
+  commit_puts(edit store, [("ann", 1)])
+  commit(edit store, other => other.remove("ann"))
+  commit(edit store, other => other.remove("bo"))
   expect store.commit(tx) succeeds
 }
 
 test "a commit is later if it follows the begin, even if it comes before the read" {
   var store = bank([("ann", 10)]), tx = store.begin()
-  _ = store.set("ann", 20)
+  commit_puts(edit store, [("ann", 20)])
   expect tx.get("ann") == 10
   expect store.commit(tx) fails Conflict { key: "ann", change: :overwritten, .. }
 }
@@ -126,7 +115,11 @@ fn keys_that_conflict(limit: Size, order: Order, value: Int?) -> Text {
   for key in "a b c d e f g h i".words() {
     var store = bank([("b", 1), ("d", 1), ("f", 1), ("h", 1)]), tx = store.begin()
     _ = tx.scan(Range<Text>.between("b", "h"), limit, order)
-    _ = store.set(key, value)
+    commit(edit store, other => match value {
+      some(kept) => other.put(key, kept)
+      none => other.remove(key)
+    })
+
     _ = store.commit(tx) catch conflict { named.add(conflict.key) }
   }
 
@@ -176,7 +169,7 @@ test "the second branch runs only if the first waits, and without the first one'
 test "what an abandoned branch read is still checked" {
   var store = bank([("ann", 5), ("bo", 20)]), tx = store.begin()
   expect withdraw_from_either(edit tx, 10) == "bo"
-  _ = store.set("ann", 50)
+  commit_puts(edit store, [("ann", 50)])
   expect store.commit(tx) fails Conflict { key: "ann", .. }
 }
 
@@ -203,19 +196,21 @@ test "a waiter is named once, by the first commit that touches what either branc
   waiter = store.wait(tx)
   expect store.get("note") is none
 
-  expect store.set("cy", 50).is_empty() and store.set("note", 2).is_empty()
+  expect commit_puts(edit store, [("cy", 50)]).is_empty()
+    and commit_puts(edit store, [("note", 2)]).is_empty()
   expect store.is_waiting(waiter)
 
   key: Text = each("ann", "bo")
-  expect store.set(key, 50) == [Wakeup { waiter, key }]
+  expect commit_puts(edit store, [(key, 50)]) == [Wakeup { waiter, key }]
   expect not store.is_waiting(waiter)
-  expect store.set("ann", 60).is_empty() and store.set("bo", 60).is_empty()
+  expect commit_puts(edit store, [("ann", 60)]).is_empty()
+    and commit_puts(edit store, [("bo", 60)]).is_empty()
 }
 
 test "a change between the read and the wait isn't missed" {
   var store = bank([("ann", 5)]), tx = store.begin()
   expect withdraw(edit tx, "ann", 10) fails Wait {}
-  _ = store.set("ann", 50)
+  commit_puts(edit store, [("ann", 50)])
   expect store.wait(tx) fails Conflict { key: "ann", .. }
 }
 
@@ -224,8 +219,9 @@ test "a waiter on an empty range is woken by a key that appears in it" {
   expect tx.scan(with_prefix("jobs/"), limit: 1).is_empty()
   waiter = store.wait(tx)
 
-  expect store.set("jobs0", 1).is_empty() and store.set("jobs/1", none).is_empty()
-  expect store.set("jobs/1", 1) == [Wakeup<Text> { waiter, key: "jobs/1" }]
+  expect commit_puts(edit store, [("jobs0", 1)]).is_empty()
+    and commit(edit store, other => other.remove("jobs/1")).is_empty()
+  expect commit_puts(edit store, [("jobs/1", 1)]) == [Wakeup<Text> { waiter, key: "jobs/1" }]
 }
 
 test "a canceled waiter isn't named" {
@@ -233,20 +229,24 @@ test "a canceled waiter isn't named" {
   expect tx.get("ann") is none
   waiter = store.wait(tx)
   expect store.cancel(waiter) and not store.cancel(waiter)
-  expect store.set("ann", 1).is_empty()
+  expect commit_puts(edit store, [("ann", 1)]).is_empty()
 }
 
 test "a waiter that has gone isn't mistaken for a later one" {
   var store = bank([]), first = store.begin()
   expect first.get("ann") is none
   gone = store.wait(first)
-  if each(true, false) { expect store.cancel(gone) } else { expect store.set("ann", 1).size == 1 }
+  if each(true, false) {
+    expect store.cancel(gone)
+  } else {
+    expect commit_puts(edit store, [("ann", 1)]).size == 1
+  }
 
   var second = store.begin()
   expect second.get("bo") is none
   waiter = store.wait(second)
   expect waiter != gone and not store.is_waiting(gone) and not store.cancel(gone)
-  expect store.set("bo", 1) == [Wakeup<Text> { waiter, key: "bo" }]
+  expect commit_puts(edit store, [("bo", 1)]) == [Wakeup<Text> { waiter, key: "bo" }]
 }
 
 test "another store's transaction is accepted if its reads hold here" {
@@ -260,8 +260,8 @@ test "another store's transaction is accepted if its reads hold here" {
 test "another store's writes don't pass for those that a transaction read" {
   var first = bank([])
   var second = if each(true, false) { copy first } else { bank([]) }
-  _ = first.set("ann", 10)
-  _ = second.set("ann", 500)
+  commit_puts(edit first, [("ann", 10)])
+  commit_puts(edit second, [("ann", 500)])
 
   var tx = first.begin()
   if each(true, false) { _ = tx.get("ann") } else { _ = tx.scan(Range {}) }
@@ -278,12 +278,12 @@ test "another store's writes don't pass for those that a transaction read" {
 test "a store that's put back to an earlier copy refuses what read the lost writes" {
   var store = bank([("bo", 1)])
   saved = copy store
-  _ = store.set("ann", 10)
+  commit_puts(edit store, [("ann", 10)])
   var reads_lost = store.begin(), reads_kept = store.begin()
   expect reads_lost.get("ann") == 10 and reads_kept.get("bo") == 1
 
   store = saved
-  _ = store.set("ann", 500)
+  commit_puts(edit store, [("ann", 500)])
   expect store.commit(reads_lost) fails Conflict { key: "ann", .. }
   expect store.commit(reads_kept) succeeds
 }
@@ -295,5 +295,5 @@ test "another store's waiter cancels nothing" {
   stranger = other.wait(other.begin())
 
   expect not store.is_waiting(stranger) and not store.cancel(stranger)
-  expect store.set("ann", 1) == [Wakeup<Text> { waiter, key: "ann" }]
+  expect commit_puts(edit store, [("ann", 1)]) == [Wakeup<Text> { waiter, key: "ann" }]
 }

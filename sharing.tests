@@ -1,14 +1,12 @@
 import cores
 import sim
 import ./optimistic { Range }
+import ./tests/helpers { get_and_add, pause }
 
 shared port Numbers = SharedStore<Int, Int>
 locked port CoreNumbers = SharedStore<Int, Int>
 
 with Numbers = SharedStore<Int, Int>.new(), CoreNumbers = SharedStore<Int, Int>.new()
-
-// Lets the other tasks run in the middle of a transaction.
-fn pause() { _ = tasks.sleep(1ms) }
 
 // Puts a number after the last one, so two that run at once collide only on a gap.
 fn append(edit tx: Transaction<Int, Int>, value: Int) -> Int {
@@ -30,9 +28,9 @@ test "an audit never sees money in flight, and no transfer is lost" {
   simulate(only: [], () => tasks.each_index(4, n => atomically(Numbers, tx => {
     from = n % 3
     to = (n + 1) % 3
-    tx.put(from, (tx.get(from) else panic("no account")) - n)
+    get_and_add(edit tx, from, -n)
     pause()
-    tx.put(to, (tx.get(to) else panic("no account")) + n)
+    get_and_add(edit tx, to, n)
     expect tx.scan(Range {}).sum(entry => entry.value) == 30
   })))
 

@@ -16,7 +16,7 @@ stet add "$package" local/optimistic > /dev/null
 echo '  may use Random, tasks' >> package.stet
 
 mkdir tests
-for file in "$package"/tests/*.tests; do
+for file in "$package"/tests/*.tests "$package"/tests/helpers.stet; do
   sed 's|^import optimistic|import local/optimistic|' "$file" > "tests/${file##*/}"
 done
 

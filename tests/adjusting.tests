@@ -1,38 +1,12 @@
 // Adjusting keys and ranges in a plain store.
 
-import optimistic {
-  Conflict, Range, Store, Transaction, Verdict, Wait, Waiter, Wakeup, with_prefix,
+import optimistic { Conflict, Range, Store, Verdict, Wait, Wakeup, with_prefix }
+import ./helpers {
+  Numbers, Tx, add, add_to_entry, commit, commit_puts, contents, give_up, store_of, wait_for,
 }
 
-type Numbers = Store<Int, Int>
-type Tx = Transaction<Int, Int>
-
-fn add(value: Int?, amount: Int) -> Verdict<Int> { :set((value else 0) + amount) }
 fn double(value: Int?) -> Verdict<Int> { :set(2 * (value else 0)) }
 fn always(_value: Int?, verdict: Verdict<Int>) -> Verdict<Int> { verdict }
-
-fn commit(edit store: Numbers, body: fn(edit Tx)) -> List<Wakeup<Int>> {
-  var tx = store.begin()
-  body(edit tx)
-  store.commit(tx)
-}
-
-fn store_of(entries: [(Int, Int)]) -> Numbers {
-  var store = Numbers.new()
-  _ = commit(edit store, tx => for (key, value) in entries { tx.put(key, value) })
-  store
-}
-
-fn contents(store: Numbers) -> List<(Int, Int)> {
-  var tx = store.begin()
-  tx.scan(Range {}).map(entry => (entry.key, entry.value))
-}
-
-fn wait_for(edit store: Numbers, key: Int) -> Waiter {
-  var tx = store.begin()
-  _ = tx.get(key)
-  store.wait(tx)
-}
 
 test "two adjustments of a key both commit, and take effect in commit order" {
   var store = store_of([(0, 10)]), adds = store.begin(), doubles = store.begin()
@@ -55,7 +29,7 @@ test "getting an adjusted key sees the adjustment, and is a read" {
   tx.adjust(0, add(_, 5))
   expect tx.get(0) == 15
 
-  _ = commit(edit store, other => other.put(0, 100))
+  commit(edit store, other => other.put(0, 100))
   expect store.commit(tx) fails Conflict { key: 0, change: :overwritten, .. }
   expect store.get(0) == 100
 }
@@ -67,7 +41,7 @@ test "a put replaces an adjustment, and then a get isn't a read" {
   tx.adjust(0, add(_, 2))
   expect tx.get(0) == 3
 
-  _ = commit(edit store, other => other.put(0, 100))
+  commit(edit store, other => other.put(0, 100))
   _ = store.commit(tx)
   expect store.get(0) == 3
 }
@@ -79,17 +53,19 @@ test "a rule that was replaced isn't run at commit" {
   tx.remove(1)
 
   // Doubling these would overflow.
-  _ = commit(edit store, other => for key in 0..2 { other.put(key, Int.max_value()) })
+  commit(edit store, other => for key in 0..2 { other.put(key, Int.max_value()) })
   _ = store.commit(tx)
   expect contents(store) == [(0, 1)]
 }
 
 // Whether a commit of these verdicts on a key touches it, as both a reader and a waiter find.
 fn touches(held: Int?, verdicts: [Verdict<Int>]) -> Bool {
-  var store = store_of(if held is some(value) { [(0, value)] } else { [] }), reader = store.begin()
+  var store = Numbers.new()
+  if held is some(value) { commit_puts(edit store, [(0, value)]) }
+  var reader = store.begin()
   _ = reader.get(0)
   waiter = wait_for(edit store, 0)
-  _ = commit(edit store, tx => for verdict in verdicts { tx.adjust(0, always(_, verdict)) })
+  commit(edit store, tx => for verdict in verdicts { tx.adjust(0, always(_, verdict)) })
 
   if store.is_waiting(waiter) {
     expect store.check(reader) succeeds
@@ -134,18 +110,17 @@ test "a branch that's given up leaves no adjustments" {
     branch => branch.adjust(0, double),
   )
 
-  _ = commit(edit store, other => other.put(0, 100))
+  commit(edit store, other => other.put(0, 100))
   _ = store.commit(tx)
   expect store.get(0) == 202
 }
 
-fn add_to_entry(_key: Int, value: Int, amount: Int) -> Verdict<Int> { :set(value + amount) }
 fn double_entry(_key: Int, value: Int) -> Verdict<Int> { :set(2 * value) }
 
 test "a range's rule applies to the entries that are there at commit" {
   var store = store_of([(1, 100), (2, 200), (10, 7)]), tx = store.begin()
   tx.adjust_range(Range<Int>.between(1, 10), double_entry)
-  _ = commit(edit store, other => {
+  commit(edit store, other => {
     other.put(1, 150)
     other.remove(2)
     other.put(3, 30)
@@ -162,12 +137,9 @@ test "puts and adjustments take effect in the order that they were made" {
   tx.adjust_range(Range<Int>.between(1, 10), double_entry)
   tx.put(2, 5)
   tx.adjust(4, add(_, 1))
-  expect tx.attempt(branch => {
-    branch.adjust_range(Range {}, add_to_entry(_, _, 1000))
-    fail Wait {}
-  }) fails Wait {}
+  give_up(edit tx, branch => branch.adjust_range(Range {}, add_to_entry(_, _, 1000)))
 
-  _ = commit(edit store, other => {
+  commit(edit store, other => {
     other.put(1, 50)
     other.put(5, 6)
   })
@@ -201,9 +173,9 @@ test "a scan's limit counts the entries that the rules have left" {
   expect tx.scan(Range {}, limit: 1).map(entry => (entry.key, entry.value)) == [(2, 5)]
 
   // It read as far as key 2, including the key that the rule removed.
-  _ = commit(edit store, other => other.put(3, 0))
+  commit(edit store, other => other.put(3, 0))
   expect store.check(tx) succeeds
-  _ = commit(edit store, other => other.put(1, 7))
+  commit(edit store, other => other.put(1, 7))
   expect store.check(tx) fails Conflict { key: 1, change: :overwritten, .. }
 }
 

@@ -1,29 +1,17 @@
 // A branch gets its transaction with `edit`, so it could assign another one to it.
 
-import optimistic { Conflict, Store, Transaction, Wait }
+import optimistic { Conflict, Wait }
 import sim
 import tasks
-
-type Numbers = Store<Int, Int>
-type Tx = Transaction<Int, Int>
-
-fn set(edit store: Numbers, key: Int, value: Int) {
-  var tx = store.begin()
-  tx.put(key, value)
-  _ = store.commit(tx)
-}
+import ./helpers { Numbers, Tx, commit_puts, give_up }
 
 test "a branch that starts its transaction afresh can't lose an update" {
   sim.allow_panics(1)
   expect tasks.isolated(() => {
     var store = Numbers.new(), tx = store.begin()
     tx.put(0, (tx.get(0) else 0) + 1)
-    set(edit store, 0, 100)
-    tx.attempt(branch => {
-      branch = store.begin()
-      fail Wait {}
-    }) catch Wait {}
-
+    commit_puts(edit store, [(0, 100)])
+    give_up(edit tx, branch => branch = store.begin())
     _ = store.commit(tx)
     store.get(0)
   }) fails tasks.StopReport(_)
@@ -32,11 +20,8 @@ test "a branch that starts its transaction afresh can't lose an update" {
 test "two branches that trade their transactions can't lose an update" {
   var store = Numbers.new(), tx = store.begin(), other = store.begin()
   tx.put(0, (tx.get(0) else 0) + 1)
-  set(edit store, 0, 100)
-  tx.attempt(mine => {
-    other.attempt(theirs => swap(edit mine, edit theirs))
-    fail Wait {}
-  }) catch Wait {}
+  commit_puts(edit store, [(0, 100)])
+  give_up(edit tx, mine => other.attempt(theirs => swap(edit mine, edit theirs)))
 
   expect store.commit(tx) succeeds
   expect store.commit(other) fails Conflict { key: 0, .. }
@@ -59,7 +44,7 @@ fn replace_as(swap: Swap, edit tx: Tx, store: Numbers) {
     :used_in_branches => {
       var other = store.begin()
       other.attempt(branch => _ = branch.get(1))
-      other.attempt(branch => if branch.get(2) is none { fail Wait {} }) catch Wait {}
+      give_up(edit other, branch => _ = branch.get(2))
       tx = other
     }
   }
@@ -90,7 +75,7 @@ test "whatever its branches do, a transaction that read an old value isn't commi
   _ = tasks.isolated(() => {
     var store = Numbers.new(), tx = store.begin()
     tx.put(0, (tx.get(0) else 0) + 1)
-    set(edit store, 0, 100)
+    commit_puts(edit store, [(0, 100)])
     nest(edit tx, ways, ending, branch => replace_as(swap, edit branch, store)) catch _ {}
     store.commit(tx)
   }) catch problem {
@@ -114,7 +99,7 @@ test "wherever branches move a transaction, its writes stand or fall by its own 
     first.put(0, (first.get(0) else 0) + 1)
     second.put(1, (second.get(1) else 0) + 1)
     for key, side in sides {
-      if side.is_stale { set(edit store, key, 100) }
+      if side.is_stale { commit_puts(edit store, [(key, 100)]) }
     }
 
     nest(edit first, sides[0].ways, sides[0].ending, mine => {

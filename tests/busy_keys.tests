@@ -5,16 +5,12 @@ import optimistic { Range, Verdict, Wait }
 import sim
 import tasks
 import optimistic/sharing { SharedStore, atomically, atomically_or_give_up }
+import ./helpers { add, add_to_entry, get_and_add, pause }
 
 shared port Numbers = SharedStore<Int, Int>
 locked port CoreNumbers = SharedStore<Int, Int>
 
 with Numbers = SharedStore<Int, Int>.new(), CoreNumbers = SharedStore<Int, Int>.new()
-
-fn add(value: Int?, amount: Int) -> Verdict<Int> { :set((value else 0) + amount) }
-fn add_to_entry(_key: Int, value: Int, amount: Int) -> Verdict<Int> { :set(value + amount) }
-
-fn pause() { _ = tasks.sleep(1ms) }
 
 test "a thousand orders add to one total, and none is run twice" {
   runs = tasks.map_index(1000, n => {
@@ -42,8 +38,8 @@ test "in any order of cores, each adjustment takes effect once, and a credit isn
   } else {
     atomically(CoreNumbers, tx => {
       tx.adjust(9, add(_, 1))
-      tx.put(0, (tx.get(0) else panic("no account")) - core)
-      tx.put(1, (tx.get(1) else panic("no account")) + core)
+      get_and_add(edit tx, 0, -core)
+      get_and_add(edit tx, 1, core)
     })
   }))
 

@@ -1,40 +1,9 @@
 // Clearing ranges in a plain store.
 
-import optimistic { Conflict, Range, Store, Transaction, Verdict, Wait, Waiter, Wakeup }
-
-type Numbers = Store<Int, Int>
-type Tx = Transaction<Int, Int>
+import optimistic { Conflict, Range, Store, Wakeup }
+import ./helpers { Numbers, Tx, add, commit, contents, drop_zero, give_up, store_of, wait_for }
 
 const digits = Range<Int>.between(1, 10)
-
-fn add(value: Int?, amount: Int) -> Verdict<Int> { :set((value else 0) + amount) }
-
-fn drop_zero(_key: Int, value: Int) -> Verdict<Int> {
-  if value == 0 { :remove } else { :leave }
-}
-
-fn commit(edit store: Numbers, body: fn(edit Tx)) -> List<Wakeup<Int>> {
-  var tx = store.begin()
-  body(edit tx)
-  store.commit(tx)
-}
-
-fn store_of(entries: [(Int, Int)]) -> Numbers {
-  var store = Numbers.new()
-  _ = commit(edit store, tx => for (key, value) in entries { tx.put(key, value) })
-  store
-}
-
-fn contents(store: Numbers) -> List<(Int, Int)> {
-  var tx = store.begin()
-  tx.scan(Range {}).map(entry => (entry.key, entry.value))
-}
-
-fn wait_for(edit store: Numbers, key: Int) -> Waiter {
-  var tx = store.begin()
-  _ = tx.get(key)
-  store.wait(tx)
-}
 
 test "a clear removes the entries in its range, and says how many there were" {
   var store = store_of([(1, 10), (2, 20), (9, 90), (10, 100)]), tx = store.begin()
@@ -60,7 +29,7 @@ test "a clear takes its place among puts, removes and adjustments" {
 
   // The count would be the same after any of these.
   if each(false, true) {
-    _ = commit(edit store, other => {
+    commit(edit store, other => {
       other.remove(1)
       for key in 2..=5 { other.put(key, 99) }
     })
@@ -74,7 +43,7 @@ test "updates to the entries don't get a clear refused" {
   var store = store_of([(1, 10), (2, 20), (3, 30)]), tx = store.begin()
   tx.put(0, tx.clear(digits))
   expect tx.get(2) is none
-  _ = commit(edit store, other => {
+  commit(edit store, other => {
     other.put(2, 99)
     other.adjust(3, add(_, 1))
     other.put(10, 5)
@@ -85,10 +54,7 @@ test "updates to the entries don't get a clear refused" {
 }
 
 fn clear_and_give_up(edit tx: Tx, count: Int) {
-  expect tx.attempt(branch => {
-    expect branch.clear(Range {}) == count
-    fail Wait {}
-  }) fails Wait {}
+  give_up(edit tx, branch => { expect branch.clear(Range {}) == count })
 }
 
 test "a branch that's given up clears nothing" {
@@ -114,7 +80,7 @@ test "an entry that comes or goes gets a clear refused" {
   var store = store_of([(1, 10), (2, 20)]), tx = store.begin()
   expect tx.clear(digits) == 2
   is_added = each(true, false)
-  _ = commit(edit store, other => {
+  commit(edit store, other => {
     other.put(1, 11)
     if is_added { other.put(3, 30) } else { other.remove(2) }
   })
@@ -139,9 +105,9 @@ test "a count from a branch that was given up is still checked, whatever is writ
   tx.put(2, 20)
   expect tx.clear(digits) == 2
 
-  _ = commit(edit store, other => other.put(1, 11))
+  commit(edit store, other => other.put(1, 11))
   expect store.check(tx) succeeds
-  _ = commit(edit store, other => other.put(2, 21))
+  commit(edit store, other => other.put(2, 21))
   expect store.wait(tx) fails Conflict { key: 2, change: :added, .. }
 }
 
@@ -172,7 +138,7 @@ test "checking a count doesn't run a rule on a value that had been replaced or c
   expect tx.clear(digits) == 1
 
   // Adding to these would overflow.
-  _ = commit(edit store, other => for key in 1..=2 { other.put(key, Int.max_value()) })
+  commit(edit store, other => for key in 1..=2 { other.put(key, Int.max_value()) })
   _ = store.commit(tx)
   expect contents(store).is_empty()
 }
@@ -186,7 +152,7 @@ test "nor does it run a rule on a value that a branch replaced before it cleared
     expect branch.clear(digits) == 1
   })
 
-  _ = commit(edit store, other => other.put(1, Int.max_value()))
+  commit(edit store, other => other.put(1, Int.max_value()))
   _ = store.commit(tx)
   expect contents(store).is_empty()
 }
@@ -197,7 +163,7 @@ test "a range's first change gets a clear refused before a rule is run on the ot
   tx.adjust_range(digits, drop_zero)
   expect tx.clear(digits) == 2
 
-  _ = commit(edit store, other => {
+  commit(edit store, other => {
     other.put(1, 1)
     other.put(2, Int.min_value())  // Subtracting from this would overflow.
   })

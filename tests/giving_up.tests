@@ -1,27 +1,29 @@
 // Limiting the retry loop to a number of refused commits.
 
-import optimistic { Conflict, Transaction, Wait }
+import optimistic { Conflict, Wait }
 import tasks
 import optimistic/sharing { Canceled, RefusalLimit, SharedStore, atomically, atomically_or_give_up }
+import ./helpers { Tx, pause }
 
 shared port Numbers = SharedStore<Int, Int>
 
 with Numbers = SharedStore<Int, Int>.new()
 
-fn set(key: Int, value: Int) { atomically(Numbers, tx => tx.put(key, value)) }
-
 // Gets a key, and has another transaction overwrite it.
-fn go_stale(edit tx: Transaction<Int, Int>, key: Int) { set(key, (tx.get(key) else 0) + 1) }
+fn go_stale(edit tx: Tx, key: Int) {
+  next = (tx.get(key) else 0) + 1
+  atomically(Numbers, other => other.put(key, next))
+}
 
 fn wake_when_asleep(key: Int) {
-  while Numbers.waiting_count() == 0 { _ = tasks.sleep(1ms) }
+  while Numbers.waiting_count() == 0 { pause() }
   atomically(Numbers, tx => tx.put(key, (tx.get(key) else 0) + 1))
 }
 
 expect RefusalLimit.of(0) is none and RefusalLimit.of(1) is not none
 
 test "at its limit, the loop fails with the conflict, and has written nothing" {
-  set(0, 0)
+  atomically(Numbers, tx => tx.put(0, 0))
   var runs = 0
   expect atomically_or_give_up(Numbers, 3, tx => {
     runs += 1

@@ -1,7 +1,7 @@
 // Runs interleaved transactions on a store and on a plain model of SPEC.md, and compares them.
 
 import clock { FakeRandom }
-import optimistic { Bound, Conflict, Order, Range, Store, Transaction, Verdict, Wait, Waiter }
+import optimistic { Bound, Order, Range, Store, Transaction, Verdict, Wait, Waiter }
 import random
 
 const key_count = 8

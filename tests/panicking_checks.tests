@@ -1,12 +1,10 @@
 // A rule that would panic if its transaction ran alone also panics when it's run to check a count.
 
-import optimistic { Range, Store, Transaction, Verdict, Wait }
+import optimistic { Range, Verdict }
 import runtime
 import sim
 import tasks
-
-type Numbers = Store<Int, Int>
-type Tx = Transaction<Int, Int>
+import ./helpers { Numbers, Tx, commit_puts, give_up, store_of, wait_after }
 
 fn add_one(value: Int?) -> Verdict<Int> {
   :set((value else 0).checked_add(1) else panic("the rule overflowed"))
@@ -15,19 +13,6 @@ fn add_one(value: Int?) -> Verdict<Int> {
 fn add_and_clear(edit tx: Tx) {
   tx.adjust(1, add_one)
   _ = tx.clear(Range<Int>.between(0, 10))
-}
-
-fn add_and_clear_in_vain(edit tx: Tx) {
-  tx.attempt(branch => {
-    add_and_clear(edit branch)
-    fail Wait {}
-  }) catch Wait {}
-}
-
-fn put(edit store: Numbers, value: Int) {
-  var tx = store.begin()
-  tx.put(1, value)
-  _ = store.commit(tx)
 }
 
 fn panics_in_rule(call: concurrent fn() fails optimistic.Conflict<Int>) -> Bool {
@@ -40,14 +25,13 @@ fn panics_in_rule(call: concurrent fn() fails optimistic.Conflict<Int>) -> Bool 
 }
 
 test "a waiter's rule panics in the other commit" {
-  var store = Numbers.new(), tx = store.begin()
-  add_and_clear(edit tx)
-  _ = store.wait(tx)
+  var store = Numbers.new()
+  wait_after(edit store, add_and_clear)
 
   value = each(Int.max_value() - 1, Int.max_value())
   has_panicked = panics_in_rule(() => {
     var own = copy store
-    put(edit own, value)
+    commit_puts(edit own, [(1, value)])
   })
 
   expect has_panicked == (value == Int.max_value())
@@ -57,8 +41,8 @@ test "a rule from a branch that was given up panics in its transaction's commit"
   value = each(Int.max_value() - 1, Int.max_value())
   has_panicked = panics_in_rule(() => {
     var store = Numbers.new(), tx = store.begin()
-    add_and_clear_in_vain(edit tx)
-    put(edit store, value)
+    give_up(edit tx, add_and_clear)
+    commit_puts(edit store, [(1, value)])
     Log.line("the other transaction has committed")
     _ = store.commit(tx)
   })
@@ -67,10 +51,9 @@ test "a rule from a branch that was given up panics in its transaction's commit"
 }
 
 test "that transaction would also have panicked alone" {
-  var store = Numbers.new()
-  put(edit store, Int.max_value())
+  store = store_of([(1, Int.max_value())])
   expect panics_in_rule(() => {
     var tx = store.begin()
-    add_and_clear_in_vain(edit tx)
+    give_up(edit tx, add_and_clear)
   })
 }

@@ -1,11 +1,11 @@
 // A rule is only ever given a value that it would get if its transaction ran alone, on a state that
 // the store really held. The rules here know those values from a plain model, and panic at others.
 
-import optimistic { Range, Store, Transaction, Verdict, Wait }
+import optimistic { Range, Verdict }
 import random
+import ./helpers { Tx, give_up, store_of, wait_after }
 
 type Values = Map<Int, Int>
-type Tx = Transaction<Int, Int>
 
 data Span { low: Int, high: Int }
 
@@ -58,10 +58,7 @@ fn perform(edit tx: Tx, calls: [Call], allowed: Allowed) {
         tx.adjust_range(span.range(), strict_range_rule(rule, _, _, allowed))
       :clear(span) => _ = tx.clear(span.range())
       :keep(inner) => tx.attempt(branch => perform(edit branch, inner, allowed))
-      :give_up(inner) => tx.attempt(branch => {
-        perform(edit branch, inner, allowed)
-        fail Wait {}
-      }) catch Wait {}
+      :give_up(inner) => give_up(edit tx, branch => perform(edit branch, inner, allowed))
     }
   }
 }
@@ -174,10 +171,9 @@ fn Dice.change(edit self, edit values: Values, edit tx: Tx) {
 }
 
 fn check_rule_inputs(edit dice: Dice) {
-  var store = Store<Int, Int>.new(), values = Values(), fill = store.begin()
+  var values = Values()
   for _ in 0..2 * dice.key_count { values[dice.key()] = dice.rng.below(16) }
-  for key, value in values { fill.put(key, value) }
-  _ = store.commit(fill)
+  var store = store_of(values.map((key, value) => (key, value)))
 
   var states: List<Values> = [values], others = List<Tx>()
   for _ in 0..2 {
@@ -189,10 +185,9 @@ fn check_rule_inputs(edit dice: Dice) {
 
   calls = dice.calls(6)
   allowed = Frozen.of(inputs_alone(calls, states))
-  var tx = store.begin(), sleeper = store.begin()
+  var tx = store.begin()
   perform(edit tx, calls, allowed)
-  perform(edit sleeper, calls, allowed)
-  waiter = store.wait(sleeper)
+  waiter = wait_after(edit store, sleeper => perform(edit sleeper, calls, allowed))
 
   for other in take others {
     _ = store.commit(other)

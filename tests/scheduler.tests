@@ -1,51 +1,37 @@
 // What a program with its own scheduler does with waiters.
 
 import clock { FakeRandom }
-import optimistic { Range, Store, Waiter, Wakeup }
+import optimistic { Range, Waiter, Wakeup }
 import random
-
-type Numbers = Store<Int, Int>
-
-fn wait_on(edit store: Numbers, key: Int) -> Waiter {
-  var tx = store.begin()
-  _ = tx.get(key)
-  store.wait(tx)
-}
-
-fn write(edit store: Numbers, keys: [Int]) -> List<Wakeup<Int>> {
-  var tx = store.begin()
-  for key in keys { tx.put(key, 0) }
-  store.commit(tx)
-}
+import ./helpers { Numbers, commit_puts, wait_after, wait_for }
 
 test "a wakeup has the waiter that the wait returned" {
   var store = Numbers.new()
-  waiter = wait_on(edit store, 1)
-  wakeups = write(edit store, [1])
+  waiter = wait_for(edit store, 1)
+  wakeups = commit_puts(edit store, [(1, 0)])
   expect wakeups.size == 1 and wakeups[0].waiter == waiter and wakeups[0].key == 1
 }
 
 test "wakeups lead back to their jobs" {
   var store = Numbers.new(), jobs = Map<Waiter, Text>()
-  rent = wait_on(edit store, 1)
-  tax = wait_on(edit store, 2)
-  var tx = store.begin()
-  _ = tx.scan(Range<Int>.between(10, 20))
-  bills = store.wait(tx)
+  rent = wait_for(edit store, 1)
+  tax = wait_for(edit store, 2)
+  bills = wait_after(edit store, tx => _ = tx.scan(Range<Int>.between(10, 20)))
   jobs[rent] = "rent"
   jobs[tax] = "tax"
   jobs[bills] = "bills"
 
-  expect write(edit store, [15, 1]).map(wakeup => jobs[wakeup.waiter]) == ["rent", "bills"]
+  expect commit_puts(edit store, [(15, 0), (1, 0)]).map(wakeup => jobs[wakeup.waiter])
+    == ["rent", "bills"]
   expect store.is_waiting(tax)
 }
 
 test "waits on the same key are different members of a set" {
   var store = Numbers.new()
-  first = wait_on(edit store, 1)
-  second = wait_on(edit store, 1)
+  first = wait_for(edit store, 1)
+  second = wait_for(edit store, 1)
   expect store.cancel(first)
-  third = wait_on(edit store, 1)
+  third = wait_for(edit store, 1)
 
   var waiters = Set<Waiter>()
   for waiter in [first, second, third, first] { _ = waiters.add(waiter) }
@@ -54,26 +40,26 @@ test "waits on the same key are different members of a set" {
 
 test "one map keeps the jobs of two stores apart" {
   var left = Numbers.new(), right = Numbers.new(), jobs = Map<Waiter, Text>()
-  left_waiter = wait_on(edit left, 1)
-  right_waiter = wait_on(edit right, 1)
+  left_waiter = wait_for(edit left, 1)
+  right_waiter = wait_for(edit right, 1)
   jobs[left_waiter] = "left"
   jobs[right_waiter] = "right"
   expect jobs.size == 2
 
-  expect write(edit right, [1]).map(wakeup => jobs[wakeup.waiter]) == ["right"]
+  expect commit_puts(edit right, [(1, 0)]).map(wakeup => jobs[wakeup.waiter]) == ["right"]
   expect left.is_waiting(left_waiter)
 }
 
 test "a copy of a store has the waiters from before it was made, and none from after" {
   var original = Numbers.new()
-  waiter = wait_on(edit original, 1)
+  waiter = wait_for(edit original, 1)
   var duplicate = copy original
 
-  wakeups = write(edit original, [1])
-  expect write(edit duplicate, [1]) == wakeups
+  wakeups = commit_puts(edit original, [(1, 0)])
+  expect commit_puts(edit duplicate, [(1, 0)]) == wakeups
   expect wakeups == [Wakeup<Int> { waiter, key: 1 }]
 
-  expect wait_on(edit original, 2) != wait_on(edit duplicate, 2)
+  expect wait_for(edit original, 2) != wait_for(edit duplicate, 2)
 }
 
 // The model knows a wait by its number among all the waits so far, and never compares waiters.
@@ -96,7 +82,7 @@ test "a waiter stands for just one wait, whichever store is asked" (seed: u32)
         waiting[at] = waiting[from]
       }
       1 | 2 => {
-        woken = write(edit stores[at], [key]).map(wakeup => numbers[wakeup.waiter])
+        woken = commit_puts(edit stores[at], [(key, 0)]).map(wakeup => numbers[wakeup.waiter])
         expect woken == waiting[at].filter(job => job.key == key).map(job => job.number)
         waiting[at].retain(job => job.key != key)
       }
@@ -106,7 +92,7 @@ test "a waiter stands for just one wait, whichever store is asked" (seed: u32)
         waiting[at].retain(job => job.number != number)
       }
       else => {
-        waiter = wait_on(edit stores[at], key)
+        waiter = wait_for(edit stores[at], key)
         expect waiters.all(earlier => earlier != waiter)
         waiting[at].push(Job { number: waiters.size, key })
         numbers[waiter] = waiters.size

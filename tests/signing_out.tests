@@ -1,17 +1,16 @@
 // Clearing ranges in a store that tasks and cores share.
 
 import cores
-import optimistic { Transaction, Verdict, Wait, with_prefix }
+import optimistic { Transaction, Wait, with_prefix }
 import sim
 import tasks
 import optimistic/sharing { SharedStore, atomically }
+import ./helpers { add }
 
 shared port Logins = SharedStore<Text, Int>
 locked port CoreLogins = SharedStore<Text, Int>
 
 with Logins = SharedStore<Text, Int>.new(), CoreLogins = SharedStore<Text, Int>.new()
-
-fn add(value: Int?, amount: Int) -> Verdict<Int> { :set((value else 0) + amount) }
 
 fn sign_out(edit tx: Transaction<Text, Int>) -> Int {
   count = tx.clear(with_prefix("logins/7/"))

@@ -2,6 +2,7 @@
 
 import optimistic { Conflict, Store, Transaction, Verdict, with_prefix }
 import optimistic/sharing { SharedStore, atomically }
+import ./helpers { commit, store_of }
 
 type Tx = Transaction<Text, u64>
 
@@ -40,14 +41,12 @@ fn Call.make(self, edit store: Store<Text, u64>, take tx: Tx) {
 
 test "a stale count is refused before a rule that was given it can overflow" {
   counter = each("7/count", "7/total")  // One sorts before the logins, and one after.
-  var store = Store<Text, u64>.new(), fill = store.begin()
-  open_account(edit fill, counter)
-  _ = store.commit(fill)
+  var store = Store<Text, u64>.new()
+  commit(edit store, tx => open_account(edit tx, counter))
 
-  var tx = store.begin(), other = store.begin()
+  var tx = store.begin()
   expect close_account(edit tx, counter) == 2
-  sign_out(edit other, counter)
-  _ = store.commit(other)
+  commit(edit store, other => sign_out(edit other, counter))
 
   each(Call.all).make(edit store, tx) catch conflict {
     expect conflict.key == "7/logins/a" and conflict.change == :removed
@@ -84,9 +83,7 @@ test "a stale count is refused among many updates, wherever its key is" {
   gone = "7/logins/{each(0..login_count)}"
   logins = List.filled_by(login_count, n => "7/logins/{n}")
   counters = List.filled_by(300, n => "7/counts/{n}")
-  var store = Store<Text, u64>.new(), fill = store.begin()
-  for key in logins + counters { fill.put(key, u64(login_count)) }
-  _ = store.commit(fill)
+  var store = store_of((logins + counters).map(key => (key, u64(login_count))))
 
   var tx = store.begin(), other = store.begin()
   told = tx.clear(with_prefix("7/logins/"))
