@@ -1,11 +1,10 @@
 // Times the package's calls on a large store.
 
-import optimistic { Range, Store, Transaction, Verdict }
+import optimistic { Range }
 import random
+import /tests/helpers { Numbers, Tx, add, add_to_entry, get_and_add, must_commit, wait_after }
 
 const key_count = 1_000_000
-
-type Numbers = Store<Int, Int>
 
 fn report(job: Str, count: Int, work: fn()) {
   start = Clock.monotonic()
@@ -16,22 +15,11 @@ fn report(job: Str, count: Int, work: fn()) {
   )
 }
 
-fn commit(edit store: Numbers, take tx: Transaction<Int, Int>) {
-  _ = store.commit(tx) catch conflict { panic("no job has a conflict, but {conflict}") }
-}
-
 fn transfer(edit store: Numbers, edit rng: random.Rng) {
   var tx = store.begin()
-  for amount in [-1, 1] {
-    key = rng.below(key_count)
-    tx.put(key, (tx.get(key) else panic("every key was loaded")) + amount)
-  }
-
-  commit(edit store, tx)
+  for amount in [-1, 1] { get_and_add(edit tx, rng.below(key_count), amount) }
+  must_commit(edit store, tx)
 }
-
-fn add(value: Int?, amount: Int) -> Verdict<Int> { :set((value else 0) + amount) }
-fn add_to_entry(_key: Int, value: Int, amount: Int) -> Verdict<Int> { :set(value + amount) }
 
 fn report_adjustments(edit store: Numbers, edit rng: random.Rng) {
   report(
@@ -40,20 +28,20 @@ fn report_adjustments(edit store: Numbers, edit rng: random.Rng) {
     () => for _ in 0..200_000 {
       var tx = store.begin()
       for amount in [-1, 1] { tx.adjust(rng.below(key_count), add(_, amount)) }
-      commit(edit store, tx)
+      must_commit(edit store, tx)
     },
   )
 
   report("each key, scanning and putting them all", key_count, () => {
     var tx = store.begin()
     for entry in tx.scan(Range {}) { tx.put(entry.key, entry.value + 1) }
-    commit(edit store, tx)
+    must_commit(edit store, tx)
   })
 
   report("each key, adjusting them all as a range", key_count, () => {
     var tx = store.begin()
     tx.adjust_range(Range {}, add_to_entry(_, _, 1))
-    commit(edit store, tx)
+    must_commit(edit store, tx)
   })
 }
 
@@ -67,23 +55,19 @@ fn report_clearing(store: Numbers, width: Int) {
       for entry in tx.scan(range) { tx.remove(entry.key) }
     }
 
-    commit(edit scanned, tx)
+    must_commit(edit scanned, tx)
   })
 
   report("each key, clearing {width.with_commas()} at a time", key_count, () => {
     var tx = cleared.begin()
     for range in ranges { _ = tx.clear(range) }
-    commit(edit cleared, tx)
+    must_commit(edit cleared, tx)
   })
 }
 
 // Adds waiters that no transfer wakes.
-fn add_waiters(edit store: Numbers, count: Int, look: fn(edit Transaction<Int, Int>, Int)) {
-  for n in 0..count {
-    var tx = store.begin()
-    look(edit tx, key_count + n)
-    _ = store.wait(tx) catch conflict { panic("no job has a conflict, but {conflict}") }
-  }
+fn add_waiters(edit store: Numbers, count: Int, look: fn(edit Tx, Int)) {
+  for n in 0..count { wait_after(edit store, tx => look(edit tx, key_count + n)) }
 }
 
 fn main() {
@@ -92,7 +76,7 @@ fn main() {
   report("each key, loading a million in one transaction", key_count, () => {
     var tx = store.begin()
     for key in 0..key_count { tx.put(key, 100) }
-    commit(edit store, tx)
+    must_commit(edit store, tx)
   })
 
   report(
@@ -101,7 +85,7 @@ fn main() {
     () => for _ in 0..500_000 {
       var tx = store.begin()
       _ = tx.get(rng.below(key_count))
-      commit(edit store, tx)
+      must_commit(edit store, tx)
     },
   )
 
@@ -113,7 +97,7 @@ fn main() {
     var tx = store.begin()
     total = tx.scan(Range {}).sum(entry => entry.value)
     if total != 100 * key_count { panic("the transfers changed the total to {total}") }
-    commit(edit store, tx)
+    must_commit(edit store, tx)
   })
 
   report_adjustments(edit store, edit rng)
@@ -131,6 +115,6 @@ fn main() {
   report("each key, taking the first 20,000 one by one", 20_000, () => {
     var tx = store.begin()
     for _ in 0..20_000 { tx.remove(tx.scan(Range {}, limit: 1)[0].key) }
-    commit(edit store, tx)
+    must_commit(edit store, tx)
   })
 }

@@ -1,31 +1,14 @@
 // Checks that a branch which is given up adds about as much to a check as its own calls took.
 
-import optimistic { Change, Range, Wait }
+import optimistic { Change, Range }
 import random
-import ../tests/programs/timing {
-  Numbers, Tx, add, add_to_entry, commit, cpu_time, expect_alike, expect_count, time,
-}
-
-fn give_up(edit tx: Tx, calls: fn(edit Tx)) {
-  tx.attempt(branch => {
-    calls(edit branch)
-    fail Wait {}
-  }) catch Wait {}
-}
-
-fn put_all(edit tx: Tx, count: Int, value: Int) {
-  for key in 0..count { tx.put(key, value) }
+import ./support/timing { cpu_time, expect_alike, expect_count, ones, put_all, time }
+import /tests/helpers {
+  Numbers, Tx, add, add_to_entry, contents, give_up, must_commit, must_wait, wait_after,
 }
 
 fn remove_all(edit tx: Tx, count: Int) {
   for key in 0..count { tx.remove(key) }
-}
-
-fn ones(count: Int) -> Numbers {
-  var store = Numbers.new(), tx = store.begin()
-  put_all(edit tx, count, 1)
-  commit(edit store, tx)
-  store
 }
 
 // The other transaction commits first, and the two commits should take about as long as the calls.
@@ -40,15 +23,11 @@ fn check_commits(
     var store = copy start, tx = store.begin(), other = store.begin()
     baseline = time(() => calls(edit tx)) + time(() => other_calls(edit other))
     began = cpu_time()
-    commit(edit store, other)
-    commit(edit store, tx)
+    must_commit(edit store, other)
+    must_commit(edit store, tx)
     cost = cpu_time() - began
 
-    var reader = store.begin()
-    if reader.scan(Range {}).map(entry => (entry.key, entry.value)) != left {
-      panic("{job} left the wrong entries")
-    }
-
+    if contents(store) != left { panic("{job} left the wrong entries") }
     (baseline, cost)
   })
 }
@@ -103,8 +82,8 @@ fn check_given_up_clears() {
     })
 
     began = cpu_time()
-    waiter = store.wait(tx) catch conflict { panic("no job has a conflict, but {conflict}") }
-    wakeups = store.commit(other) catch conflict { panic("no job has a conflict, but {conflict}") }
+    waiter = must_wait(edit store, tx)
+    wakeups = must_commit(edit store, other)
     if not wakeups.is_empty() or not store.is_waiting(waiter) { panic("the waiter was woken") }
     (baseline, cpu_time() - began)
   })
@@ -228,9 +207,8 @@ fn check_drawn_plans() {
     change = Change.all[rng.below(Change.all.size)]
     start = ones(if change is :added { 0 } else { step_count })
     expect_alike("checking {plan}, with each key {change.name}", () => {
-      var store = copy start, tx = store.begin(), sleeper = store.begin(), other = store.begin()
-      plan.follow(edit sleeper)
-      _ = store.wait(sleeper) catch conflict { panic("no job has a conflict, but {conflict}") }
+      var store = copy start, tx = store.begin(), other = store.begin()
+      wait_after(edit store, sleeper => plan.follow(edit sleeper))
       calls = time(() => {
         plan.follow(edit tx)
         other.put(-1, 2)
@@ -242,7 +220,7 @@ fn check_drawn_plans() {
       })
 
       began = cpu_time()
-      commit(edit store, other)
+      must_commit(edit store, other)
       waking = cpu_time() - began
       (calls, max(waking, time(() => store.check(tx) catch _ {})))
     })

@@ -3,45 +3,23 @@
 // Each check compares two timings, so the machine's speed doesn't matter. They should be about
 // equal, and the sizes are such that a step which took linear time would set them 100 times apart.
 
-import optimistic { Order, Range, Store, Verdict, Wait, Waiter, Wakeup }
+import optimistic { Order, Range, Store, Verdict, Wakeup }
 import tasks
-import ../tests/programs/timing {
-  Numbers, Tx, add, add_to_entry, commit, cpu_time, expect_alike, expect_count, time,
+import ./support/timing { cpu_time, expect_alike, expect_count, ones, put_all, time }
+import /tests/helpers {
+  Numbers, Tx, add, add_to_entry, commit, commit_puts, get_and_add, give_up, must_commit,
+  wait_after, wait_for,
 }
 
 const few = 500
 const many = 200_000
 const rounds = 2000
 
-fn fill(edit store: Numbers, count: Int) {
-  var tx = store.begin()
-  for key in 0..count { tx.put(key, 0) }
-  commit(edit store, tx)
-}
-
-fn store_of(count: Int) -> Numbers {
-  var store = Numbers.new()
-  fill(edit store, count)
-  store
-}
-
-fn wait_on(edit store: Numbers, look: fn(edit Tx)) -> Waiter {
-  var tx = store.begin()
-  look(edit tx)
-  store.wait(tx) catch conflict { panic("no job has a conflict, but {conflict}") }
-}
-
 fn time_transactions(take store: Numbers, body: fn(edit Tx, Int)) -> Duration {
-  time(
-    () => for round in 0..rounds {
-      var tx = store.begin()
-      body(edit tx, round % few)
-      commit(edit store, tx)
-    }
-  )
+  time(() => for round in 0..rounds { commit(edit store, tx => body(edit tx, round % few)) })
 }
 
-fn increment(edit tx: Tx, key: Int) { tx.put(key, (tx.get(key) else 0) + 1) }
+fn increment(edit tx: Tx, key: Int) { get_and_add(edit tx, key, 1) }
 
 fn check_store_size(small: Numbers, large: Numbers, job: Str, body: fn(edit Tx, Int)) {
   expect_alike(
@@ -82,14 +60,7 @@ fn time_branches(store: Numbers, earlier_calls: Int) -> Duration {
     increment(edit tx, key)
   }
 
-  time(
-    () => for _ in 0..rounds {
-      tx.attempt(branch => {
-        increment(edit branch, 0)
-        fail Wait {}
-      }) catch Wait {}
-    }
-  )
+  time(() => for _ in 0..rounds { give_up(edit tx, branch => increment(edit branch, 0)) })
 }
 
 fn check_commit(store: Numbers, job: Str, call: fn(edit Tx, Int)) {
@@ -97,7 +68,7 @@ fn check_commit(store: Numbers, job: Str, call: fn(edit Tx, Int)) {
     var target = copy store, tx = target.begin()
     calls = time(() => for n in 0..10_000 { call(edit tx, n) })
     start = cpu_time()
-    commit(edit target, tx)
+    must_commit(edit target, tx)
     (calls, cpu_time() - start)
   })
 }
@@ -124,11 +95,7 @@ fn check_long_transactions(small: Numbers, large: Numbers) {
 
 // Times one transaction of this many calls, along with its commit.
 fn time_calls(take store: Numbers, count: Int, call: fn(edit Tx, Int)) -> Duration {
-  time(() => {
-    var tx = store.begin()
-    for n in 0..count { call(edit tx, n) }
-    commit(edit store, tx)
-  })
+  time(() => commit(edit store, tx => for n in 0..count { call(edit tx, n) }))
 }
 
 fn check_calls(
@@ -231,10 +198,7 @@ fn Clearing.call(self, edit tx: Tx, n: Int, way: Way) {
     }
     :given_up => {
       tx.adjust(n, add(_, 1))
-      tx.attempt(branch => {
-        _ = way.empty(edit branch, n, n + 1)
-        fail Wait {}
-      }) catch Wait {}
+      give_up(edit tx, branch => _ = way.empty(edit branch, n, n + 1))
     }
   }
 }
@@ -244,13 +208,13 @@ fn time_clearing(start: Numbers, take end: Numbers, job: Clearing, way: Way) -> 
   time(() => {
     var tx = start.begin()
     for n in 0..20_000 { job.call(edit tx, n, way) }
-    commit(edit end, tx)
+    must_commit(edit end, tx)
   })
 }
 
 fn check_clears(small: Numbers, large: Numbers) {
   var updated = copy large
-  fill(edit updated, 20_000)
+  commit(edit updated, other => put_all(edit other, 20_000, 0))
   for job in Clearing.all {
     for (others, end) in [("alone", copy large), ("beside updates", copy updated)] {
       expect_alike(
@@ -278,16 +242,14 @@ fn time_clearing_value(size: Int) -> Duration {
   var store = Store<Int, Text>.new(), start = copy store
   for letter in ["a", "b"] {
     start = store
-    var tx = store.begin()
-    tx.put(0, letter.repeat(size))
-    _ = store.commit(tx) catch conflict { panic("no job has a conflict, but {conflict}") }
+    commit_puts(edit store, [(0, letter.repeat(size))])
   }
 
   time(
     () => for _ in 0..rounds {
       var tx = start.begin(), end = copy store
       _ = tx.clear(Range {})
-      _ = end.commit(tx) catch conflict { panic("no job has a conflict, but {conflict}") }
+      must_commit(edit end, tx)
     }
   )
 }
@@ -296,7 +258,7 @@ fn time_clearing_value(size: Int) -> Duration {
 fn time_refusals(added: Int, look: fn(edit Tx)) -> Duration {
   var store = Numbers.new(), tx = store.begin()
   look(edit tx)
-  fill(edit store, added)
+  commit(edit store, other => put_all(edit other, added, 0))
   time(
     () => for _ in 0..rounds {
       store.check(tx) catch _ { continue }
@@ -333,9 +295,9 @@ fn check_refused_clears() {
 
 fn check_waiters(small: Numbers) {
   var crowded = copy small
-  for n in 0..50_000 { _ = wait_on(edit crowded, tx => _ = tx.get(-1 - n)) }
+  for n in 0..50_000 { wait_for(edit crowded, -1 - n) }
   for _ in 0..50_000 {
-    waiter = wait_on(edit crowded, tx => _ = tx.scan(Range { end: :excluding(0) }))
+    waiter = wait_after(edit crowded, tx => _ = tx.scan(Range { end: :excluding(0) }))
     _ = crowded.cancel(waiter)
   }
 
@@ -346,19 +308,22 @@ fn check_waiters(small: Numbers) {
 
   var watched = copy small
   for n in 0..10_000 {
-    _ = wait_on(edit watched, tx => _ = tx.scan(Range<Int>.between(many + n, many + n + 1)))
+    wait_after(edit watched, tx => _ = tx.scan(Range<Int>.between(many + n, many + n + 1)))
   }
 
   expect_alike("a large commit beside waiters on ranges", () => {
     var alone = copy small, beside = copy watched
-    (time(() => fill(edit alone, 20_000)), time(() => fill(edit beside, 20_000)))
+    (
+      time(() => commit(edit alone, other => put_all(edit other, 20_000, 0))),
+      time(() => commit(edit beside, other => put_all(edit other, 20_000, 0))),
+    )
   })
 }
 
 // Times writes to other keys, beside a waiter that made this many calls before it gave up.
 fn time_beside_waiter(store: Numbers, count: Int, call: fn(edit Tx, Int)) -> Duration {
   var watched = copy store
-  _ = wait_on(edit watched, tx => for n in 0..count { call(edit tx, few + n) })
+  wait_after(edit watched, tx => for n in 0..count { call(edit tx, few + n) })
   time_transactions(watched, increment)
 }
 
@@ -389,10 +354,7 @@ fn check_long_waiters(large: Numbers) {
   })
 
   check_waiter(large, "scans in branches that were given up", (tx, key) => {
-    tx.attempt(branch => {
-      _ = branch.scan(Range<Int>.between(key, key + 1))
-      fail Wait {}
-    }) catch Wait {}
+    give_up(edit tx, branch => _ = branch.scan(Range<Int>.between(key, key + 1)))
   })
 }
 
@@ -402,24 +364,15 @@ fn remove_listed(key: Int, _value: Int, listed: Set<Int>) -> Verdict<Int> {
 
 // Times updates beside a waiter whose rule was given this many ids, and looks up just one.
 fn time_beside_rule(id_count: Int) -> Duration {
-  var store = store_of(10)
-  waiter = wait_on(edit store, tx => {
+  var store = ones(10)
+  waiter = wait_after(edit store, tx => {
     ids = Set.of(List.filled_by(id_count, n => 100 + n))
     tx.adjust_range(Range<Int>.between(0, 10), remove_listed(_, _, ids))
     expect_count(edit tx, 0, 10, 10)
   })
 
-  cost = time(
-    () => for value in 0..1000 {
-      var tx = store.begin()
-      tx.put(1, value)
-      commit(edit store, tx)
-    }
-  )
-
-  var tx = store.begin()
-  tx.remove(1)
-  wakeups = store.commit(tx) catch conflict { panic("no job has a conflict, but {conflict}") }
+  cost = time(() => for value in 0..1000 { commit_puts(edit store, [(1, value)]) })
+  wakeups = commit(edit store, tx => tx.remove(1))
   if wakeups != [Wakeup { waiter, key: 1 }] { panic("the waiter wasn't named for key 1") }
   cost
 }
@@ -428,26 +381,24 @@ fn time_beside_rule(id_count: Int) -> Duration {
 fn churn() {
   var store = Numbers.new()
   for key in 0..many {
-    _ = wait_on(edit store, tx => _ = tx.get(key))
-    _ = store.cancel(wait_on(edit store, tx => _ = tx.get(-1 - key)))
-    _ = wait_on(edit store, tx => _ = tx.scan(Range {}))
-
-    var tx = store.begin()
-    tx.remove(key - 1)
-    tx.put(key, 0)
-    commit(edit store, tx)
+    wait_for(edit store, key)
+    _ = store.cancel(wait_for(edit store, -1 - key))
+    wait_after(edit store, tx => _ = tx.scan(Range {}))
+    commit(edit store, tx => {
+      tx.remove(key - 1)
+      tx.put(key, 0)
+    })
   }
 }
 
 fn clear_one_by_one() {
-  var store = store_of(50_000), tx = store.begin()
-  for key in 0..50_000 { _ = tx.clear(Range<Int>.between(key, key + 1)) }
-  commit(edit store, tx)
+  var store = ones(50_000)
+  commit(edit store, tx => for key in 0..50_000 { _ = tx.clear(Range<Int>.between(key, key + 1)) })
 }
 
 fn main() {
-  small = store_of(few)
-  large = store_of(many)
+  small = ones(few)
+  large = ones(many)
   check_small_transactions(small, large)
   check_long_transactions(small, large)
   check_adjustments(small, large)

@@ -1,10 +1,11 @@
 // Credits every account while two real cores make transfers between them.
 
 import cores
-import optimistic { Range, Transaction, Verdict }
+import optimistic { Range, Verdict }
 import random
 import tasks
 import optimistic/sharing { SharedStore, atomically }
+import /tests/helpers { get_and_add }
 
 const account_count = 10_000
 const credit_count = 10
@@ -21,18 +22,14 @@ fn Progress.has_finished(self) -> Bool { @is_done }
 
 locked port Work = Progress { count_transfer, transfer_count, finish, has_finished }
 
-fn add(edit tx: Transaction<Int, Int>, account: Int, amount: Int) {
-  tx.put(account, (tx.get(account) else panic("account {account} is missing")) + amount)
-}
-
 fn make_transfers(seed: Int) {
   var rng = random.new(seed)
   while not Work.has_finished() {
     from = rng.below(account_count)
     to = rng.below(account_count)
     atomically(Bank, tx => {
-      add(edit tx, from, -1)
-      add(edit tx, to, 1)
+      get_and_add(edit tx, from, -1)
+      get_and_add(edit tx, to, 1)
     })
 
     Work.count_transfer()

@@ -1,10 +1,11 @@
 // Runs transactions on real cores, against a store of a million keys.
 
 import cores
-import optimistic { Range, Transaction, Wait }
+import optimistic { Range, Wait }
 import random
 import tasks
 import optimistic/sharing { SharedStore, atomically }
+import /tests/helpers { Tx, get_and_add }
 
 const account_count = 1_000_000
 const busy_count = 8  // Transfers use only these accounts, so that they collide.
@@ -14,11 +15,7 @@ const turn_key = -1
 
 locked port Bank = SharedStore<Int, Int>
 
-fn add(edit tx: Transaction<Int, Int>, key: Int, amount: Int) {
-  tx.put(key, (tx.get(key) else panic("key {key} is missing")) + amount)
-}
-
-fn check_total(edit tx: Transaction<Int, Int>, count: Int) {
+fn check_total(edit tx: Tx, count: Int) {
   total = tx.scan(Range<Int>.between(0, count)).sum(entry => entry.value)
   if total != 100 * count { panic("{count} accounts hold {total}") }
 }
@@ -31,8 +28,8 @@ fn work(core: Int) {
 
     // A server's request runs as a unit of work, which mustn't get its own copy of the store.
     tasks.isolated(() => atomically(Bank, tx => {
-      add(edit tx, from, -1)
-      add(edit tx, to, 1)
+      get_and_add(edit tx, from, -1)
+      get_and_add(edit tx, to, 1)
       check_total(edit tx, busy_count)
     }))
   }
@@ -41,7 +38,7 @@ fn work(core: Int) {
   for round in 0..rounds {
     atomically(Bank, tx => {
       if tx.get(turn_key) != round * core_count + core { fail Wait {} }
-      add(edit tx, turn_key, 1)
+      get_and_add(edit tx, turn_key, 1)
     })
   }
 }

@@ -1,4 +1,5 @@
-// A rule panics halfway through a shared store's commit. test/rule_panics.sh runs this.
+// A rule panics halfway through a shared store's commit. test/rule_panics.sh runs this. It isn't
+// in test/, where any file with a main is taken for a script that should succeed.
 
 import optimistic { Range, Verdict }
 import tasks

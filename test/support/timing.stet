@@ -1,12 +1,10 @@
 // What the scripts that check costs have in common.
 
-import optimistic { Range, Store, Transaction, Verdict }
+import optimistic { Range }
 import unix
+import /tests/helpers { Numbers, Tx, commit }
 
 const max_ratio = 10
-
-pub type Numbers = Store<Int, Int>
-pub type Tx = Transaction<Int, Int>
 
 // This leaves out the time that other programs take, such as the scripts that run beside this one.
 pub fn cpu_time() -> Duration { 1us * (unix.Process.read_clock(:thread) / 1000) }
@@ -30,14 +28,18 @@ pub fn expect_alike(job: Str, measure: fn() -> (Duration, Duration)) {
   if cost > baseline * max_ratio { panic("{job} took {cost}, against {baseline}") }
 }
 
-pub fn commit(edit store: Numbers, take tx: Tx) {
-  _ = store.commit(tx) catch conflict { panic("no job has a conflict, but {conflict}") }
-}
-
-pub fn add(value: Int?, amount: Int) -> Verdict<Int> { :set((value else 0) + amount) }
-pub fn add_to_entry(_key: Int, value: Int, amount: Int) -> Verdict<Int> { :set(value + amount) }
-
 pub fn expect_count(edit tx: Tx, low: Int, high: Int, count: Int) {
   told = tx.clear(Range<Int>.between(low, high))
   if told != count { panic("a clear found {told} entries, and not {count}") }
+}
+
+pub fn put_all(edit tx: Tx, count: Int, value: Int) {
+  for key in 0..count { tx.put(key, value) }
+}
+
+// A store whose keys from 0 up to `count` each hold 1.
+pub fn ones(count: Int) -> Numbers {
+  var store = Numbers.new()
+  commit(edit store, tx => put_all(edit tx, count, 1))
+  store
 }
