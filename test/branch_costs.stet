@@ -1,10 +1,36 @@
-// Checks that a branch which is given up adds about as much to a check as its own calls took.
+// Checks that a branch takes constant time, and that one which is given up adds about as much to a
+// check as its own calls took.
 
 import optimistic { Change, Range }
 import random
-import ./support/timing { cpu_time, expect_alike, expect_count, ones, put_all, time }
+import ./support/timing {
+  cpu_time, expect_alike, expect_count, few, increment, many, ones, put_all, rounds, time,
+}
 import /tests/helpers {
   Numbers, Tx, add, add_to_entry, contents, give_up, must_commit, must_wait, wait_after,
+}
+
+// A transaction that has already made a lot of calls.
+fn long_transaction(key_count: Int, call_count: Int) -> Tx {
+  var tx = ones(key_count).begin()
+  for key in 0..call_count {
+    tx.adjust(key, add(_, 1))
+    increment(edit tx, key)
+  }
+
+  tx
+}
+
+fn time_branches(edit tx: Tx) -> Duration {
+  time(() => for _ in 0..rounds { give_up(edit tx, branch => increment(edit branch, 0)) })
+}
+
+fn check_long_transaction() {
+  var short = long_transaction(few, few), long = long_transaction(many, 50_000)
+  expect_alike(
+    "a branch of a long transaction",
+    () => (time_branches(edit short), time_branches(edit long)),
+  )
 }
 
 fn remove_all(edit tx: Tx, count: Int) {
@@ -228,6 +254,7 @@ fn check_drawn_plans() {
 }
 
 fn main() {
+  check_long_transaction()
   check_given_up_clears()
   check_nested_branches()
   check_drawn_plans()

@@ -1,10 +1,18 @@
 // What the scripts that check costs have in common.
+//
+// Each check compares two timings, so the machine's speed doesn't matter. They should be about
+// equal, and the sizes are such that a step which took linear time would set them 100 times apart.
 
 import optimistic { Range }
 import unix
-import /tests/helpers { Numbers, Tx, commit }
+import /tests/helpers { Numbers, Tx, commit, get_and_add }
 
 const max_ratio = 10
+const tries = 5  // A busy machine can spoil one try, but seldom five.
+
+pub const few = 500       // The keys in a small store.
+pub const many = 200_000  // The keys in a large one.
+pub const rounds = 2000   // How often a quick call is repeated, to time it.
 
 // This leaves out the time that other programs take, such as the scripts that run beside this one.
 pub fn cpu_time() -> Duration { 1us * (unix.Process.read_clock(:thread) / 1000) }
@@ -15,10 +23,16 @@ pub fn time(work: fn()) -> Duration {
   cpu_time() - start
 }
 
-// `measure` returns a baseline and a cost. A busy machine can spoil one try, but seldom five.
+pub fn best_of_tries(measure: fn() -> Duration) -> Duration {
+  var best = forever
+  for _ in 0..tries { best = min(best, measure()) }
+  best
+}
+
+// `measure` returns a baseline and a cost, and the best of each is compared.
 pub fn expect_alike(job: Str, measure: fn() -> (Duration, Duration)) {
   var baseline = forever, cost = forever
-  for _ in 0..5 {
+  for _ in 0..tries {
     (next_baseline, next_cost) = measure()
     baseline = min(baseline, next_baseline)
     cost = min(cost, next_cost)
@@ -42,4 +56,36 @@ pub fn ones(count: Int) -> Numbers {
   var store = Numbers.new()
   commit(edit store, tx => put_all(edit tx, count, 1))
   store
+}
+
+pub fn increment(edit tx: Tx, key: Int) { get_and_add(edit tx, key, 1) }
+
+pub fn time_transactions(take store: Numbers, body: fn(edit Tx, Int)) -> Duration {
+  time(() => for round in 0..rounds { commit(edit store, tx => body(edit tx, round % few)) })
+}
+
+pub fn check_store_size(small: Numbers, large: Numbers, job: Str, body: fn(edit Tx, Int)) {
+  expect_alike(
+    "{job}, in a large store",
+    () => (time_transactions(small, body), time_transactions(large, body)),
+  )
+}
+
+// However many keys have come since a look at an empty store, refusing it costs the same.
+pub fn check_refusal(small: Numbers, large: Numbers, job: Str, look: fn(edit Tx)) {
+  var tx = Numbers.new().begin()
+  look(edit tx)
+  expect_alike(
+    "refusing {job} after many keys came",
+    () => (time_refusals(small, tx), time_refusals(large, tx)),
+  )
+}
+
+fn time_refusals(store: Numbers, tx: Tx) -> Duration {
+  time(
+    () => for _ in 0..rounds {
+      store.check(tx) catch _ { continue }
+      panic("the added keys weren't noticed")
+    }
+  )
 }
