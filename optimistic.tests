@@ -1,6 +1,10 @@
+// The basic calls of a plain store. README.md says what each file in tests/ adds to these.
+
 import ./tests/helpers { commit, commit_puts, store_of }
 
 fn bank(balances: [(Text, Int)]) -> Store<Text, Int> { store_of(balances) }
+
+// Gets, puts and removes.
 
 test "writes stay private until they're committed" {
   var store = bank([("ann", 10), ("bo", 5)]), tx = store.begin()
@@ -83,6 +87,8 @@ test "a conflict explains itself" {
   expect "{phantom}" == "[1, 5) was scanned, and then 3 was added by another commit"
 }
 
+// Scans.
+
 fn keys_of(entries: [Entry<Text, Int>]) -> Text { entries.map(entry => entry.key).join(" ") }
 
 test "a scan sees its transaction's own writes, in order" {
@@ -137,6 +143,8 @@ test keys_that_conflict {
   0, :ascending, 1     => ""
 }
 
+// Branches.
+
 data Closed {}
 
 // This writes before it knows whether it can go on, so that there's something to undo.
@@ -188,6 +196,8 @@ test "branches nest, and an outer one takes back what an inner one kept" {
 
   expect keys_of(tx.scan(Range {})) == "ann bo" and tx.get("bo") == 20
 }
+
+// Waiting.
 
 test "a waiter is named once, by the first commit that touches what either branch read" {
   var store = bank([("ann", 5), ("bo", 5)]), tx = store.begin()
@@ -248,6 +258,8 @@ test "a waiter that has gone isn't mistaken for a later one" {
   expect waiter != gone and not store.is_waiting(gone) and not store.cancel(gone)
   expect commit_puts(edit store, [("bo", 1)]) == [Wakeup<Text> { waiter, key: "bo" }]
 }
+
+// Other stores, and copies of this one.
 
 test "another store's transaction is accepted if its reads hold here" {
   var store = bank([("bo", 5)]), tx = bank([("cy", 1)]).begin()

@@ -1,7 +1,7 @@
-// Clearing ranges in a plain store.
+// Clearing ranges in a plain store. clearing_after_rules.tests has the rules that a check runs.
 
 import optimistic { Conflict, Range, Store, Wakeup }
-import ./helpers { Numbers, Tx, add, commit, contents, drop_zero, give_up, store_of, wait_for }
+import ./helpers { Numbers, Tx, add, commit, contents, give_up, store_of, wait_for }
 
 const digits = Range<Int>.between(1, 10)
 
@@ -109,66 +109,6 @@ test "a count from a branch that was given up is still checked, whatever is writ
   expect store.check(tx) succeeds
   commit(edit store, other => other.put(2, 21))
   expect store.wait(tx) fails Conflict { key: 2, change: :added, .. }
-}
-
-test "an update only refuses or wakes a clear if an earlier rule makes it change the count" {
-  var store = store_of([(1, 10), (2, 20)]), tx = store.begin(), sleeper = store.begin()
-  expect count_down_and_clear(edit tx) == 2 and count_down_and_clear(edit sleeper) == 2
-  waiter = store.wait(sleeper)
-
-  expect commit(edit store, other => for key in 1..=2 { other.put(key, 5) }).is_empty()
-  expect store.check(tx) succeeds
-  expect commit(edit store, other => other.put(2, 1)) == [Wakeup { waiter, key: 2 }]
-  expect store.check(tx) fails Conflict { key: 2, change: :overwritten, .. }
-}
-
-fn count_down_and_clear(edit tx: Tx) -> Int {
-  tx.adjust(2, add(_, -1))
-  tx.adjust_range(digits, drop_zero)
-  tx.clear(digits)
-}
-
-test "checking a count doesn't run a rule on a value that had been replaced or cleared" {
-  var store = store_of([(1, 10), (2, 20)]), tx = store.begin()
-  tx.put(1, 0)
-  tx.adjust(1, add(_, 1))
-  expect tx.clear(digits) == 2
-  tx.adjust(2, add(_, 1))
-  if each(false, true) { expect tx.clear(Range<Int>.between(20, 30)) == 0 }
-  expect tx.clear(digits) == 1
-
-  // Adding to these would overflow.
-  commit(edit store, other => for key in 1..=2 { other.put(key, Int.max_value()) })
-  _ = store.commit(tx)
-  expect contents(store).is_empty()
-}
-
-test "nor does it run a rule on a value that a branch replaced before it cleared" {
-  var store = store_of([(1, 10)]), tx = store.begin()
-  tx.adjust(1, add(_, 1))
-  tx.attempt(branch => {
-    branch.put(1, 0)
-    if each(false, true) { clear_and_give_up(edit branch, 1) }
-    expect branch.clear(digits) == 1
-  })
-
-  commit(edit store, other => other.put(1, Int.max_value()))
-  _ = store.commit(tx)
-  expect contents(store).is_empty()
-}
-
-test "a range's first change gets a clear refused before a rule is run on the others" {
-  var store = store_of([(2, 20)]), tx = store.begin()
-  for key in 1..=2 { tx.adjust(key, add(_, -1)) }
-  tx.adjust_range(digits, drop_zero)
-  expect tx.clear(digits) == 2
-
-  commit(edit store, other => {
-    other.put(1, 1)
-    other.put(2, Int.min_value())  // Subtracting from this would overflow.
-  })
-
-  expect store.commit(tx) fails Conflict { key: 1, change: :added, .. }
 }
 
 test "a transaction that waits clears nothing, and is woken when an entry comes or goes" {
