@@ -84,6 +84,34 @@ test "a waiting task isn't run again for other keys" {
   expect runs == 2
 }
 
+test "a commit by hand wakes a sleeping task, unless it's refused" {
+  var runs = 0, received: Int? = none
+  tasks.all(
+    () => received = atomically(Numbers, tx => {
+      runs += 1
+      tx.get(1) else fail Wait {}
+    }),
+    () => {
+      while Numbers.waiting_count() == 0 { pause() }
+      var first = Numbers.begin()
+      _ = first.get(2)
+      first.put(1, 10)
+      atomically(Numbers, tx => tx.put(2, 1))
+
+      var refusal = ""
+      Numbers.commit(first) catch conflict { refusal = "{conflict}" }
+      expect refusal == "2 was read, and then added by another commit"
+      expect Numbers.waiting_count() == 1
+
+      var second = Numbers.begin()
+      second.put(1, 20)
+      Numbers.commit(second)
+    },
+  )
+
+  expect received == 20 and runs == 2 and Numbers.waiting_count() == 0
+}
+
 test "a deadline ends a wait, and leaves no waiter behind" {
   expect tasks.limit_waits(
     1s,
@@ -91,6 +119,19 @@ test "a deadline ends a wait, and leaves no waiter behind" {
   ) fails Canceled {}
   expect Numbers.waiting_count() == 0
   atomically(Numbers, tx => tx.put(0, 1))
+}
+
+test "a body that only read its own write sleeps until it's canceled" {
+  var failure = ""
+  tasks.limit_waits(10ms, () => atomically(Numbers, tx => {
+    tx.put(3, 1)
+    if tx.get(3) == 1 { fail Wait {} }
+  })) catch problem {
+    failure = "{problem}"
+  }
+
+  expect failure == "the transaction was canceled before it committed"
+  expect Numbers.get(3) is none and Numbers.waiting_count() == 0
 }
 
 test "a body that's cut short by a deadline isn't committed" {

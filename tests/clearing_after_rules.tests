@@ -29,6 +29,19 @@ fn count_down_and_clear(edit tx: Tx) -> Int {
   tx.clear(digits)
 }
 
+test "a store and its copy each run a waiter's rule on their own values" {
+  var original = store_of([(1, 5)])
+  waiter = wait_after(edit original, tx => {
+    tx.adjust_range(Range<Int>.between(0, 10), drop_zero)
+    expect tx.clear(Range<Int>.between(0, 10)) == 1
+  })
+
+  var duplicate = copy original
+  expect commit_puts(edit duplicate, [(1, 0)]) == [Wakeup { waiter, key: 1 }]
+  expect commit_puts(edit original, [(1, 7)]).is_empty() and original.is_waiting(waiter)
+  expect commit_puts(edit original, [(2, 3)]) == [Wakeup { waiter, key: 2 }]
+}
+
 test "checking a count doesn't run a rule on a value that had been replaced or cleared" {
   var store = store_of([(1, 10), (2, 20)]), tx = store.begin()
   tx.put(1, 0)

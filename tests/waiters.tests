@@ -1,7 +1,7 @@
 // What a program with its own scheduler does with waiters.
 
 import clock { FakeRandom }
-import optimistic { Range, Waiter, Wakeup }
+import optimistic { Conflict, Range, Waiter, Wakeup }
 import random
 import ./helpers { Numbers, commit_puts, wait_after, wait_for }
 
@@ -36,6 +36,20 @@ test "waits on the same key are different members of a set" {
   var waiters = Set<Waiter>()
   for waiter in [first, second, third, first] { _ = waiters.add(waiter) }
   expect waiters.size == 3
+}
+
+test "a wait that fails uses up no id, and a canceled waiter's isn't given again" {
+  var store = Numbers.new()
+  first = wait_for(edit store, 1)
+  expect first.id == 0
+
+  var late = store.begin()
+  _ = late.get(2)
+  commit_puts(edit store, [(2, 0)])
+  expect store.wait(late) fails Conflict { key: 2, .. }
+
+  expect store.cancel(first)
+  expect wait_for(edit store, 1).id == 1
 }
 
 test "one map keeps the jobs of two stores apart" {
