@@ -4,8 +4,8 @@
 import ./core/adjustments { Adjustment }
 import ./core/range { precedes }
 import ./core/snapshot { is_reached }
+import ./core/sorted_keys { is_ascending }
 import ./core/tree { is_in_order }
-import ./core/waiters { is_ascending }
 import ./optimistic { Entry, Order, Range, Store, Transaction, Verdict, Wait, Waiter }
 
 // How a transaction's body, or one of its branches, ends.

@@ -2,7 +2,7 @@
 
 import ./range { Range }
 import ./snapshot { Snapshot }
-import ./waiters { is_ascending }
+import ./sorted_keys { is_ascending }
 
 // What a rule does to a key.
 pub type Verdict<V> = set(V) | remove | leave

@@ -11,9 +11,9 @@ import ./adjustments { Adjustment, value_after }
 import ./draft { Draft }
 import ./range { Part, Range, divided, is_in_any, merged }
 import ./snapshot { Snapshot }
+import ./sorted_keys { is_ascending, is_among, keys_inside }
 import ./trail { Trail }
 import ./tree { Tree }
-import ./waiters { is_ascending }
 
 const growth = 16  // How many times as large each sample of the touched keys is as the last.
 
@@ -190,21 +190,6 @@ pub fn Counts.miscount_from(
   @miscount_among(inside, before, after)
 }
 
-fn keys_inside<K: Key + Ordered + Copy + Owned>(ranges: [Range<K>], keys: [K]) -> List<K> {
-  proved require is_ascending(keys)
-  claim every key: K {
-    result.has(key) == (keys.has(key) and is_in_any(key, ranges))
-  }
-
-  var inside = List<K>()
-  for range in ranges {
-    rest = keys[keys.partition_point(key => not range.starts_by(key))..]
-    inside.extend(rest[..rest.partition_point(key => range.extends_to(key))])
-  }
-
-  inside
-}
-
 // A few keys usually settle it, however many have been touched. This tries each range's first, and
 // then more and more of the earliest clears' too, while they're a small share of the whole.
 fn Counts.miscount_in_samples(
@@ -367,14 +352,6 @@ fn Suspects.dismiss(edit self, written: [K]) {
       if is_among(suspect.key, written) { @keys.remove(suspect.key) }
     }
   }
-}
-
-fn is_among<K: Key + Ordered + Copy + Owned>(key: K, sorted: [K]) -> Bool {
-  proved require sorted.is_sorted()
-  claim result == sorted.has(key)
-
-  at = sorted.partition_point(each => each < key)
-  at < sorted.size and sorted[at] == key
 }
 
 // Runs a rule on both versions of its keys.

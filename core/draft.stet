@@ -4,9 +4,9 @@
 import ./adjustments { Adjustment, as_write, is_changed, value_after }
 import ./range { Range }
 import ./snapshot { Snapshot }
+import ./sorted_keys { is_ascending }
 import ./trail { Trail }
 import ./tree { Tree }
-import ./waiters { is_ascending }
 
 // A write of none removes its key. The view is the base with the writes and adjustments made, so
 // that a read doesn't have to merge them.

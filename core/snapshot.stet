@@ -4,8 +4,8 @@
 // two snapshots tells whether it was touched in between, and values never have to be compared.
 
 import ./range { Order, Range, precedes }
+import ./sorted_keys { is_ascending }
 import ./tree { Entry, Tree, is_in_order }
-import ./waiters { is_ascending }
 
 // What happened to a key between two snapshots.
 pub type Change = added | overwritten | removed

@@ -4,6 +4,7 @@ import ./counts { Counts }
 import ./range { Range }
 import ./reads { Reads }
 import ./snapshot { Snapshot }
+import ./sorted_keys { first_inside, is_ascending }
 
 // Names one wait. A store never gives out the same id twice, and the random tag keeps another store
 // from taking this for one of its own.
@@ -217,25 +218,6 @@ fn Waiters.add_miscounted(
   }
 }
 
-// Returns one of the keys that's in one of the ranges.
-fn first_inside<K: Key + Ordered + Copy + Owned>(ranges: [Range<K>], keys: [K]) -> K? {
-  proved require is_ascending(keys)
-  claim if result is some(key) {
-    keys.has(key) and any range in ranges { range.has(key) }
-  } else {
-    every range in ranges {
-      every key in keys { not range.has(key) }
-    }
-  }
-
-  for range in ranges {
-    key = keys.get(keys.partition_point(each => not range.starts_by(each))) else continue
-    if range.extends_to(key) { return key }
-  }
-
-  none
-}
-
 // The claims above are written in terms of these definitions.
 
 pub spec fn Waiter.is_tagged(self, tag: Int) -> Bool { @tag == tag }
@@ -290,12 +272,6 @@ pub spec fn is_named<K: Key + Ordered + Copy + Owned>(
 pub spec fn is_oldest_first<K: Key + Ordered + Copy + Owned>(wakeups: [Wakeup<K>]) -> Bool {
   every j in 0..wakeups.size {
     every i in 0..j { wakeups[i].waiter.id < wakeups[j].waiter.id }
-  }
-}
-
-pub spec fn is_ascending<K: Key + Ordered + Copy + Owned>(keys: [K]) -> Bool {
-  every i in 0..keys.size {
-    every j in i + 1..keys.size { keys[i] < keys[j] }
   }
 }
 
