@@ -1,7 +1,11 @@
 // Transactions over ordered keys in memory, which take no locks and are checked when they commit.
 //
 // A transaction reads the store as it was at `begin`, and keeps its writes to itself. `commit`
-// makes them all at once, unless a later commit has touched something that the transaction read.
+// makes them all at once, unless a later commit has spoiled something that the transaction read.
+//
+// Any touch of a key spoils a get or a scan of it. A clear only reads which keys have an entry, so
+// it's spoiled when one comes or goes. An update leaves it alone, unless a rule that was given
+// before the clear turns that update into an entry that comes or goes.
 
 pub module
 
@@ -108,8 +112,9 @@ pub fn Store.begin(self) -> Transaction<K, V> {
 }
 
 // Makes all of a transaction's writes and adjustments, or fails and makes none. Returns the waiters
-// that read a key which this touched, with the longest wait first. Each is named only once, so
-// don't drop them.
+// that got or scanned a key which this touched, or whose clears would now count one differently,
+// which an update seldom causes. The longest wait is first. Each is named only once, so don't drop
+// them.
 pub fn Store.commit(edit self, take tx: Transaction<K, V>) -> List<Wakeup<K>> fails Conflict<K>
     uses Random {
   claim fails == (old self).is_stale(old tx)
@@ -156,7 +161,7 @@ pub fn Store.commit(edit self, take tx: Transaction<K, V>) -> List<Wakeup<K>> fa
 
   claim if succeeds { is_oldest_first(result) }
 
-  // A waiter is named exactly if something that it read was touched. The others go on waiting.
+  // A waiter is named exactly if this spoiled something that it read. The others go on waiting.
   claim if succeeds {
     every wakeup in result { @has_disturbed(old self, wakeup.waiter, wakeup.key) }
   }
@@ -179,7 +184,7 @@ pub fn Store.commit(edit self, take tx: Transaction<K, V>) -> List<Wakeup<K>> fa
 
   // Writing in place is faster, and only a waiter that cleared needs the old values.
   tag = new_tag()
-  if not @waiting.has_counters() {
+  if not @waiting.has_clearers() {
     touched = tx.draft.apply_to(edit @committed, tag)
     return @waiting.wake(touched, @committed, @committed)
   }
@@ -193,8 +198,9 @@ pub fn Store.commit(edit self, take tx: Transaction<K, V>) -> List<Wakeup<K>> fa
 }
 
 // Ends a transaction that can't go on, and drops its writes and adjustments. The first commit that
-// touches something it read will name the waiter that this returns. If one already has, this fails,
-// and the transaction should be run again at once.
+// touches a key that it got or scanned, or that its clears would then count differently, will name
+// the waiter that this returns. An update to an entry that it only cleared usually won't. If such a
+// commit has already come, this fails, and the transaction should be run again at once.
 pub fn Store.wait(edit self, take tx: Transaction<K, V>) -> Waiter fails Conflict<K> uses Random {
   claim fails == (old self).is_stale(old tx)
   claim if fails Conflict(conflict) { identical(self, old self) and @is_to_blame(conflict, old tx) }
@@ -225,7 +231,9 @@ pub fn Store.wait(edit self, take tx: Transaction<K, V>) -> Waiter fails Conflic
   @check(tx)
 
   // Every later commit looks at each of the waiter's ranges, so they should be few.
-  @waiting.add((take tx.reads).joined(), (take tx.counts).joined(), new_tag())
+  reads = (take tx.reads).with_merged_ranges()
+  counts = (take tx.counts).with_merged_ranges()
+  @waiting.add(reads, counts, new_tag())
 }
 
 // Marks a commit's writes, or a waiter, as different from any that another store has.
@@ -466,7 +474,7 @@ pub spec fn Store.has_counts_of(self, waiter: Waiter, tx: Transaction<K, V>) -> 
   }
 }
 
-// Whether a key has been touched, and the waiter had read it or would now count it differently.
+// Whether a key was touched, and the waiter got or scanned it, or would now count it differently.
 pub spec fn Store.has_disturbed(self, earlier: Store<K, V>, waiter: Waiter, key: K) -> Bool {
   @differs_at(earlier, key) and earlier.waiting.is_due(waiter, key, earlier.committed, @committed)
 }
@@ -506,6 +514,8 @@ pub spec fn Transaction.is_in_same_branches(self, other: Transaction<K, V>) -> B
 
 pub spec fn Transaction.sees(self, key: K) -> V? { @draft.view.value_of(key)?.value }
 
+// Whether a get or a scan has read the key. A clear's count is a read too, but not of the key's
+// value, so it's left out here, and `would_miscount` says what it depends on.
 pub spec fn Transaction.has_read(self, key: K) -> Bool { @reads.covers(key) }
 
 pub spec fn Transaction.has_never_cleared(self) -> Bool {

@@ -29,7 +29,7 @@ pub type Counts<K: Key + Ordered + Copy + Owned, V: Copy + Owned> {
       previous < at and checkpoint.carries_on_from(@checkpoints[previous])
     } else {
       every key: K {
-        checkpoint.has_written(key) == checkpoint.newly_written.has(key)
+        checkpoint.has_written(key) == checkpoint.keys_since_previous.has(key)
       }
     }
   }
@@ -43,14 +43,14 @@ pub type Counts<K: Key + Ordered + Copy + Owned, V: Copy + Owned> {
 // A draft as a clear found it, or as a branch around that clear did.
 type Checkpoint<K: Key + Ordered + Copy + Owned, V: Copy + Owned> {
   cleared: Range<K>?,
-  previous: Size?,         // The one before this, skipping branches that were given up.
-  newly_written: List<K>,  // Since that one, in ascending order.
-  written_count: Int,
-  written: ProofOnly<Trail<K>>,
+  previous: Size?,               // The one before this, skipping branches that were given up.
+  keys_since_previous: List<K>,  // Since that one, in ascending order.
+  write_order_size: Int,
+  write_order: ProofOnly<Trail<K>>,
   adjustments: Trail<Adjustment<K, V>>,
   is_fork: Bool = false,  // Whether it's the previous one of several.
 }
-  claim @written_count == @written.size and @newly_written.is_sorted()
+  claim @write_order_size == @write_order.size and @keys_since_previous.is_sorted()
 
 // A key that a clear would count differently, and that clear's range.
 pub data Miscount<K: Key + Ordered + Copy + Owned> { key: K, cleared: Range<K> }
@@ -82,14 +82,14 @@ pub fn Counts.record_branches(edit self, starts: [Draft<K, V>], draft: Draft<K, 
 
 // Whether this draft came after the latest checkpoint, and has changes that it lacks.
 fn Counts.is_behind(self, draft: Draft<K, V>) -> Bool {
-  latest = @checkpoints[@latest else return draft.written.size + draft.adjustments.size > 0]
+  latest = @checkpoints[@latest else return draft.write_order.size + draft.adjustments.size > 0]
   latest.fits_in(draft)
-    and (latest.written_count < draft.written.size
+    and (latest.write_order_size < draft.write_order.size
       or latest.adjustments.size < draft.adjustments.size)
 }
 
 fn Checkpoint.fits_in(self, draft: Draft<K, V>) -> Bool {
-  @written_count <= draft.written.size and @adjustments.size <= draft.adjustments.size
+  @write_order_size <= draft.write_order.size and @adjustments.size <= draft.adjustments.size
 }
 
 // Carries on from the start of a branch that's been given up. Its checkpoints still count.
@@ -126,13 +126,13 @@ pub fn Counts.record(edit self, draft: Draft<K, V>, take cleared: Range<K>?) {
   }
 
   previous = @latest
-  known = if previous is some(at) { @checkpoints[at].written_count } else { 0 }
+  known = if previous is some(at) { @checkpoints[at].write_order_size } else { 0 }
   checkpoint = Checkpoint {
     cleared,
     previous,
-    newly_written: draft.written_after(known),
-    written_count: draft.written.size,
-    written: proof_only(draft.written),
+    keys_since_previous: draft.keys_written_after(known),
+    write_order_size: draft.write_order.size,
+    write_order: proof_only(draft.write_order),
     adjustments: draft.adjustments,
   }
 
@@ -143,8 +143,8 @@ pub fn Counts.record(edit self, draft: Draft<K, V>, take cleared: Range<K>?) {
   @checkpoints.push(checkpoint)
 }
 
-// The same counts, with ranges that overlap or meet joined into one.
-pub fn Counts.joined(take self) -> Counts<K, V> {
+// The same counts, with ranges that overlap or meet merged into one.
+pub fn Counts.with_merged_ranges(take self) -> Counts<K, V> {
   claim identical(result.checkpoints, old @checkpoints)
 
   @ranges = merged(@ranges)
@@ -301,7 +301,7 @@ fn Counts.replay(self, at_start: Suspects<K, V>, unfinished: Size?) -> Miscount<
       (at_start, 0)
     }
 
-    suspects.dismiss(checkpoint.newly_written)
+    suspects.dismiss(checkpoint.keys_since_previous)
 
     // A branch's start leaves its rules to the next checkpoint if there's only one, so that they
     // aren't run on a key that has been written by then.
@@ -447,18 +447,18 @@ pub spec fn Counts.leads_to(self, draft: Draft<K, V>) -> Bool {
 }
 
 spec fn Checkpoint.leads_to(self, draft: Draft<K, V>) -> Bool {
-  draft.written.extends(@written) and draft.adjustments.extends(@adjustments)
+  draft.write_order.extends(@write_order) and draft.adjustments.extends(@adjustments)
 }
 
 spec fn Checkpoint.carries_on_from(self, previous: Checkpoint<K, V>) -> Bool {
-  @written.extends(previous.written)
+  @write_order.extends(previous.write_order)
     and @adjustments.extends(previous.adjustments)
     and every key: K {
-      @has_written(key) == (previous.has_written(key) or @newly_written.has(key))
+      @has_written(key) == (previous.has_written(key) or @keys_since_previous.has(key))
     }
 }
 
-spec fn Checkpoint.has_written(self, key: K) -> Bool { @written.all().has(key) }
+spec fn Checkpoint.has_written(self, key: K) -> Bool { @write_order.all().has(key) }
 
 spec fn Checkpoint.covers(self, key: K) -> Bool { @cleared is some(range) and range.has(key) }
 

@@ -8,6 +8,10 @@ import ./sorted_keys { is_ascending }
 import ./trail { Trail }
 import ./tree { Tree }
 
+// The snapshots that a draft writes for its own use are never committed, so nothing compares their
+// stamps, and any tag will do.
+const no_tag = 0
+
 // A write of none removes its key. The view is the base with the writes and adjustments made, so
 // that a read doesn't have to merge them.
 //
@@ -18,32 +22,32 @@ pub type Draft<K: Key + Ordered + Copy + Owned, V: Copy + Owned> {
   pub readonly view: Snapshot<K, V>,
   pub readonly writes: Tree<K, Frozen<V>?>,
   // The keys of those writes, in the order that each was first made.
-  pub readonly written: Trail<K>,
+  pub readonly write_order: Trail<K>,
   pub readonly adjustments: Trail<Adjustment<K, V>>,
 }
   claim every key: K {
     identical(@view.value_of(key)?.value, @would_leave(key, @base.value_of(key)?.value))
   }
-  claim every key: K { @writes.holds(key) == @written.all().has(key) }
+  claim every key: K { @writes.holds(key) == @write_order.all().has(key) }
 
 pub fn Draft.new(base: Snapshot<K, V>) -> Draft<K, V> {
-  Draft { base, view: base, writes: Tree.new(), written: Trail.new(), adjustments: Trail.new() }
+  Draft { base, view: base, writes: Tree.new(), write_order: Trail.new(), adjustments: Trail.new() }
 }
 
 pub fn Draft.write(edit self, key: K, take value: Frozen<V>?) {
-  _ = @view.write(key, value, tag: 0)  // Nothing compares the view's stamps.
-  if @writes.put(key, value) { @written.push(key) }
+  _ = @view.write(key, value, no_tag)
+  if @writes.put(key, value) { @write_order.push(key) }
 }
 
 // The written keys but for the first `count`, in ascending order.
-pub fn Draft.written_after(self, count: Int) -> List<K> {
-  proved require 0 <= count <= @written.size
+pub fn Draft.keys_written_after(self, count: Int) -> List<K> {
+  proved require 0 <= count <= @write_order.size
   claim result.is_sorted()
   claim every key: K {
-    @written.all().has(key) == (@written.all()[..count].has(key) or result.has(key))
+    @write_order.all().has(key) == (@write_order.all()[..count].has(key) or result.has(key))
   }
 
-  var keys = @written.after(count).map(link => link.item)
+  var keys = @write_order.after(count).map(link => link.item)
   keys.sort()
   keys
 }
@@ -51,7 +55,7 @@ pub fn Draft.written_after(self, count: Int) -> List<K> {
 // Removes each entry in the range, and returns how many there were.
 pub fn Draft.clear(edit self, range: Range<K>) -> Size {
   claim identical(@base, old @base) and identical(@adjustments, old @adjustments)
-  claim @written.extends(old @written)
+  claim @write_order.extends(old @write_order)
   claim (old @view).has_count(range, result)
   claim every key: K {
     @has_removed_if(range.has(key) and (old @view).value_of(key) is not none, key, old self)
@@ -68,7 +72,7 @@ pub fn Draft.clear(edit self, range: Range<K>) -> Size {
 }
 
 pub fn Draft.adjust(edit self, take adjustment: Adjustment<K, V>) {
-  claim identical(@base, old @base) and identical(@written, old @written)
+  claim identical(@base, old @base) and identical(@write_order, old @write_order)
   claim identical(@adjustments.all(), (old @adjustments).all() + [old adjustment])
   claim every key: K { @writes.holds(key) == (old @writes).holds(key) }
   claim every key: K {
@@ -98,7 +102,7 @@ pub fn Draft.adjust(edit self, take adjustment: Adjustment<K, V>) {
     }
 
     value = as_write(adjustment.verdict(key, @view.get(key))) else continue
-    _ = @view.write(key, value, tag: 0)
+    _ = @view.write(key, value, no_tag)
     if @writes.has(key) { @writes.put(key, value) }
   }
 
@@ -137,12 +141,12 @@ fn Draft.writes_for(self, target: Snapshot<K, V>) -> Tree<K, Frozen<V>?> {
 
       // A written key is taken out, so that later ranges don't each have to step over it.
       if @writes.has(key) {
-        _ = adjusted.write(key, none, tag: 0)
+        _ = adjusted.write(key, none, no_tag)
         continue
       }
 
       value = as_write(link.item.verdict(key, adjusted.get(key))) else continue
-      _ = adjusted.write(key, value, tag: 0)
+      _ = adjusted.write(key, value, no_tag)
       writes.put(key, value)
     }
   }
@@ -217,7 +221,7 @@ pub spec fn Draft.would_write(self, key: K, current: V?) -> Bool {
 
 // Whether more writes and adjustments could have made that one of this.
 pub spec fn Draft.leads_to(self, later: Draft<K, V>) -> Bool {
-  later.written.extends(@written) and later.adjustments.extends(@adjustments)
+  later.write_order.extends(@write_order) and later.adjustments.extends(@adjustments)
 }
 
 spec fn Draft.has_removed_if(self, is_due: Bool, key: K, before: Draft<K, V>) -> Bool {

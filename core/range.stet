@@ -65,7 +65,7 @@ pub fn Range.up_to(self, take last: K, order: Order) -> Range<K> {
   }
 }
 
-// Returns ranges that have the same keys as these, with those that overlap joined into one.
+// Returns ranges that have the same keys as these, with those that overlap merged into one.
 pub fn merged<K: Key + Ordered + Copy + Owned>(ranges: [Range<K>]) -> List<Range<K>> {
   claim every key: K { is_in_any(key, result) == is_in_any(key, ranges) }
 
@@ -79,27 +79,27 @@ pub fn merged<K: Key + Ordered + Copy + Owned>(ranges: [Range<K>]) -> List<Range
   var by_start = copy ranges
   by_start.sort_with((a, b) => starts_earlier(a.start, b.start))
 
-  var joined = List<Range<K>>()
+  var apart = List<Range<K>>()
   for at, next in by_start {
-    invariant every key: K { is_in_any(key, joined) == is_in_any(key, by_start[..at]) }
-    invariant if joined.last() is some(last) {
+    invariant every key: K { is_in_any(key, apart) == is_in_any(key, by_start[..at]) }
+    invariant if apart.last() is some(last) {
       every later in by_start[at..] { not starts_earlier(later.start, last.start) }
     }
 
     invariant every key: K {
-      every j in 0..joined.size {
-        every i in 0..j { not (joined[i].has(key) and joined[j].starts_by(key)) }
+      every j in 0..apart.size {
+        every i in 0..j { not (apart[i].has(key) and apart[j].starts_by(key)) }
       }
     }
 
-    if edit joined.last() is some(last) and last.reaches(next.start) {
+    if edit apart.last() is some(last) and last.reaches(next.start) {
       if ends_later(next.end, last.end) { last.end = next.end }
     } else {
-      joined.push(next)
+      apart.push(next)
     }
   }
 
-  joined
+  apart
 }
 
 // Some keys that the range at this index has, and no earlier one does.

@@ -7,8 +7,8 @@ pub data Reads<K: Key + Ordered + Copy + Owned> {
   ranges: List<Range<K>> = [],
 }
 
-// The same reads, with ranges that overlap or meet joined into one.
-pub fn Reads.joined(take self) -> Reads<K> {
+// The same reads, with ranges that overlap or meet merged into one.
+pub fn Reads.with_merged_ranges(take self) -> Reads<K> {
   claim every key: K { result.covers(key) == (old self).covers(key) }
 
   @ranges = merged(@ranges)

@@ -20,7 +20,7 @@ pub type Waiters<K: Key + Ordered + Copy + Owned, V: Copy + Owned> {
   reads: Map<Waiter, Reads<K>>,
   by_key: Map<K, Set<Waiter>>,
   scanners: Map<Waiter, List<Range<K>>>,  // Those that read a range, with their ranges to hand.
-  counters: Map<Waiter, Counts<K, V>>,    // Those that cleared a range.
+  clearers: Map<Waiter, Counts<K, V>>,    // Those that cleared a range.
   next_id: Int,
 }
   claim every waiter, _ in @reads { waiter.id < @next_id }
@@ -39,7 +39,7 @@ pub type Waiters<K: Key + Ordered + Copy + Owned, V: Copy + Owned> {
       not @scanners.has(waiter)
     }
   }
-  claim every waiter, _ in @counters { @reads.has(waiter) }
+  claim every waiter, _ in @clearers { @reads.has(waiter) }
   claim every method {
     every waiter: Waiter {
       if (old self).has_given(waiter) { @has_given(waiter) }
@@ -47,21 +47,21 @@ pub type Waiters<K: Key + Ordered + Copy + Owned, V: Copy + Owned> {
   }
 
 pub fn Waiters.new() -> Waiters<K, V> {
-  Waiters { reads: Map(), by_key: Map(), scanners: Map(), counters: Map(), next_id: 0 }
+  Waiters { reads: Map(), by_key: Map(), scanners: Map(), clearers: Map(), next_id: 0 }
 }
 
 pub fn Waiters.has(self, waiter: Waiter) -> Bool { @reads.has(waiter) }
 
-pub fn Waiters.has_counters(self) -> Bool { not @counters.is_empty() }
+pub fn Waiters.has_clearers(self) -> Bool { not @clearers.is_empty() }
 
 pub fn Waiters.add(edit self, take seen: Reads<K>, take counts: Counts<K, V>, tag: Int) -> Waiter {
   claim not (old self).has(result) and identical(@reads_of(result), some(old seen))
   claim @has_given(result) and not (old self).has_given(result)
   claim result.is_tagged(tag)
   claim if (old counts).is_empty() {
-    not @counters.has(result)
+    not @clearers.has(result)
   } else {
-    identical(@counters.get(result), some(old counts))
+    identical(@clearers.get(result), some(old counts))
   }
 
   claim every other: Waiter { other == result or @keeps(old self, other) }
@@ -81,7 +81,7 @@ pub fn Waiters.add(edit self, take seen: Reads<K>, take counts: Counts<K, V>, ta
   }
 
   if not seen.ranges.is_empty() { @scanners[waiter] = seen.ranges }
-  if not counts.is_empty() { @counters[waiter] = counts }
+  if not counts.is_empty() { @clearers[waiter] = counts }
   @reads[waiter] = seen
   waiter
 }
@@ -106,7 +106,7 @@ pub fn Waiters.remove(edit self, waiter: Waiter) -> Bool {
   }
 
   _ = @scanners.swap_remove(waiter)
-  _ = @counters.swap_remove(waiter)
+  _ = @clearers.swap_remove(waiter)
   true
 }
 
@@ -206,7 +206,7 @@ fn Waiters.add_miscounted(
     }
   }
 
-  for waiter, counts in @counters {
+  for waiter, counts in @clearers {
     invariant every other: Waiter {
       every key in touched {
         if @miscounts(other, key, before, after) { affected.has(other) or _rest.has(other) }
@@ -232,7 +232,7 @@ pub spec fn Waiters.awaits(self, waiter: Waiter, key: K) -> Bool {
 }
 
 pub spec fn Waiters.tells_apart(self, waiter: Waiter, key: K, first: V?, second: V?) -> Bool {
-  @counters.get(waiter) is some(counts) and counts.tells_apart(key, first, second)
+  @clearers.get(waiter) is some(counts) and counts.tells_apart(key, first, second)
 }
 
 spec fn Waiters.miscounts(
@@ -258,7 +258,7 @@ pub spec fn Waiters.is_due(
 
 pub spec fn Waiters.keeps(self, earlier: Waiters<K, V>, waiter: Waiter) -> Bool {
   identical(@reads_of(waiter), earlier.reads_of(waiter))
-    and identical(@counters.get(waiter), earlier.counters.get(waiter))
+    and identical(@clearers.get(waiter), earlier.clearers.get(waiter))
 }
 
 pub spec fn is_named<K: Key + Ordered + Copy + Owned>(
