@@ -186,7 +186,7 @@ pub fn Store.commit(edit self, take tx: Transaction<K, V>) -> List<Wakeup<K>> fa
   tag = new_tag()
   if not @waiting.has_clearers() {
     touched = tx.draft.apply_to(edit @committed, tag)
-    return @waiting.wake(touched, @committed, @committed)
+    return @waiting.wake_readers(touched)
   }
 
   // Waking may run such a waiter's rules, so the writes are kept aside until that's done.

@@ -136,8 +136,39 @@ pub fn Waiters.wake(
 
   var affected = @find_affected(touched)
   if not touched.is_empty() { @add_miscounted(edit affected, touched, before, after) }
+  @remove_affected(affected)
+}
 
-  prove every waiter, _ in affected { @has(waiter) }
+// Likewise, when no waiter has cleared, so that the keys' values don't matter.
+pub fn Waiters.wake_readers(edit self, touched: [K]) -> List<Wakeup<K>> {
+  proved require is_ascending(touched), not @has_clearers()
+  claim is_oldest_first(result)
+  claim every wakeup in result {
+    touched.has(wakeup.key) and (old self).awaits(wakeup.waiter, wakeup.key)
+  }
+
+  claim every waiter: Waiter {
+    every key in touched {
+      if (old self).awaits(waiter, key) { is_named(waiter, result) }
+    }
+  }
+
+  claim every waiter: Waiter {
+    if is_named(waiter, result) { not @has(waiter) } else { @keeps(old self, waiter) }
+  }
+
+  @remove_affected(@find_affected(touched))
+}
+
+fn Waiters.remove_affected(edit self, affected: Map<Waiter, K>) -> List<Wakeup<K>> {
+  proved require every waiter, _ in affected { @has(waiter) }
+  claim is_oldest_first(result)
+  claim every wakeup in result { affected.get(wakeup.waiter) == wakeup.key }
+  claim every waiter, _ in affected { is_named(waiter, result) }
+  claim every waiter: Waiter {
+    if is_named(waiter, result) { not @has(waiter) } else { @keeps(old self, waiter) }
+  }
+
   var wakeups = affected.map((waiter, key) => Wakeup { waiter, key })
   wakeups.sort_by(wakeup => wakeup.waiter.id)
   for wakeup in wakeups { _ = @remove(wakeup.waiter) }
