@@ -374,8 +374,7 @@ pub fn Transaction.clear(edit self, keys: Range<K>) -> Size {
     }
   }
 
-  @counts.record_branches(@before_branches, @draft)
-  @counts.record(@draft, keys)
+  @counts.record_clear(keys, @draft, @before_branches)
   @draft.clear(keys)
 }
 

@@ -12,7 +12,7 @@ import ./draft { Draft }
 import ./range { Part, Range, divided, is_in_any, merged }
 import ./snapshot { Snapshot }
 import ./sorted_keys { is_ascending, is_among, keys_inside }
-import ./trail { Trail }
+import ./trail { Link, Trail }
 import ./tree { Tree }
 
 const growth = 16  // How many times as large each sample of the touched keys is as the last.
@@ -42,15 +42,18 @@ pub type Counts<K: Key + Ordered + Copy + Owned, V: Copy + Owned> {
 
 // A draft as a clear found it, or as a branch around that clear did.
 type Checkpoint<K: Key + Ordered + Copy + Owned, V: Copy + Owned> {
-  cleared: Range<K>?,
+  kind: Kind<K>,
   previous: Size?,               // The one before this, skipping branches that were given up.
-  keys_since_previous: List<K>,  // Since that one, in ascending order.
+  keys_since_previous: List<K>,  // Those first written since that one, in ascending order.
   write_order_size: Int,
   write_order: ProofOnly<Trail<K>>,
   adjustments: Trail<Adjustment<K, V>>,
-  is_fork: Bool = false,  // Whether it's the previous one of several.
 }
   claim @write_order_size == @write_order.size and @keys_since_previous.is_sorted()
+
+// What the transaction was about to do. A branch's start becomes a fork once a second checkpoint
+// carries on from it.
+type Kind<K: Key + Ordered + Copy + Owned> = clear(Range<K>) | branch | fork
 
 // A key that a clear would count differently, and that clear's range.
 pub data Miscount<K: Key + Ordered + Copy + Owned> { key: K, cleared: Range<K> }
@@ -67,17 +70,85 @@ pub fn Counts.new() -> Counts<K, V> {
 
 pub fn Counts.is_empty(self) -> Bool { @checkpoints.is_empty() }
 
+// Notes that a draft is about to clear a range, inside branches that began with `branch_starts`.
+pub fn Counts.record_clear(
+  edit self,
+  range: Range<K>,
+  draft: Draft<K, V>,
+  branch_starts: [Draft<K, V>],
+) {
+  proved require @leads_to(draft), every start in branch_starts { start.leads_to(draft) }
+  claim @leads_to(draft)
+  claim every key: K { @covers(key) == ((old self).covers(key) or range.has(key)) }
+  claim every key: K {
+    every first: V? {
+      every second: V? {
+        @tells_apart(key, first, second)
+          == ((old self).tells_apart(key, first, second)
+            or (range.has(key)
+              and (draft.would_leave(key, first) is none)
+                != (draft.would_leave(key, second) is none)))
+      }
+    }
+  }
+
+  @record_branches(branch_starts, draft)
+  @record(draft, :clear(range))
+}
+
 // Leaves a checkpoint at the start of each running branch that lacks one. What came before a branch
 // is then followed just once, however many are given up there and however deeply they're nested.
-pub fn Counts.record_branches(edit self, starts: [Draft<K, V>], draft: Draft<K, V>) {
+fn Counts.record_branches(edit self, starts: [Draft<K, V>], draft: Draft<K, V>) {
   proved require @leads_to(draft), every start in starts { start.leads_to(draft) }
   claim @leads_to(draft) and @is_like(old self)
   claim every key: K { @covers(key) == (old self).covers(key) }
 
   first = (starts.find_last_where(start => not @is_behind(start)) else -1) + 1
   for start in starts[first..] {
-    if @is_behind(start) { @record(start, none) }
+    if @is_behind(start) { @record(start, :branch) }
   }
+}
+
+fn Counts.record(edit self, draft: Draft<K, V>, take kind: Kind<K>) {
+  proved require @leads_to(draft)
+  claim @leads_to(draft)
+  claim every key: K {
+    @covers(key) == ((old self).covers(key) or (old kind is :clear(range) and range.has(key)))
+  }
+
+  claim every key: K {
+    every first: V? {
+      every second: V? {
+        @tells_apart(key, first, second)
+          == ((old self).tells_apart(key, first, second)
+            or (old kind is :clear(range)
+              and range.has(key)
+              and (draft.would_leave(key, first) is none)
+                != (draft.would_leave(key, second) is none)))
+      }
+    }
+  }
+
+  previous = @latest
+  known = if previous is some(at) { @checkpoints[at].write_order_size } else { 0 }
+  checkpoint = Checkpoint {
+    kind,
+    previous,
+    keys_since_previous: draft.keys_written_after(known),
+    write_order_size: draft.write_order.size,
+    write_order: proof_only(draft.write_order),
+    adjustments: draft.adjustments,
+  }
+
+  // If the previous one isn't the last, another has carried on from it already.
+  if previous is some(at) and at < @checkpoints.size - 1 and @checkpoints[at].kind is :branch {
+    @checkpoints[at].kind = :fork
+  }
+
+  if kind is :clear(range) { @ranges.push(range) }
+  if draft.adjustments.size > 0 { @has_rules = true }
+  @latest = @checkpoints.size
+  @checkpoints.push(checkpoint)
 }
 
 // Whether this draft came after the latest checkpoint, and has changes that it lacks.
@@ -86,10 +157,6 @@ fn Counts.is_behind(self, draft: Draft<K, V>) -> Bool {
   latest.fits_in(draft)
     and (latest.write_order_size < draft.write_order.size
       or latest.adjustments.size < draft.adjustments.size)
-}
-
-fn Checkpoint.fits_in(self, draft: Draft<K, V>) -> Bool {
-  @write_order_size <= draft.write_order.size and @adjustments.size <= draft.adjustments.size
 }
 
 // Carries on from the start of a branch that's been given up. Its checkpoints still count.
@@ -104,51 +171,33 @@ pub fn Counts.go_back_to(edit self, start: Draft<K, V>, draft: Draft<K, V>) {
   }
 }
 
-// Leaves a checkpoint of a draft, with the range that it's about to clear, if any.
-pub fn Counts.record(edit self, draft: Draft<K, V>, take cleared: Range<K>?) {
-  proved require @leads_to(draft)
-  claim @leads_to(draft)
-  claim every key: K {
-    @covers(key) == ((old self).covers(key) or (old cleared is some(range) and range.has(key)))
-  }
-
-  claim every key: K {
-    every first: V? {
-      every second: V? {
-        @tells_apart(key, first, second)
-          == ((old self).tells_apart(key, first, second)
-            or (old cleared is some(range)
-              and range.has(key)
-              and (draft.would_leave(key, first) is none)
-                != (draft.would_leave(key, second) is none)))
-      }
-    }
-  }
-
-  previous = @latest
-  known = if previous is some(at) { @checkpoints[at].write_order_size } else { 0 }
-  checkpoint = Checkpoint {
-    cleared,
-    previous,
-    keys_since_previous: draft.keys_written_after(known),
-    write_order_size: draft.write_order.size,
-    write_order: proof_only(draft.write_order),
-    adjustments: draft.adjustments,
-  }
-
-  if previous is some(at) and at < @checkpoints.size - 1 { @checkpoints[at].is_fork = true }
-  if cleared is some(range) { @ranges.push(range) }
-  if draft.adjustments.size > 0 { @has_rules = true }
-  @latest = @checkpoints.size
-  @checkpoints.push(checkpoint)
-}
-
 // The same counts, with ranges that overlap or meet merged into one.
 pub fn Counts.with_merged_ranges(take self) -> Counts<K, V> {
   claim identical(result.checkpoints, old @checkpoints)
 
   @ranges = merged(@ranges)
   self
+}
+
+fn Checkpoint.fits_in(self, draft: Draft<K, V>) -> Bool {
+  @write_order_size <= draft.write_order.size and @adjustments.size <= draft.adjustments.size
+}
+
+fn Checkpoint.cleared(self) -> Range<K>? {
+  if @kind is :clear(range) { range } else { none }
+}
+
+// The adjustments whose rules have to be run here, if the first `done` already have been.
+//
+// A clear needs them all, and a fork runs them so that each way on from it doesn't have to. A
+// branch leaves them to the next checkpoint, so that they skip the keys that are written by then.
+fn Checkpoint.adjustments_due(self, done: Int) -> List<Frozen<Link<Adjustment<K, V>>>> {
+  proved require 0 <= done <= @adjustments.size
+
+  match @kind {
+    :clear(_) | :fork => @adjustments.after(done)
+    :branch => []
+  }
 }
 
 // Returns a key that a clear would count differently, had it begun with `after` and not `before`.
@@ -203,7 +252,7 @@ fn Counts.miscount_in_samples(
       and @is_explained(found, before, after)
   }
 
-  parts = divided(@checkpoints.map(checkpoint => checkpoint.cleared))
+  parts = divided(@checkpoints.map(checkpoint => checkpoint.cleared()))
   var count = 0
   loop {
     touched = touched_in(parts, count * growth + 1, before, after)
@@ -274,7 +323,7 @@ fn Counts.miscount_among(
 fn Counts.replay(self, at_start: Suspects<K, V>, unfinished: Size?) -> Miscount<K>? {
   claim if result is some(found) {
     any checkpoint in @checkpoints {
-      checkpoint.cleared == found.cleared and checkpoint.convicts(found.key, at_start)
+      checkpoint.kind == :clear(found.cleared) and checkpoint.convicts(found.key, at_start)
     }
   } else if unfinished is none {
     every checkpoint in @checkpoints {
@@ -303,23 +352,17 @@ fn Counts.replay(self, at_start: Suspects<K, V>, unfinished: Size?) -> Miscount<
 
     suspects.dismiss(checkpoint.keys_since_previous)
 
-    // A branch's start leaves its rules to the next checkpoint if there's only one, so that they
-    // aren't run on a key that has been written by then.
-    if checkpoint.cleared is not none or checkpoint.is_fork {
-      for step, link in checkpoint.adjustments.after(done) {
-        invariant suspects.follows(at_start, checkpoint, done + step, unfinished is none)
-
-        if unfinished is some(last) and at > last {
-          suspects.let_go(link.item.span())
-        } else {
-          suspects.adjust(link.item)
-        }
+    for link in checkpoint.adjustments_due(done) {
+      if unfinished is some(last) and at > last {
+        suspects.let_go(link.item.span())
+      } else {
+        suspects.adjust(link.item)
       }
 
-      done = checkpoint.adjustments.size
+      done += 1
     }
 
-    if checkpoint.cleared is some(cleared) and suspects.split_in(cleared) is some(key) {
+    if checkpoint.kind is :clear(cleared) and suspects.split_in(cleared) is some(key) {
       return Miscount { key, cleared }
     }
 
@@ -460,7 +503,7 @@ spec fn Checkpoint.carries_on_from(self, previous: Checkpoint<K, V>) -> Bool {
 
 spec fn Checkpoint.has_written(self, key: K) -> Bool { @write_order.all().has(key) }
 
-spec fn Checkpoint.covers(self, key: K) -> Bool { @cleared is some(range) and range.has(key) }
+spec fn Checkpoint.covers(self, key: K) -> Bool { @kind is :clear(range) and range.has(key) }
 
 spec fn Checkpoint.tells_apart(self, key: K, first: V?, second: V?) -> Bool {
   all = @adjustments.all()

@@ -1,13 +1,9 @@
-import ./adjustments { Verdict }
+import /tests/helpers { drop_zero }
 
 fn snapshot_of(entries: [(Int, Int)]) -> Snapshot<Int, Int> {
   var snapshot = Snapshot<Int, Int>.new()
   for (key, value) in entries { _ = snapshot.write(key, Frozen.of(value), tag: 0) }
   snapshot
-}
-
-fn drop_zero(_key: Int, value: Int) -> Verdict<Int> {
-  if value == 0 { :remove } else { :leave }
 }
 
 // Whether this write to the store changes what a clear from 1 to 10 finds.
@@ -17,7 +13,7 @@ fn miscounts(key: Int, value: Int?) -> Bool {
   draft.write(3, none)
   draft.write(4, Frozen.of(1))
   draft.adjust(:range(Range<Int>.between(5, 8), drop_zero))
-  counts.record(draft, Range<Int>.between(1, 10))
+  counts.record_clear(Range<Int>.between(1, 10), draft, branch_starts: [])
 
   _ = after.write(key, value.map(held => Frozen.of(held)), tag: 0)
   found = counts.miscount(before, after) else return false
