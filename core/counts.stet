@@ -9,13 +9,12 @@
 
 import ./adjustments { Adjustment, value_after }
 import ./draft { Draft }
-import ./range { Part, Range, divided, is_in_any, merged }
+import ./range { Range, is_in_any, merged }
+import ./samples { Sample, Sampler }
 import ./snapshot { Snapshot }
 import ./sorted_keys { is_ascending, is_among, keys_inside }
 import ./trail { Link, Trail }
 import ./tree { Tree }
-
-const growth = 16  // How many times as large each sample of the touched keys is as the last.
 
 pub type Counts<K: Key + Ordered + Copy + Owned, V: Copy + Owned> {
   checkpoints: List<Checkpoint<K, V>>,
@@ -217,7 +216,8 @@ pub fn Counts.miscount(self, before: Snapshot<K, V>, after: Snapshot<K, V>) -> M
   if firsts.is_empty() { return none }
   if @miscount_in_samples(firsts, before, after) is some(found) { return found }
 
-  @miscount_among(ranges.flat_map(range => after.touched_since(before, range)), before, after)
+  touched = ranges.flat_map(range => after.touched_since(before, range))
+  @miscount_among(Sample.whole(touched), before, after)
 }
 
 // Likewise, for one commit that touched these keys.
@@ -236,69 +236,43 @@ pub fn Counts.miscount_from(
 
   inside = keys_inside(@ranges, touched)
   if inside.is_empty() { return none }
-  @miscount_among(inside, before, after)
+  @miscount_among(Sample.whole(inside), before, after)
 }
 
-// A few keys usually settle it, however many have been touched. This tries each range's first, and
-// then more and more of the earliest clears' too, while they're a small share of the whole.
+// This can miss a miscount, but it's quick however many keys have been touched.
 fn Counts.miscount_in_samples(
   self,
-  firsts: [K],
+  take firsts: List<K>,
   before: Snapshot<K, V>,
   after: Snapshot<K, V>,
 ) -> Miscount<K>? {
   claim if result is some(found) {
-    (firsts.has(found.key) or after.differs_at(before, found.key))
+    ((old firsts).has(found.key) or after.differs_at(before, found.key))
       and @is_explained(found, before, after)
   }
 
-  parts = divided(@checkpoints.map(checkpoint => checkpoint.cleared()))
-  var count = 0
-  loop {
-    touched = touched_in(parts, count * growth + 1, before, after)
-    if touched.size <= count * growth { return none }
-
-    sample = firsts + touched[..count].map(each => each.0)
-    unfinished = touched[count].1
-    if @miscount_among(sample, before, after, unfinished) is some(found) { return found }
-    count = max(count, 1) * growth
-  }
-}
-
-// The first `limit` keys that were touched, going through the parts in order, each with its owner.
-fn touched_in<K: Key + Ordered + Copy + Owned, V: Copy + Owned>(
-  parts: [Part<K>],
-  limit: Size,
-  before: Snapshot<K, V>,
-  after: Snapshot<K, V>,
-) -> List<(K, Size)> {
-  claim every (key, _) in result { after.differs_at(before, key) }
-
-  var touched = List<(K, Size)>()
-  for part in parts {
-    if touched.size >= limit { break }
-    keys = after.touched_since(before, part.keys, limit - touched.size)
-    for key in take keys { touched.push((key, part.owner)) }
+  var sampler = Sampler.new(firsts, @checkpoints.map(checkpoint => checkpoint.cleared()))
+  while sampler.next(before, after) is some(sample) {
+    if @miscount_among(sample, before, after) is some(found) { return found }
   }
 
-  touched
+  none
 }
 
-// If these aren't all of the touched keys, `unfinished` is the first checkpoint whose clear may
-// have others. No later checkpoint's rules are run, so a miscount that depends on one is missed.
+// Finds any miscount of the sample's keys, as far as the sample makes it safe to run rules.
 fn Counts.miscount_among(
   self,
-  keys: [K],
+  sample: Sample<K>,
   before: Snapshot<K, V>,
   after: Snapshot<K, V>,
-  unfinished: Size? = none,
 ) -> Miscount<K>? {
   claim if result is some(found) {
-    keys.has(found.key) and @is_explained(found, before, after)
-  } else if unfinished is none {
-    every key in keys { not @miscounts(key, before, after) }
+    sample.keys.has(found.key) and @is_explained(found, before, after)
+  } else if sample.makes_rules_safe(@checkpoints.size - 1) {
+    every key in sample.keys { not @miscounts(key, before, after) }
   }
 
+  keys = sample.keys
   var at_start = Suspects<K, V> { keys: Tree.new() }
   for at, key in keys {
     invariant every each: K {
@@ -316,18 +290,20 @@ fn Counts.miscount_among(
   }
 
   if at_start.keys.is_empty() { return none }
-  @replay(at_start, unfinished)
+  @replay(at_start, sample)
 }
 
 // Follows the suspects through every checkpoint, until a clear tells one's versions apart.
-fn Counts.replay(self, at_start: Suspects<K, V>, unfinished: Size?) -> Miscount<K>? {
+fn Counts.replay(self, at_start: Suspects<K, V>, sample: Sample<K>) -> Miscount<K>? {
   claim if result is some(found) {
     any checkpoint in @checkpoints {
       checkpoint.kind == :clear(found.cleared) and checkpoint.convicts(found.key, at_start)
     }
-  } else if unfinished is none {
-    every checkpoint in @checkpoints {
-      every key: K { not checkpoint.convicts(key, at_start) }
+  } else {
+    every at, checkpoint in @checkpoints {
+      every key: K {
+        not (sample.makes_rules_safe(at) and checkpoint.convicts(key, at_start))
+      }
     }
   }
 
@@ -340,7 +316,7 @@ fn Counts.replay(self, at_start: Suspects<K, V>, unfinished: Size?) -> Miscount<
         at_start,
         @checkpoints[i],
         at_checkpoints[i].1,
-        unfinished is none,
+        sample.makes_rules_safe(i),
       )
     }
 
@@ -353,10 +329,10 @@ fn Counts.replay(self, at_start: Suspects<K, V>, unfinished: Size?) -> Miscount<
     suspects.dismiss(checkpoint.keys_since_previous)
 
     for link in checkpoint.adjustments_due(done) {
-      if unfinished is some(last) and at > last {
-        suspects.let_go(link.item.span())
-      } else {
+      if sample.makes_rules_safe(at) {
         suspects.adjust(link.item)
+      } else {
+        suspects.let_go(link.item.span())
       }
 
       done += 1
