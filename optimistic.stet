@@ -12,6 +12,7 @@ pub module
 import ./core/adjustments { Adjustment }
 import ./core/counts { Counts }
 import ./core/draft { Draft }
+import ./core/miscounts
 import ./core/range
 import ./core/reads { Reads }
 import ./core/snapshot { Snapshot, is_reached }
@@ -287,7 +288,7 @@ pub fn Store.check(self, tx: Transaction<K, V>) fails Conflict<K> {
     if tx.reads.keys.has(key) { not @has_touched(tx, key) }
   }
 
-  if tx.counts.miscount(tx.draft.base, @committed) is some(found) {
+  if miscounts.find_for_check(tx.counts, tx.draft.base, @committed) is some(found) {
     change = @committed.change_since(tx.draft.base, found.key)
       else panic("only a touched key is miscounted")
     fail Conflict { key: found.key, change, scanned: found.cleared }

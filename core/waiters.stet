@@ -1,6 +1,7 @@
 // The transactions that are waiting, with an index from what they read.
 
 import ./counts { Counts }
+import ./miscounts
 import ./range { Range }
 import ./reads { Reads }
 import ./snapshot { Snapshot }
@@ -245,7 +246,9 @@ fn Waiters.add_miscounted(
     }
 
     if affected.has(waiter) { continue }
-    if counts.miscount_from(touched, before, after) is some(found) { affected[waiter] = found.key }
+    if miscounts.find_for_waiter(counts, touched, before, after) is some(found) {
+      affected[waiter] = found.key
+    }
   }
 }
 

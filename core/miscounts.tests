@@ -1,3 +1,4 @@
+import ./draft { Draft }
 import /tests/helpers { drop_zero }
 
 fn snapshot_of(entries: [(Int, Int)]) -> Snapshot<Int, Int> {
@@ -16,7 +17,7 @@ fn miscounts(key: Int, value: Int?) -> Bool {
   counts.record_clear(Range<Int>.between(1, 10), draft, branch_starts: [])
 
   _ = after.write(key, value.map(held => Frozen.of(held)), tag: 0)
-  found = counts.miscount(before, after) else return false
+  found = find_for_check(counts, before, after) else return false
   expect found == Miscount { key, cleared: Range<Int>.between(1, 10) }
   true
 }
