@@ -172,8 +172,9 @@ pub fn Checkpoint.cleared(self) -> Range<K>? {
 
 // The adjustments whose rules have to be run here, if the first `done` already have been.
 //
-// A clear needs them all, and a fork runs them so that each way on from it doesn't have to. A
-// branch leaves them to the next checkpoint, so that they skip the keys that are written by then.
+// A clear needs them all. A fork runs them once, for all of the checkpoints that follow it. A
+// branch leaves them to its one follower, so that they aren't run on a key that has been written by
+// then.
 pub fn Checkpoint.adjustments_due(self, done: Int) -> List<Frozen<Link<Adjustment<K, V>>>> {
   proved require 0 <= done <= @adjustments.size
 

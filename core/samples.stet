@@ -1,15 +1,16 @@
 // Picks which of the touched keys to check a transaction's counts against.
 //
-// A few keys usually settle it, however many have been touched. So a check tries each range's
-// first, and then more and more of the earliest clears' too, while they're a small share of the
-// whole.
+// A few keys usually settle it, however many have been touched. So a check tries the first touched
+// key of each cleared range, and then adds more and more keys from the earliest clears, for as long
+// as they're a small share of the whole.
 
 import ./range { Part, Range, divided }
 import ./snapshot { Snapshot }
 
 const growth = 16  // How many times as large each sample is as the last.
 
-// Some touched keys. For the clears among the first `whole_count` checkpoints, they're all of them.
+// Some of the touched keys. It leaves out none that's in a range which was cleared at one of the
+// first `whole_count` checkpoints.
 pub data Sample<K: Key + Ordered + Copy + Owned> { keys: List<K>, whole_count: Size }
 
 // A sample that has all of the touched keys, for every clear.

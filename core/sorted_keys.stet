@@ -47,6 +47,8 @@ pub fn keys_inside<K: Key + Ordered + Copy + Owned>(ranges: [Range<K>], keys: [K
 
 // How many of the keys come before the range's start.
 fn count_before<K: Key + Ordered + Copy + Owned>(range: Range<K>, keys: [K]) -> Size {
+  claim result <= keys.size
+
   keys.partition_point(key => not range.starts_by(key))
 }
 
