@@ -21,7 +21,6 @@ None.
 - Writing a key doesn't read it, so two transactions that only write it both commit, and the later one wins.
 - A `get` of a key that the transaction has already put or removed, or whose entry it has cleared, isn't a read, even if it has adjusted the key since. A `get` of one that it has only adjusted is a read, whatever the rule did.
 - A scan that stops at its limit has read only as far as its last entry, and one with a limit of 0 has read nothing.
-- A transaction that only reads is checked like any other.
 - A key that's put, or that a rule sets or removes, is touched even if it gets an equal value or a later rule leaves it alone. One that's absent both before and after isn't, whatever commits or rules did in between.
 - If several keys were touched, a conflict or a wakeup names one of them.
 - A conflict over a clear is worded like a scan's.
