@@ -1,6 +1,6 @@
 // Clearing ranges in a plain store. clearing_after_rules.tests has the rules that a check runs.
 
-import optimistic { Conflict, Range, Store, Wakeup }
+import optimistic { Conflict, Range, Wakeup }
 import ./helpers { Numbers, Tx, add, commit, contents, give_up, store_of, wait_for }
 
 const digits = Range<Int>.between(1, 10)
@@ -126,13 +126,12 @@ test "a transaction that waits clears nothing, and is woken when an entry comes 
 }
 
 test "a clear works with tuples as keys, and optional values that can't be compared" {
-  var store = Store<(Text, Int), Numbers?>.new(), fill = store.begin()
-  fill.put(("a", 1), some(Numbers.new()))
-  fill.put(("a", 2), none)
-  fill.put(("b", 1), none)
-  _ = store.commit(fill)
-
-  var tx = store.begin()
+  entries: List<((Text, Int), Numbers?)> = [
+    (("a", 1), some(Numbers.new())),
+    (("a", 2), none),
+    (("b", 1), none),
+  ]
+  var store = store_of(entries), tx = store.begin()
   expect tx.clear(Range { end: :excluding(("b", 0)) }) == 2
   _ = store.commit(tx)
   expect store.get(("a", 2)) is none and store.get(("b", 1)) is some(none)
