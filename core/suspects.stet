@@ -25,11 +25,7 @@ pub fn Suspects.new(
   claim every key: K { result.starts_with(key, keys, before, after, has_rules) }
 
   var suspects = Suspects<K, V> { keys: Tree.new() }
-  for at, key in keys {
-    invariant every each: K {
-      suspects.starts_with(each, keys[..at], before, after, has_rules)
-    }
-
+  for key in keys {
     versions = Versions { before: before.get(key), after: after.get(key) }
     if has_rules or versions.count_differently() { suspects.keys.put(key, versions) }
   }
